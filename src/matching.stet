@@ -1,0 +1,116 @@
+// Resolves matching clauses, which promise one participant at least another's rate per point.
+// Participants are known here by their positions, and a list of amounts has one for each of them.
+import ./units { Points, Usd }
+
+// The holder gets at least the peer's rate per point.
+pub data Promise { holder: Size, peer: Size }
+
+pub data Clauses { points: List<Points>, promises: List<Promise> }
+  where every promise in promises { promise.holder < points.size and promise.peer < points.size }
+
+// Compares two rates by cross-multiplying, so that nothing is rounded.
+pub spec fn is_as_good(amount: Usd, points: Points, peer_amount: Usd, peer_points: Points) -> Bool {
+  amount.units * peer_points.units >= peer_amount.units * points.units
+}
+
+pub spec fn Clauses.is_kept(self, promise: Promise, amounts: [Usd]) -> Bool {
+  Promise { holder, peer } = promise
+  is_as_good(amounts[holder], @points[holder], amounts[peer], @points[peer])
+}
+
+pub spec fn Clauses.are_kept(self, amounts: [Usd]) -> Bool {
+  amounts.size == @points.size and every promise in @promises { @is_kept(promise, amounts) }
+}
+
+pub spec fn covers(amounts: [Usd], floors: [Usd]) -> Bool {
+  amounts.size == floors.size and every i in 0..floors.size { amounts[i] >= floors[i] }
+}
+
+// There's no way to pay the floors and keep every promise that gives anybody less than `amounts`.
+pub spec fn Clauses.is_forced(self, amounts: [Usd], floors: [Usd]) -> Bool {
+  every other: [Usd] {
+    if covers(other, floors) and @are_kept(other) { covers(other, amounts) }
+  }
+}
+
+// The least that `points` can be paid without falling below the peer's rate.
+fn amount_to_match(points: Points, peer_amount: Usd, peer_points: Points) -> Usd {
+  claim is_as_good(result, points, peer_amount, peer_points)
+  claim (result.units - 1) * peer_points.units < peer_amount.units * points.units
+
+  peer_amount.mul_div(points.units, peer_points.units, :ceiling)
+    else panic("the limits on amounts and points keep a matched amount in range")
+}
+
+// Returns the smallest amounts that are at least `floors` and keep every promise.
+//
+// Rounding one member of a loop up to a cent can leave the next one behind, so this may go round a
+// loop many times. It can't run away, because a rate that's a whole number of cents for each
+// thousandth of a point needs no rounding, and so no raise goes past one.
+pub fn Clauses.raise(self, floors: [Usd]) -> List<Usd> {
+  require floors.size == @points.size
+  claim covers(result, floors) and @are_kept(result)
+  claim @is_forced(result, floors)
+  claim terminates
+
+  spec top_rate = max(floors.map(floor => floor.units).max() else 0, 0)
+
+  var amounts = copy floors
+  loop {
+    decreases top_rate * @points.sum(points => points.units) - amounts.sum(amount => amount.units)
+    invariant covers(amounts, floors) and @is_forced(amounts, floors)
+    invariant are_within(amounts, @points, top_rate)
+
+    proof total_is_within(amounts, @points, top_rate)
+    spec total_before = amounts.sum(amount => amount.units)
+
+    var has_raised = false
+    for at, promise in @promises {
+      invariant covers(amounts, floors) and @is_forced(amounts, floors)
+      invariant are_within(amounts, @points, top_rate)
+      invariant amounts.sum(amount => amount.units) >= total_before + if has_raised { 1 } else { 0 }
+      invariant has_raised or every earlier in @promises[..at] { @is_kept(earlier, amounts) }
+
+      due = amount_to_match(@points[promise.holder], amounts[promise.peer], @points[promise.peer])
+      proof match_is_within(
+        @points[promise.holder],
+        amounts[promise.peer],
+        @points[promise.peer],
+        due,
+        top_rate,
+      )
+      if amounts[promise.holder] < due {
+        amounts[promise.holder] = due
+        has_raised = true
+      }
+    }
+
+    proof total_is_within(amounts, @points, top_rate)
+    if not has_raised { return amounts }
+  }
+}
+
+// Nobody gets more than `rate` cents for each thousandth of a point.
+spec fn are_within(amounts: [Usd], points: [Points], rate: Int) -> Bool {
+  amounts.size == points.size
+    and every i in 0..amounts.size { amounts[i].units <= rate * points[i].units }
+}
+
+proof fn total_is_within(amounts: [Usd], points: [Points], rate: Int) {
+  require are_within(amounts, points, rate)
+  claim amounts.sum(amount => amount.units) <= rate * points.sum(each => each.units)
+
+  if amounts.size > 0 { total_is_within(amounts[1..], points[1..], rate) }
+}
+
+proof fn match_is_within(
+  points: Points,
+  peer_amount: Usd,
+  peer_points: Points,
+  due: Usd,
+  rate: Int,
+) {
+  require peer_amount.units <= rate * peer_points.units
+  require (due.units - 1) * peer_points.units < peer_amount.units * points.units
+  claim due.units <= rate * points.units
+}
