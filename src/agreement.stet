@@ -1,0 +1,133 @@
+// A show's terms, once they've been checked and their clauses have been resolved.
+import unicode
+import ./matching { Clauses, Promise, covers, is_as_good }
+import ./problem { Problem }
+import ./show { Participant, Terms }
+import ./units { Amount, Usd }
+
+// Each list of amounts here is in the order of the participants.
+pub type Agreement {
+  pub readonly terms: Terms,
+  pub readonly minimums: List<Usd>,  // The weekly minimums, raised where a promise requires it.
+  clauses: Clauses,
+}
+  claim @terms.participants.size > 0
+  claim are_clauses_of(@clauses, @terms.participants)
+  claim is_least_match(@terms.participants, @minimums, own_minimums(@terms.participants))
+
+// Everyone who was promised someone's terms, by name, gets at least that person's rate per point.
+pub spec fn keeps_promises(participants: [Participant], amounts: [Usd]) -> Bool {
+  amounts.size == participants.size and every i, holder in participants {
+    every j, peer in participants {
+      if holder.matches.has(peer.name) {
+        is_as_good(amounts[i], holder.points, amounts[j], peer.points)
+      }
+    }
+  }
+}
+
+// `amounts` pays the floors and keeps the promises, and nobody could be paid less while doing both.
+pub spec fn is_least_match(participants: [Participant], amounts: [Usd], floors: [Usd]) -> Bool {
+  covers(amounts, floors) and keeps_promises(participants, amounts) and every other: [Usd] {
+    if covers(other, floors) and keeps_promises(participants, other) { covers(other, amounts) }
+  }
+}
+
+pub spec fn own_minimums(participants: [Participant]) -> [Usd] {
+  participants.map(participant => participant.weekly_minimum)
+}
+
+spec fn are_clauses_of(clauses: Clauses, participants: [Participant]) -> Bool {
+  clauses.points.size == participants.size
+    and (every i, participant in participants { clauses.points[i] == participant.points })
+    and every i, holder in participants {
+      every j, peer in participants {
+        clauses.promises.has(Promise { holder: i, peer: j }) == holder.matches.has(peer.name)
+      }
+    }
+}
+
+pub fn Agreement.new(terms: Terms) -> Agreement fails Problem {
+  claim if succeeds { result.terms == terms }
+
+  check_names(terms.participants)
+  clauses = clauses_of(terms.participants)
+  floors: List<Usd> = terms.participants.map(participant => participant.weekly_minimum)
+  minimums = match_floors(clauses, terms.participants, floors)
+
+  var total: Amount = 0
+  for minimum in minimums {
+    total = Amount.of(total + minimum) else fail :minimums_too_large
+  }
+
+  Agreement { terms, minimums, clauses }
+}
+
+// Returns the smallest amounts that are at least `floors` and keep every promise.
+pub fn Agreement.raise(self, floors: [Usd]) -> List<Usd> {
+  require floors.size == @terms.participants.size
+  claim is_least_match(@terms.participants, result, floors)
+
+  match_floors(@clauses, @terms.participants, floors)
+}
+
+fn match_floors(clauses: Clauses, participants: [Participant], floors: [Usd]) -> List<Usd> {
+  proved require are_clauses_of(clauses, participants) and floors.size == participants.size
+  claim is_least_match(participants, result, floors)
+
+  prove every amounts: [Usd] {
+    clauses.are_kept(amounts) == keeps_promises(participants, amounts)
+  }
+
+  clauses.raise(floors)
+}
+
+// A misspelled name would silently void a promise, so every name has to be a participant's.
+fn check_names(participants: [Participant]) fails Problem {
+  claim if succeeds { participants.size > 0 }
+  claim if succeeds {
+    every holder in participants {
+      every name in holder.matches { participants.any(peer => peer.name == name) }
+    }
+  }
+
+  if participants.is_empty() { fail :no_participants }
+
+  var keys = Set<Text>()
+  for holder in participants {
+    if not keys.add(unicode.name_key(holder.name)) { fail :repeated_name(holder.name) }
+    for name in holder.matches {
+      if name == holder.name { fail :matches_self(name) }
+      if not participants.any(peer => peer.name == name) { fail :unknown_peer(holder.name, name) }
+    }
+  }
+}
+
+spec fn is_made(promise: Promise, participants: [Participant]) -> Bool {
+  promise.holder < participants.size
+    and promise.peer < participants.size
+    and participants[promise.holder].matches.has(participants[promise.peer].name)
+}
+
+fn clauses_of(participants: [Participant]) -> Clauses {
+  claim are_clauses_of(result, participants)
+
+  var promises = List<Promise>()
+  for i, holder in participants {
+    invariant every promise: Promise {
+      promises.has(promise) == (promise.holder < i and is_made(promise, participants))
+    }
+
+    for j, peer in participants {
+      invariant every promise: Promise {
+        promises.has(promise)
+          == ((promise.holder < i or (promise.holder == i and promise.peer < j))
+            and is_made(promise, participants))
+      }
+
+      if holder.matches.has(peer.name) { promises.push(Promise { holder: i, peer: j }) }
+    }
+  }
+
+  Clauses { points: participants.map(participant => participant.points), promises }
+}

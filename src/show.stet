@@ -1,0 +1,19 @@
+// What the company manager enters about a show.
+import unicode
+import ./units { Amount, Percent, Points }
+
+pub type Name = Text where not unicode.trim(it).is_empty(), "can't be blank"
+pub type CycleWeeks = Int where it >= 1
+
+pub data Participant {
+  name: Name,
+  points: Points,
+  weekly_minimum: Amount = 0,  // This is for the person, and not for each point.
+  matches: List<Text> = [],    // The names of those whose rate per point they're promised.
+}
+
+pub data Terms {
+  pool_percent: Percent,  // The part of a cycle's profit that goes into the pool.
+  cycle_weeks: CycleWeeks,
+  participants: List<Participant>,
+}
