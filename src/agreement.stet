@@ -33,6 +33,25 @@ pub spec fn is_least_match(participants: [Participant], amounts: [Usd], floors: 
   }
 }
 
+// Paying everyone the better of two sets of amounts keeps the promises, if both sets do.
+pub proof fn better_keeps_promises(participants: [Participant], a: [Usd], b: [Usd], better: [Usd]) {
+  require keeps_promises(participants, a), keeps_promises(participants, b)
+  require better.size == participants.size, every i, amount in better { amount == max(a[i], b[i]) }
+  claim keeps_promises(participants, better)
+}
+
+pub proof fn multiple_keeps_promises(
+  participants: [Participant],
+  once: [Usd],
+  times: Int,
+  multiple: [Usd],
+) {
+  require keeps_promises(participants, once), times >= 0
+  require multiple.size == participants.size,
+    every i, amount in multiple { amount.units == once[i].units * times }
+  claim keeps_promises(participants, multiple)
+}
+
 pub spec fn own_minimums(participants: [Participant]) -> [Usd] {
   participants.map(participant => participant.weekly_minimum)
 }

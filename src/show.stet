@@ -1,6 +1,7 @@
 // What the company manager enters about a show.
+import time
 import unicode
-import ./units { Amount, Percent, Points }
+import ./units { Amount, Percent, Points, Usd }
 
 pub type Name = Text where not unicode.trim(it).is_empty(), "can't be blank"
 pub type CycleWeeks = Int where it >= 1
@@ -17,3 +18,8 @@ pub data Terms {
   cycle_weeks: CycleWeeks,
   participants: List<Participant>,
 }
+
+// Running costs are everything but the royalties that this pool pays.
+pub data Week { ending: time.Date, receipts: Amount, running_costs: Amount }
+
+pub fn Week.profit(self) -> Usd { @receipts - @running_costs }

@@ -1,0 +1,46 @@
+import ./samples { weeks_with }
+import ./show { Participant, Terms }
+
+// Ann's minimum is $250 a point, and Bo's is $100.
+fn cycle_with(profits: [Usd], is_settled: Bool = true, bo_matches: List<Text> = []) -> Cycle {
+  participants: List<Participant> = [
+    Participant { name: "Ann", points: 6, weekly_minimum: 1500 },
+    Participant { name: "Bo", points: 4, weekly_minimum: 400, matches: bo_matches },
+  ]
+  agreement = Agreement.new(Terms { pool_percent: 40, cycle_weeks: 2, participants })
+  account_for(agreement, weeks_with(profits), is_settled)
+}
+
+test "minimums count toward a share of the pool" {
+  cycle = cycle_with([30_000, 20_000])
+  expect cycle.pool == 20_000
+  expect cycle.lines.map(line => (line.paid_weekly, line.top_up)) == [(3000, 9000), (800, 7200)]
+  expect cycle.investors_result == 30_000
+}
+
+test "a bad week is set against a good one" {
+  expect cycle_with([80_000, -30_000]).lines == cycle_with([25_000, 25_000]).lines
+}
+
+test "the investors pay the minimums through a loss" {
+  cycle = cycle_with([1000, -6000])
+  expect cycle.lines.map(line => line.paid()) == [3000, 800]
+  expect cycle.investors_result == -8800
+}
+
+test "one person's minimum doesn't shrink another's share" {
+  cycle = cycle_with([5000, 5000])
+  expect cycle.lines.map(line => line.earned) == [3000, 1600]
+  expect cycle.investors_result == 5400
+}
+
+test "a promise lifts a share to the rate of another's minimum" {
+  cycle = cycle_with([5000, 5000], bo_matches: ["Ann"])
+  expect cycle.lines.map(line => line.earned) == [3000, 2000]
+}
+
+test "an open cycle pays only the minimums" {
+  cycle = cycle_with([80_000], is_settled: false)
+  expect cycle.pool == 0
+  expect cycle.lines.map(line => line.paid()) == [1500, 400]
+}

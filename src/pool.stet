@@ -1,0 +1,41 @@
+// Works out a cycle's pool, and divides it by points.
+import ./show { Participant }
+import ./units { Percent, Usd }
+
+const hundred_percent: Percent = 100
+
+// Returns `percent` of a profit, rounded down to the cent. A loss makes an empty pool.
+pub fn pool_of(profit: Usd, percent: Percent) -> Usd {
+  claim is_part(result, max(profit, 0), percent.units, 1_000_000)
+
+  part_of(max(profit, 0), percent.units, hundred_percent.units)
+}
+
+// Each share is rounded down, and the odd cents stay with the investors. Handing them out would pay
+// equal points unequally, and a matching clause would then multiply the difference.
+pub fn shares_of(pool: Usd, participants: [Participant]) -> List<Usd> {
+  require pool >= 0
+  claim are_shares(result, pool, participants)
+
+  total = participants.sum(participant => participant.points.units)
+  participants.map(participant => part_of(pool, participant.points.units, total))
+}
+
+pub spec fn are_shares(shares: [Usd], pool: Usd, participants: [Participant]) -> Bool {
+  total = participants.sum(participant => participant.points.units)
+  shares.size == participants.size and every i, participant in participants {
+    is_part(shares[i], pool, participant.points.units, total)
+  }
+}
+
+// `part` is `whole * numerator / denominator`, rounded down to the cent.
+pub spec fn is_part(part: Usd, whole: Usd, numerator: Int, denominator: Int) -> Bool {
+  part >= 0 and part.units * denominator <= whole.units * numerator < (part.units + 1) * denominator
+}
+
+fn part_of(whole: Usd, numerator: Int, denominator: Int) -> Usd {
+  require whole >= 0, 0 <= numerator <= denominator, denominator > 0
+  claim is_part(result, whole, numerator, denominator)
+
+  whole.mul_div(numerator, denominator, :floor) else never
+}

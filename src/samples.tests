@@ -1,0 +1,18 @@
+// Helpers that the tests of several modules share.
+import time
+import ./show { Week }
+import ./units { Amount, Usd }
+
+// Week 0 ends on Sunday, January 3, 2027.
+pub fn sunday(week: Int) -> time.Date {
+  time.Date.of(2027, 1, 3)?.plus_days(7 * week) else panic("the tests' dates are in range")
+}
+
+// Consecutive weeks from week 0, with these profits.
+pub fn weeks_with(profits: [Usd]) -> List<Week> {
+  List.filled_by(profits.size, i => Week {
+    ending: sunday(i),
+    receipts: Amount(500_000 + profits[i]),
+    running_costs: 500_000,
+  })
+}
