@@ -1,4 +1,5 @@
 // The reasons for refusing what the manager entered.
+import time
 
 pub type Problem =
   | no_participants
@@ -6,6 +7,7 @@ pub type Problem =
   | unknown_peer(holder: Text, peer: Text)
   | matches_self(Text)
   | minimums_too_large
+  | week_out_of_step(ending: time.Date, previous: time.Date)
 
 pub Problem is Shown {
   fn text(self) -> Text {
@@ -15,6 +17,8 @@ pub Problem is Shown {
       :unknown_peer(holder, peer) => "{holder} matches {peer}, who isn't a participant"
       :matches_self(name) => "{name} is promised their own terms"
       :minimums_too_large => "once they're matched, the minimums come to over $1,000,000,000 a week"
+      :week_out_of_step(ending, previous) =>
+        "the week ending {ending} isn't 7 days after the one ending {previous}"
     }
   }
 }

@@ -6,6 +6,13 @@ import ./units { Amount, Percent, Points, Usd }
 pub type Name = Text where not unicode.trim(it).is_empty(), "can't be blank"
 pub type CycleWeeks = Int where it >= 1
 
+pub data Show {
+  title: Name,
+  terms: Terms,
+  weeks: List<Week> = [],   // Every week so far, in order.
+  is_closed: Bool = false,  // A closed show settles its last cycle, even if it's a short one.
+}
+
 pub data Participant {
   name: Name,
   points: Points,

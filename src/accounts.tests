@@ -1,0 +1,41 @@
+import ./samples { sunday, weeks_with }
+import ./show { Participant, Terms }
+import ./units { Usd }
+
+fn show_with(profits: [Usd]) -> Show {
+  ann = Participant { name: "Ann", points: 6, weekly_minimum: 1000 }
+  Show {
+    title: "Tides",
+    terms: Terms { pool_percent: 40, cycle_weeks: 2, participants: [ann] },
+    weeks: weeks_with(profits),
+  }
+}
+
+fn earnings(show: Show) -> List<Usd> {
+  Accounts.of(show).cycles.map(cycle => cycle.lines[0].earned)
+}
+
+test "a loss isn't carried into the next cycle's pool" {
+  expect earnings(show_with([-50_000, 0, 10_000, 10_000])) == [2000, 8000]
+}
+
+test "a short last cycle is settled only when the show closes" {
+  show = show_with([0, 0, 10_000])
+  expect earnings(show) == [2000, 1000]
+  expect earnings(Show { ..show, is_closed: true }) == [2000, 4000]
+}
+
+test "a show with no weeks has no cycles" { expect earnings(show_with([])) == [] }
+
+test "a cycle may be longer than the run" {
+  var show = show_with([10_000])
+  show.terms.cycle_weeks = Int.max_value()
+  expect earnings(show) == [1000]
+}
+
+test "a week that's out of order, repeated or missing is refused" {
+  var show = show_with([0, 0, 0])
+  wrong = sunday(each(0, 1, 3))
+  show.weeks[2].ending = wrong
+  expect Accounts.of(show) fails :week_out_of_step(wrong, sunday(1))
+}
