@@ -1,4 +1,4 @@
-// Works out a cycle's pool, and divides it by points.
+// Works out a cycle's pool, and divides money among the participants.
 import ./show { Participant }
 import ./units { Percent, Usd }
 
@@ -26,6 +26,16 @@ pub spec fn are_shares(shares: [Usd], pool: Usd, participants: [Participant]) ->
   shares.size == participants.size and every i, participant in participants {
     is_part(shares[i], pool, participant.points.units, total)
   }
+}
+
+// Spreads as much of `amount` as will fit over `limits`, in proportion to them and to the cent.
+pub fn spread(amount: Usd, limits: [Usd]) -> List<Usd> {
+  require amount >= 0, every limit in limits { limit >= 0 }
+  claim result.size == limits.size and every i, part in result { 0 <= part <= limits[i] }
+  claim result.sum() == min(amount, limits.sum())
+
+  if amount >= limits.sum() { return limits }
+  amount.split_by_weights(limits.map(limit => limit.units)) else panic("some limit is above zero")
 }
 
 // `part` is `whole * numerator / denominator`, rounded down to the cent.

@@ -1,6 +1,6 @@
 // Helpers that the tests of several modules share.
 import time
-import ./show { Week }
+import ./show { Consent, Week }
 import ./units { Amount, Usd }
 
 // Week 0 ends on Sunday, January 3, 2027.
@@ -15,4 +15,14 @@ pub fn weeks_with(profits: [Usd]) -> List<Week> {
     receipts: Amount(500_000 + profits[i]),
     running_costs: 500_000,
   })
+}
+
+pub fn consent(first_week: Int, last_week: Int, weekly_limit: Amount) -> Consent {
+  Consent {
+    from: sunday(first_week),
+    through: sunday(last_week),
+    weekly_limit,
+    signed: sunday(first_week),
+    record: "letter",
+  }
 }

@@ -18,6 +18,33 @@ pub data Participant {
   points: Points,
   weekly_minimum: Amount = 0,  // This is for the person, and not for each point.
   matches: List<Text> = [],    // The names of those whose rate per point they're promised.
+  consents: List<Consent> = [],
+}
+
+// A participant's agreement to defer up to `weekly_limit` in each week that ends on a day from
+// `from` through `through`.
+pub data Consent {
+  from: time.Date,
+  through: time.Date,
+  weekly_limit: Amount,
+  signed: time.Date,
+  record: Name,  // Where the consent is written down.
+}
+  where from <= through, "a consent can't end before it starts",
+    // Otherwise it would turn a minimum that's already been paid into a deferred one.
+    signed <= from, "a consent can't start before it's signed"
+
+// Consents that overlap don't add up. The one with the highest limit applies.
+pub fn Participant.consent_for(self, ending: time.Date) -> Consent? {
+  claim (result is none)
+    == @consents.all(consent => not (consent.from <= ending <= consent.through))
+  claim if result is some(chosen) {
+    @consents.has(chosen) and chosen.from <= ending <= chosen.through
+  }
+
+  @consents
+    .filter(consent => consent.from <= ending <= consent.through)
+    .max_by(consent => consent.weekly_limit)
 }
 
 pub data Terms {

@@ -1,0 +1,75 @@
+// Pays one week's minimums, and defers what a poor week can't cover, as far as consents allow.
+// It looks at no other week, so nothing that's entered later changes a week's payments.
+import ./agreement { Agreement, keeps_promises }
+import ./pool { spread }
+import ./show { Consent, Participant, Week }
+import ./units { Usd }
+
+// `consent` is the one that allows the deferral, if there is a deferral.
+pub data Payment { paid: Usd, deferred: Usd, consent: Consent? }
+
+// The payments are in the order of the participants.
+pub data Payroll { week: Week, payments: List<Payment> }
+
+// Every minimum is paid or recorded as deferred, and the cash that's paid keeps every promise.
+pub spec fn Payroll.pays_minimums(self, agreement: Agreement) -> Bool {
+  keeps_promises(agreement.terms.participants, @payments.map(payment => payment.paid))
+    and every i, payment in @payments {
+      payment.paid >= 0
+        and payment.deferred >= 0
+        and payment.paid + payment.deferred == agreement.minimums[i]
+    }
+}
+
+// Each deferral cites a consent that this participant gave, for this week and for that much.
+pub spec fn Payroll.has_consent(self, participants: [Participant]) -> Bool {
+  @payments.size == participants.size and every i, payment in @payments {
+    payment.deferred == 0
+      or (payment.consent is some(consent)
+        and participants[i].consents.has(consent)
+        and consent.signed <= consent.from <= @week.ending <= consent.through
+        and payment.deferred <= consent.weekly_limit)
+  }
+}
+
+// No more is deferred than the week's profit falls short of the minimums.
+pub spec fn Payroll.defers_only_shortfall(self, agreement: Agreement) -> Bool {
+  @payments.sum(payment => payment.deferred)
+    <= max(agreement.minimums.sum() - (@week.receipts - @week.running_costs), 0)
+}
+
+pub fn pay_week(agreement: Agreement, week: Week) -> Payroll {
+  claim result.week == week
+  claim result.pays_minimums(agreement)
+  claim result.has_consent(agreement.terms.participants)
+  claim result.defers_only_shortfall(agreement)
+
+  minimums = agreement.minimums
+  consents = agreement.terms.participants.map(participant => participant.consent_for(week.ending))
+  limits: List<Usd> = consents.map(consent => consent?.weekly_limit else 0)
+
+  // A promise may hold someone above what they consented to, so the shortfall is spread over what
+  // can really be deferred. Spreading rounds, so the promises are then applied once more.
+  deferrable = deferrals_within(agreement, limits)
+  shortfall = max(minimums.sum() - week.profit(), 0)
+  deferrals = deferrals_within(agreement, spread(shortfall, deferrable))
+
+  payments = List.filled_by(minimums.size, i => Payment {
+    paid: minimums[i] - deferrals[i],
+    deferred: deferrals[i],
+    consent: if deferrals[i] > 0 { consents[i] } else { none },
+  })
+
+  Payroll { week, payments }
+}
+
+// The most that each participant can defer, up to their limit, while the cash keeps every promise.
+fn deferrals_within(agreement: Agreement, limits: [Usd]) -> List<Usd> {
+  require limits.size == agreement.minimums.size, every limit in limits { limit >= 0 }
+  claim result.size == limits.size
+  claim every i, deferral in result { 0 <= deferral <= min(limits[i], agreement.minimums[i]) }
+
+  minimums = agreement.minimums
+  cash = agreement.raise(List.filled_by(minimums.size, i => max(minimums[i] - limits[i], 0)))
+  List.filled_by(minimums.size, i => minimums[i] - cash[i])
+}
