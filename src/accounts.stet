@@ -1,6 +1,6 @@
 // The library's entry point, which turns all that's been entered about a show into its accounts.
 import time
-import ./agreement { Agreement, keeps_promises }
+import ./agreement { Agreement }
 import ./cycle { Cycle, account_for }
 import ./problem { Problem }
 import ./show { Show, Week }
@@ -10,16 +10,16 @@ pub type Accounts {
   pub readonly agreement: Agreement,
   pub readonly cycles: List<Cycle>,
 }
-  claim every cycle in @cycles { cycle.reconciles() and cycle.follows(@agreement) }
-  claim every cycle in @cycles {
-    keeps_promises(@agreement.terms.participants, cycle.lines.map(line => line.earned))
-  }
+  claim every cycle in @cycles { cycle.reconciles() }
+  claim every cycle in @cycles { cycle.shares_pool(@agreement) }
+  claim every cycle in @cycles { cycle.pays_what_is_earned(@agreement) }
+  claim every cycle in @cycles { cycle.is_matched(@agreement) }
 
 pub fn Accounts.of(show: Show) -> Accounts fails Problem {
   claim if succeeds { result.agreement.terms == show.terms }
 
   // Every week is in exactly one cycle, and only the last cycle can be short or open.
-  claim if succeeds { result.cycles.flat_map(cycle => cycle.weeks) == show.weeks }
+  claim if succeeds { result.cycles.flat_map(cycle => cycle.weeks()) == show.weeks }
   claim if succeeds {
     every i, cycle in result.cycles { is_in_step(cycle, show, i == result.cycles.size - 1) }
   }
@@ -29,7 +29,7 @@ pub fn Accounts.of(show: Show) -> Accounts fails Problem {
 
   var cycles = List<Cycle>(), start: Size = 0
   while start < show.weeks.size {
-    invariant cycles.flat_map(cycle => cycle.weeks) == show.weeks[..start]
+    invariant cycles.flat_map(cycle => cycle.weeks()) == show.weeks[..start]
     invariant every i, cycle in cycles {
       is_in_step(cycle, show, i == cycles.size - 1 and start == show.weeks.size)
     }
@@ -44,8 +44,10 @@ pub fn Accounts.of(show: Show) -> Accounts fails Problem {
 }
 
 spec fn is_in_step(cycle: Cycle, show: Show, is_last: Bool) -> Bool {
-  if cycle.weeks.size == show.terms.cycle_weeks { return cycle.is_settled }
-  is_last and 0 < cycle.weeks.size < show.terms.cycle_weeks and cycle.is_settled == show.is_closed
+  if cycle.payrolls.size == show.terms.cycle_weeks { return cycle.is_settled }
+  is_last
+    and 0 < cycle.payrolls.size < show.terms.cycle_weeks
+    and cycle.is_settled == show.is_closed
 }
 
 // A week that's missing, repeated or out of order would be averaged with the wrong weeks.

@@ -40,6 +40,12 @@ pub proof fn better_keeps_promises(participants: [Participant], a: [Usd], b: [Us
   claim keeps_promises(participants, better)
 }
 
+pub proof fn sum_keeps_promises(participants: [Participant], a: [Usd], b: [Usd], sums: [Usd]) {
+  require keeps_promises(participants, a), keeps_promises(participants, b)
+  require sums.size == participants.size, every i, amount in sums { amount == a[i] + b[i] }
+  claim keeps_promises(participants, sums)
+}
+
 pub proof fn multiple_keeps_promises(
   participants: [Participant],
   once: [Usd],

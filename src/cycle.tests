@@ -1,10 +1,15 @@
-import ./samples { weeks_with }
-import ./show { Participant, Terms }
+import ./samples { consent, weeks_with }
+import ./show { Consent, Participant, Terms }
 
 // Ann's minimum is $250 a point, and Bo's is $100.
-fn cycle_with(profits: [Usd], is_settled: Bool = true, bo_matches: List<Text> = []) -> Cycle {
+fn cycle_with(
+  profits: [Usd],
+  is_settled: Bool = true,
+  bo_matches: List<Text> = [],
+  ann_consents: List<Consent> = [],
+) -> Cycle {
   participants: List<Participant> = [
-    Participant { name: "Ann", points: 6, weekly_minimum: 1500 },
+    Participant { name: "Ann", points: 6, weekly_minimum: 1500, consents: ann_consents },
     Participant { name: "Bo", points: 4, weekly_minimum: 400, matches: bo_matches },
   ]
   agreement = Agreement.new(Terms { pool_percent: 40, cycle_weeks: 2, participants })
@@ -43,4 +48,19 @@ test "an open cycle pays only the minimums" {
   cycle = cycle_with([80_000], is_settled: false)
   expect cycle.pool == 0
   expect cycle.lines.map(line => line.paid()) == [1500, 400]
+}
+
+test "a deferral is a cost to the investors in the cycle that makes it" {
+  cycle = cycle_with([1000, -6000], ann_consents: [consent(0, 1, 1200)])
+  expect cycle.payrolls.map(payroll => payroll.payments[0].deferred) == [900, 1200]
+  expect cycle.lines.map(line => (line.paid(), line.deferred)) == [(900, 2100), (800, 0)]
+  expect cycle.investors_result == -8800
+}
+
+test "a share of the pool makes good what a poor week deferred" {
+  in_full = cycle_with([0, 20_000], ann_consents: [consent(0, 1, 1500)]).lines[0]
+  expect (in_full.paid_weekly, in_full.top_up, in_full.deferred) == (1500, 3300, 0)
+
+  in_part = cycle_with([0, 10_000], ann_consents: [consent(0, 1, 1500)]).lines[0]
+  expect (in_part.paid_weekly, in_part.top_up, in_part.deferred) == (1500, 900, 600)
 }

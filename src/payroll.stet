@@ -11,8 +11,14 @@ pub data Payment { paid: Usd, deferred: Usd, consent: Consent? }
 // The payments are in the order of the participants.
 pub data Payroll { week: Week, payments: List<Payment> }
 
+pub spec fn Payroll.follows(self, agreement: Agreement) -> Bool {
+  @pays_minimums(agreement)
+    and @has_consent(agreement.terms.participants)
+    and @defers_only_shortfall(agreement)
+}
+
 // Every minimum is paid or recorded as deferred, and the cash that's paid keeps every promise.
-pub spec fn Payroll.pays_minimums(self, agreement: Agreement) -> Bool {
+spec fn Payroll.pays_minimums(self, agreement: Agreement) -> Bool {
   keeps_promises(agreement.terms.participants, @payments.map(payment => payment.paid))
     and every i, payment in @payments {
       payment.paid >= 0
@@ -22,7 +28,7 @@ pub spec fn Payroll.pays_minimums(self, agreement: Agreement) -> Bool {
 }
 
 // Each deferral cites a consent that this participant gave, for this week and for that much.
-pub spec fn Payroll.has_consent(self, participants: [Participant]) -> Bool {
+spec fn Payroll.has_consent(self, participants: [Participant]) -> Bool {
   @payments.size == participants.size and every i, payment in @payments {
     payment.deferred == 0
       or (payment.consent is some(consent)
@@ -33,16 +39,13 @@ pub spec fn Payroll.has_consent(self, participants: [Participant]) -> Bool {
 }
 
 // No more is deferred than the week's profit falls short of the minimums.
-pub spec fn Payroll.defers_only_shortfall(self, agreement: Agreement) -> Bool {
+spec fn Payroll.defers_only_shortfall(self, agreement: Agreement) -> Bool {
   @payments.sum(payment => payment.deferred)
     <= max(agreement.minimums.sum() - (@week.receipts - @week.running_costs), 0)
 }
 
 pub fn pay_week(agreement: Agreement, week: Week) -> Payroll {
-  claim result.week == week
-  claim result.pays_minimums(agreement)
-  claim result.has_consent(agreement.terms.participants)
-  claim result.defers_only_shortfall(agreement)
+  claim result.week == week and result.follows(agreement)
 
   minimums = agreement.minimums
   consents = agreement.terms.participants.map(participant => participant.consent_for(week.ending))
