@@ -1,6 +1,7 @@
 // The library's entry point, which turns all that's been entered about a show into its accounts.
 import time
 import ./agreement { Agreement }
+import ./balances { Balance, are_matched }
 import ./cycle { Cycle, account_for }
 import ./problem { Problem }
 import ./show { Show, Week }
@@ -14,6 +15,8 @@ pub type Accounts {
   claim every cycle in @cycles { cycle.shares_pool(@agreement) }
   claim every cycle in @cycles { cycle.pays_what_is_earned(@agreement) }
   claim every cycle in @cycles { cycle.is_matched(@agreement) }
+  claim every cycle in @cycles { cycle.carries_deferrals() and cycle.repays_first() }
+  claim are_chained(@cycles)
 
 pub fn Accounts.of(show: Show) -> Accounts fails Problem {
   claim if succeeds { result.agreement.terms == show.terms }
@@ -28,19 +31,35 @@ pub fn Accounts.of(show: Show) -> Accounts fails Problem {
   check_weeks(show.weeks)
 
   var cycles = List<Cycle>(), start: Size = 0
+  var balances = List.filled(agreement.minimums.size, Balance {})
   while start < show.weeks.size {
-    invariant cycles.flat_map(cycle => cycle.weeks()) == show.weeks[..start]
-    invariant every i, cycle in cycles {
-      is_in_step(cycle, show, i == cycles.size - 1 and start == show.weeks.size)
+    invariant are_matched(balances, agreement)
+      and are_chained(cycles)
+      and comes_after(cycles, balances)
+    invariant cycles.flat_map(done => done.weeks()) == show.weeks[..start]
+    invariant every i, done in cycles {
+      is_in_step(done, show, i == cycles.size - 1 and start == show.weeks.size)
     }
 
     weeks = show.weeks[start..].first_items(show.terms.cycle_weeks)
     is_settled = weeks.size == show.terms.cycle_weeks or show.is_closed
-    cycles.push(account_for(agreement, weeks, is_settled))
+    cycle = account_for(agreement, balances, weeks, is_settled)
+    balances = cycle.closing
+    cycles.push(cycle)
     start += weeks.size
   }
 
   Accounts { title: show.title, agreement, cycles }
+}
+
+// The first cycle opens with nothing, and each other one with the balances that the last one left.
+spec fn are_chained(cycles: [Cycle]) -> Bool {
+  every i, cycle in cycles { comes_after(cycles[..i], cycle.opening) }
+}
+
+spec fn comes_after(cycles: [Cycle], balances: [Balance]) -> Bool {
+  if cycles.last() is some(last) { return balances == last.closing }
+  every balance in balances { balance.earned == 0 and balance.received == 0 }
 }
 
 spec fn is_in_step(cycle: Cycle, show: Show, is_last: Bool) -> Bool {

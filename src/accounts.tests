@@ -1,4 +1,4 @@
-import ./samples { sunday, weeks_with }
+import ./samples { consent, sunday, weeks_with }
 import ./show { Participant, Terms }
 import ./units { Usd }
 
@@ -38,4 +38,14 @@ test "a week that's out of order, repeated or missing is refused" {
   wrong = sunday(each(0, 1, 3))
   show.weeks[2].ending = wrong
   expect Accounts.of(show) fails :week_out_of_step(wrong, sunday(1))
+}
+
+test "a deferral is carried until later profits repay it, ahead of the investors" {
+  var show = show_with([0, 0, 1000, 1500, 10_000, 10_000])
+  show.terms.participants[0].consents = [consent(0, 1, 1000)]
+  cycles = Accounts.of(show).cycles
+  expect cycles.map(cycle => cycle.closing[0].owed()) == [2000, 1500, 0]
+  expect cycles.map(cycle => cycle.repaid[0]) == [0, 500, 1500]
+  expect cycles.map(cycle => cycle.investors_result) == [-2000, 500, 12_000]
+  expect cycles.map(cycle => cycle.investors_cash) == [0, 0, 10_500]
 }

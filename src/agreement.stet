@@ -33,6 +33,12 @@ pub spec fn is_least_match(participants: [Participant], amounts: [Usd], floors: 
   }
 }
 
+pub proof fn is_no_more(participants: [Participant], least: [Usd], floors: [Usd], other: [Usd]) {
+  require is_least_match(participants, least, floors)
+  require covers(other, floors), keeps_promises(participants, other)
+  claim covers(other, least)
+}
+
 // Paying everyone the better of two sets of amounts keeps the promises, if both sets do.
 pub proof fn better_keeps_promises(participants: [Participant], a: [Usd], b: [Usd], better: [Usd]) {
   require keeps_promises(participants, a), keeps_promises(participants, b)

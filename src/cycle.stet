@@ -1,34 +1,25 @@
 // Accounts for one cycle, whose good and bad weeks are taken together.
-import ./agreement {
-  Agreement, better_keeps_promises, is_least_match, keeps_promises, multiple_keeps_promises,
-  sum_keeps_promises,
-}
+import ./agreement { Agreement, sum_keeps_promises }
+import ./balances { Balance, are_matched, repay }
+import ./lines { Line, keep_promises, lines_for, pay_what_is_earned, share_pool }
 import ./payroll { Payroll, pay_week }
-import ./pool { are_shares, is_part, pool_of, shares_of }
+import ./pool { is_part, pool_of }
 import ./show { Week }
 import ./units { Usd }
-
-// One participant's part of a cycle.
-pub data Line {
-  share: Usd,          // Their part of the pool, by points alone.
-  matched_share: Usd,  // That share, raised where a promise requires it.
-  minimums: Usd,       // Their matched weekly minimum, for all the weeks.
-  earned: Usd,         // The greater of the matched share and the minimums.
-  paid_weekly: Usd,
-  top_up: Usd,    // This brings the weekly payments up to the matched share.
-  deferred: Usd,  // What the weeks deferred and the top-up didn't make good.
-}
-
-// The cash that they get for this cycle's own weeks.
-pub fn Line.paid(self) -> Usd { @paid_weekly + @top_up }
 
 pub data Cycle {
   payrolls: List<Payroll>,  // There's one for each week.
   is_settled: Bool,  // Until it is, there's no pool, since a later week could wipe out the profit.
   profit: Usd,  // A loss is negative, here and in the investors' figures.
   pool: Usd,
-  lines: List<Line>,  // These are in the order of the participants.
-  investors_result: Usd,
+  investors_result: Usd,  // The profit, less all that was earned, whether it's paid or deferred.
+  investors_cash: Usd,    // The profit, less all the cash that was paid, including repayments.
+
+  // These are in the order of the participants.
+  lines: List<Line>,
+  opening: List<Balance>,
+  repaid: List<Usd>,
+  closing: List<Balance>,
 }
 
 pub spec fn Cycle.weeks(self) -> [Week] { @payrolls.map(payroll => payroll.week) }
@@ -37,123 +28,119 @@ pub spec fn Cycle.reconciles(self) -> Bool {
   @profit == @weeks().sum(week => week.receipts - week.running_costs)
     and @lines.sum(line => line.paid_weekly + line.top_up + line.deferred) + @investors_result
       == @profit
+    and @lines.sum(line => line.paid_weekly + line.top_up) + @repaid.sum() + @investors_cash
+      == @profit
 }
 
-// Each participant earns the greater of their share of the pool and their minimums.
 pub spec fn Cycle.shares_pool(self, agreement: Agreement) -> Bool {
-  participants = agreement.terms.participants
   percent = if @is_settled { agreement.terms.pool_percent.units } else { 0 }
-  shares = @lines.map(line => line.share)
   is_part(@pool, max(@profit, 0), percent, 1_000_000)
-    and are_shares(shares, @pool, participants)
-    and is_least_match(participants, @lines.map(line => line.matched_share), shares)
-    and every i, line in @lines {
-      line.minimums.units == agreement.minimums[i].units * @payrolls.size
-        and line.earned == max(line.matched_share, line.minimums)
-    }
+    and share_pool(@lines, agreement, @pool, @payrolls.size)
 }
 
-// All that's earned is paid, apart from what the weeks deferred with consent, and a share of the
-// pool is never deferred.
 pub spec fn Cycle.pays_what_is_earned(self, agreement: Agreement) -> Bool {
   (every payroll in @payrolls { payroll.follows(agreement) })
-    and @lines.size == agreement.minimums.size
+    and pay_what_is_earned(@lines, agreement, @payrolls)
+}
+
+pub spec fn Cycle.is_matched(self, agreement: Agreement) -> Bool {
+  keep_promises(@lines, agreement) and are_matched(@closing, agreement)
+}
+
+// A deferral stays owed until it's repaid, and is repaid only once.
+pub spec fn Cycle.carries_deferrals(self) -> Bool {
+  @opening.size == @lines.size
+    and @repaid.size == @lines.size
+    and @closing.size == @lines.size
     and every i, line in @lines {
-      line.paid_weekly + line.top_up + line.deferred == line.earned
-        and line.paid_weekly == @payrolls.sum(payroll => payroll.payments[i].paid)
-        and line.top_up == max(line.matched_share - line.paid_weekly, 0)
-        and 0 <= line.deferred <= @payrolls.sum(payroll => payroll.payments[i].deferred)
+      @repaid[i] >= 0
+        and @closing[i].received <= @closing[i].earned
+        and @closing[i].earned == @opening[i].earned + line.earned
+        and @closing[i].received
+          == @opening[i].received + line.paid_weekly + line.top_up + @repaid[i]
     }
 }
 
-// The promises hold both for what's earned and for the cash that's paid.
-pub spec fn Cycle.is_matched(self, agreement: Agreement) -> Bool {
-  participants = agreement.terms.participants
-  keeps_promises(participants, @lines.map(line => line.earned))
-    and keeps_promises(participants, @lines.map(line => line.paid_weekly + line.top_up))
+// Deferrals are repaid before the investors get cash, but only by a settled cycle that has some
+// profit left after its own payments.
+pub spec fn Cycle.repays_first(self) -> Bool {
+  if @is_settled and @profit > @lines.sum(line => line.paid_weekly + line.top_up) {
+    @investors_cash <= 0 or every balance in @closing { balance.received == balance.earned }
+  } else {
+    every repaid in @repaid { repaid == 0 }
+  }
 }
 
-pub fn account_for(agreement: Agreement, weeks: [Week], is_settled: Bool) -> Cycle {
-  claim result.weeks() == weeks and result.is_settled == is_settled
+pub fn account_for(
+  agreement: Agreement,
+  opening: [Balance],
+  weeks: [Week],
+  is_settled: Bool,
+) -> Cycle {
+  proved require are_matched(opening, agreement)
+  claim result.opening == opening and result.weeks() == weeks and result.is_settled == is_settled
   claim result.reconciles()
   claim result.shares_pool(agreement)
   claim result.pays_what_is_earned(agreement)
   claim result.is_matched(agreement)
+  claim result.carries_deferrals()
+  claim result.repays_first()
 
   payrolls = weeks.map(week => pay_week(agreement, week))
-  paid_weekly = total_paid(agreement, payrolls)
-
   profit = weeks.sum(week => week.profit())
   pool = if is_settled { pool_of(profit, agreement.terms.pool_percent) } else { 0 }
-  shares = shares_of(pool, agreement.terms.participants)
-  matched_shares = agreement.raise(shares)
+  lines = lines_for(agreement, payrolls, pool)
 
-  lines = List.filled_by(shares.size, i => {
-    minimums = agreement.minimums[i] * weeks.size
-    earned = max(matched_shares[i], minimums)
-    paid = max(matched_shares[i], paid_weekly[i])
-    Line {
-      share: shares[i],
-      matched_share: matched_shares[i],
-      minimums,
-      earned,
-      paid_weekly: paid_weekly[i],
-      top_up: paid - paid_weekly[i],
-      deferred: earned - paid,
-    }
+  surplus = profit - lines.sum(line => line.paid())
+  before = balances_after(agreement, opening, lines)
+  closing = repay(agreement, before, if is_settled { max(surplus, 0) } else { 0 })
+  repaid = List.filled_by(before.size, i => closing[i].received - before[i].received)
+
+  investors_result = profit - lines.sum(line => line.earned)
+  investors_cash = surplus - repaid.sum()
+  Cycle {
+    payrolls,
+    is_settled,
+    profit,
+    pool,
+    investors_result,
+    investors_cash,
+    lines,
+    opening,
+    repaid,
+    closing,
+  }
+}
+
+// The balances once a cycle's own weeks are paid, and before anything is repaid.
+fn balances_after(agreement: Agreement, opening: [Balance], lines: [Line]) -> List<Balance> {
+  proved require are_matched(opening, agreement) and keep_promises(lines, agreement)
+  proved require every line in lines { 0 <= line.paid_weekly + line.top_up <= line.earned }
+
+  claim are_matched(result, agreement)
+  claim every i, balance in result {
+    balance.received == opening[i].received + lines[i].paid_weekly + lines[i].top_up
+      and balance.earned == opening[i].earned + lines[i].earned
+  }
+
+  balances = List.filled_by(lines.size, i => Balance {
+    received: opening[i].received + lines[i].paid(),
+    earned: opening[i].earned + lines[i].earned,
   })
 
   spec participants = agreement.terms.participants
-  spec all_minimums = lines.map(line => line.minimums)
-  proof multiple_keeps_promises(participants, agreement.minimums, weeks.size, all_minimums)
-  proof better_keeps_promises(
+  proof sum_keeps_promises(
     participants,
-    matched_shares,
-    all_minimums,
-    lines.map(line => line.earned),
-  )
-  proof better_keeps_promises(
-    participants,
-    matched_shares,
-    paid_weekly,
+    opening.map(balance => balance.received),
     lines.map(line => line.paid_weekly + line.top_up),
+    balances.map(balance => balance.received),
+  )
+  proof sum_keeps_promises(
+    participants,
+    opening.map(balance => balance.earned),
+    lines.map(line => line.earned),
+    balances.map(balance => balance.earned),
   )
 
-  investors_result = profit - lines.sum(line => line.earned)
-  Cycle { payrolls, is_settled, profit, pool, lines, investors_result }
-}
-
-// What these weeks paid each participant.
-fn total_paid(agreement: Agreement, payrolls: [Payroll]) -> List<Usd> {
-  proved require every payroll in payrolls { payroll.follows(agreement) }
-  claim keeps_promises(agreement.terms.participants, result)
-  claim are_totals(result, agreement, payrolls)
-
-  var totals = List.filled(agreement.minimums.size, Usd(0))
-  for at, payroll in payrolls {
-    invariant keeps_promises(agreement.terms.participants, totals)
-    invariant are_totals(totals, agreement, payrolls[..at])
-
-    next = List.filled_by(totals.size, i => totals[i] + payroll.payments[i].paid)
-    proof sum_keeps_promises(
-      agreement.terms.participants,
-      totals,
-      payroll.payments.map(payment => payment.paid),
-      next,
-    )
-    totals = next
-  }
-
-  totals
-}
-
-spec fn are_totals(totals: [Usd], agreement: Agreement, payrolls: [Payroll]) -> Bool {
-  totals.size == agreement.minimums.size
-    and (every payroll in payrolls { payroll.payments.size == totals.size })
-    and every i, total in totals {
-      total == payrolls.sum(payroll => payroll.payments[i].paid)
-        and 0 <= total.units <= agreement.minimums[i].units * payrolls.size
-        and (total + payrolls.sum(payroll => payroll.payments[i].deferred)).units
-          == agreement.minimums[i].units * payrolls.size
-    }
+  balances
 }

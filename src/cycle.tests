@@ -13,7 +13,7 @@ fn cycle_with(
     Participant { name: "Bo", points: 4, weekly_minimum: 400, matches: bo_matches },
   ]
   agreement = Agreement.new(Terms { pool_percent: 40, cycle_weeks: 2, participants })
-  account_for(agreement, weeks_with(profits), is_settled)
+  account_for(agreement, [Balance {}, Balance {}], weeks_with(profits), is_settled)
 }
 
 test "minimums count toward a share of the pool" {
@@ -63,4 +63,15 @@ test "a share of the pool makes good what a poor week deferred" {
 
   in_part = cycle_with([0, 10_000], ann_consents: [consent(0, 1, 1500)]).lines[0]
   expect (in_part.paid_weekly, in_part.top_up, in_part.deferred) == (1500, 900, 600)
+}
+
+test "a cycle that can afford it repays its own deferrals" {
+  cycle = cycle_with([0, 5000], ann_consents: [consent(0, 1, 1500)])
+  expect (cycle.lines[0].deferred, cycle.repaid[0], cycle.closing[0].owed()) == (1500, 1500, 0)
+  expect (cycle.investors_result, cycle.investors_cash) == (1200, 1200)
+}
+
+test "an open cycle repays nothing" {
+  cycle = cycle_with([0, 5000], is_settled: false, ann_consents: [consent(0, 1, 1500)])
+  expect cycle.closing[0] == Balance { earned: 3000, received: 1500 }
 }

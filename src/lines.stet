@@ -1,0 +1,134 @@
+// Works out what each participant earns in a cycle, and how much of that is paid.
+import ./agreement {
+  Agreement, better_keeps_promises, is_least_match, keeps_promises, multiple_keeps_promises,
+  sum_keeps_promises,
+}
+import ./payroll { Payroll }
+import ./pool { are_shares, shares_of }
+import ./units { Usd }
+
+// One participant's part of a cycle.
+pub data Line {
+  share: Usd,          // Their part of the pool, by points alone.
+  matched_share: Usd,  // That share, raised where a promise requires it.
+  minimums: Usd,       // Their matched weekly minimum, for all the weeks.
+  earned: Usd,         // The greater of the matched share and the minimums.
+  paid_weekly: Usd,
+  top_up: Usd,    // This brings the weekly payments up to the matched share.
+  deferred: Usd,  // What the weeks deferred and the top-up didn't make good.
+}
+
+// The cash that they get for this cycle's own weeks.
+pub fn Line.paid(self) -> Usd { @paid_weekly + @top_up }
+
+// Each participant earns the greater of their share of the pool and their minimums.
+pub spec fn share_pool(lines: [Line], agreement: Agreement, pool: Usd, week_count: Int) -> Bool {
+  participants = agreement.terms.participants
+  shares = lines.map(line => line.share)
+  are_shares(shares, pool, participants)
+    and is_least_match(participants, lines.map(line => line.matched_share), shares)
+    and every i, line in lines {
+      line.minimums.units == agreement.minimums[i].units * week_count
+        and line.earned == max(line.matched_share, line.minimums)
+    }
+}
+
+// All that's earned is paid, apart from what the weeks deferred, and a share of the pool is never
+// deferred.
+pub spec fn pay_what_is_earned(lines: [Line], agreement: Agreement, payrolls: [Payroll]) -> Bool {
+  lines.size == agreement.minimums.size
+    and (every payroll in payrolls { payroll.payments.size == lines.size })
+    and every i, line in lines {
+      line.paid_weekly + line.top_up + line.deferred == line.earned
+        and line.paid_weekly == payrolls.sum(payroll => payroll.payments[i].paid)
+        and line.top_up == max(line.matched_share - line.paid_weekly, 0)
+        and 0 <= line.deferred <= payrolls.sum(payroll => payroll.payments[i].deferred)
+    }
+}
+
+// The promises hold both for what's earned and for the cash that's paid.
+pub spec fn keep_promises(lines: [Line], agreement: Agreement) -> Bool {
+  participants = agreement.terms.participants
+  keeps_promises(participants, lines.map(line => line.earned))
+    and keeps_promises(participants, lines.map(line => line.paid_weekly + line.top_up))
+}
+
+pub fn lines_for(agreement: Agreement, payrolls: [Payroll], pool: Usd) -> List<Line> {
+  require pool >= 0
+  proved require every payroll in payrolls { payroll.follows(agreement) }
+  claim share_pool(result, agreement, pool, payrolls.size)
+  claim pay_what_is_earned(result, agreement, payrolls)
+  claim keep_promises(result, agreement)
+
+  paid_weekly = total_paid(agreement, payrolls)
+  shares = shares_of(pool, agreement.terms.participants)
+  matched_shares = agreement.raise(shares)
+
+  lines = List.filled_by(shares.size, i => {
+    minimums = agreement.minimums[i] * payrolls.size
+    earned = max(matched_shares[i], minimums)
+    paid = max(matched_shares[i], paid_weekly[i])
+    Line {
+      share: shares[i],
+      matched_share: matched_shares[i],
+      minimums,
+      earned,
+      paid_weekly: paid_weekly[i],
+      top_up: paid - paid_weekly[i],
+      deferred: earned - paid,
+    }
+  })
+
+  spec participants = agreement.terms.participants
+  spec all_minimums = lines.map(line => line.minimums)
+  proof multiple_keeps_promises(participants, agreement.minimums, payrolls.size, all_minimums)
+  proof better_keeps_promises(
+    participants,
+    matched_shares,
+    all_minimums,
+    lines.map(line => line.earned),
+  )
+  proof better_keeps_promises(
+    participants,
+    matched_shares,
+    paid_weekly,
+    lines.map(line => line.paid_weekly + line.top_up),
+  )
+
+  lines
+}
+
+// What these weeks paid each participant.
+fn total_paid(agreement: Agreement, payrolls: [Payroll]) -> List<Usd> {
+  proved require every payroll in payrolls { payroll.follows(agreement) }
+  claim keeps_promises(agreement.terms.participants, result)
+  claim are_totals(result, agreement, payrolls)
+
+  var totals = List.filled(agreement.minimums.size, Usd(0))
+  for at, payroll in payrolls {
+    invariant keeps_promises(agreement.terms.participants, totals)
+    invariant are_totals(totals, agreement, payrolls[..at])
+
+    next = List.filled_by(totals.size, i => totals[i] + payroll.payments[i].paid)
+    proof sum_keeps_promises(
+      agreement.terms.participants,
+      totals,
+      payroll.payments.map(payment => payment.paid),
+      next,
+    )
+    totals = next
+  }
+
+  totals
+}
+
+spec fn are_totals(totals: [Usd], agreement: Agreement, payrolls: [Payroll]) -> Bool {
+  totals.size == agreement.minimums.size
+    and (every payroll in payrolls { payroll.payments.size == totals.size })
+    and every i, total in totals {
+      total == payrolls.sum(payroll => payroll.payments[i].paid)
+        and 0 <= total.units <= agreement.minimums[i].units * payrolls.size
+        and (total + payrolls.sum(payroll => payroll.payments[i].deferred)).units
+          == agreement.minimums[i].units * payrolls.size
+    }
+}
