@@ -1,6 +1,6 @@
 // Helpers that the tests of several modules share.
 import time
-import ./show { Consent, Week }
+import ./show { Consent, Participant, Show, Terms, Week }
 import ./units { Amount, Usd }
 
 // Week 0 ends on Sunday, January 3, 2027.
@@ -24,5 +24,18 @@ pub fn consent(first_week: Int, last_week: Int, weekly_limit: Amount) -> Consent
     weekly_limit,
     signed: sunday(first_week),
     record: "letter",
+  }
+}
+
+// A poor cycle, a good one and an open one. Bo is promised Ann's terms, and Ann consents to defer.
+pub fn sample_show() -> Show {
+  participants: List<Participant> = [
+    Participant { name: "Ann", points: 6, weekly_minimum: 1500, consents: [consent(0, 1, 1200)] },
+    Participant { name: "Bo", points: 2.5, weekly_minimum: 400, matches: ["Ann"] },
+  ]
+  Show {
+    title: "Tides",
+    terms: Terms { pool_percent: 37.5, cycle_weeks: 2, participants },
+    weeks: weeks_with([1225, -6000, 50_000, -16_000, 9000]),
   }
 }

@@ -3,7 +3,11 @@ import time
 import unicode
 import ./units { Amount, Percent, Points, Usd }
 
-pub type Name = Text where not unicode.trim(it).is_empty(), "can't be blank"
+// Names are printed on statements, where a line break could forge a line.
+pub type Name = Text
+  where not unicode.trim(it).is_empty(), "can't be blank",
+    not it.chars.any(char => char.is_unsafe_to_print()), "can't hold control characters"
+
 pub type CycleWeeks = Int where it >= 1
 
 pub data Show {

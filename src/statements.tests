@@ -1,0 +1,83 @@
+import ./samples { sample_show }
+
+test "a participant's statement cites the consent for each deferral" {
+  expect for_participant(Accounts.of(sample_show()), 0, 0) == """
+    Tides: statement for Ann
+    Cycle 1: 2 weeks to 2027-01-10, settled
+    Points: 6 of 8.5
+    Weekly minimum: 1,500.00
+
+    Week ending     Profit    Paid  Deferred
+    2027-01-03    1,225.00  600.00    900.00  by consent of 2027-01-03: letter
+    2027-01-10   -6,000.00  300.00  1,200.00  by consent of 2027-01-03: letter
+
+    Profit or loss    -4,775.00
+    Pool at 37.5%          0.00
+    Share by points        0.00
+    Minimums           3,000.00
+    Earned             3,000.00
+      for each point     500.00
+      paid weekly        900.00
+      top-up               0.00
+      deferred         2,100.00
+
+    Owed from earlier cycles                   0.00
+    Deferred                               2,100.00
+    Repaid                                     0.00
+    Still owed                             2,100.00
+    Due at settlement (top-up and repaid)      0.00
+    Paid to date                             900.00
+
+    """
+}
+
+test "a participant's statement shows a top-up and a repayment" {
+  expect for_participant(Accounts.of(sample_show()), 1, 0).ends_with("""
+    Profit or loss    34,000.00
+    Pool at 37.5%     12,750.00
+    Share by points    9,000.00
+    Minimums           3,000.00
+    Earned             9,000.00
+      for each point   1,500.00
+      paid weekly      3,000.00
+      top-up           6,000.00
+      deferred             0.00
+
+    Owed from earlier cycles                2,100.00
+    Deferred                                    0.00
+    Repaid                                  2,100.00
+    Still owed                                  0.00
+    Due at settlement (top-up and repaid)   8,100.00
+    Paid to date                           12,000.00
+
+    """)
+}
+
+test "a statement says what matching added" {
+  var show = sample_show()
+  show.weeks[2].receipts += 0.05
+  statement = for_participant(Accounts.of(show), 1, 1)
+  expect statement.contains(
+    "Matches: Ann\nWeekly minimum: 625.00, raised by matching from 400.00\n"
+  )
+  expect not statement.contains("Share after matching")
+
+  show.weeks[2].receipts += 0.01
+  expect for_participant(Accounts.of(show), 1, 1)
+    .contains("Share by points        3,750.00\nShare after matching   3,750.01\n")
+}
+
+test "an open cycle's statement shows no pool" {
+  statement = for_participant(Accounts.of(sample_show()), 2, 1)
+  expect statement.contains("Cycle 3: 1 week to 2027-01-31, still open\n")
+  expect not statement.contains("Pool")
+}
+
+test "points may add up to more than one person can hold" {
+  var show = sample_show()
+  show.terms.participants[0].points = 1000
+  expect for_participant(Accounts.of(show), 0, 0).contains("Points: 1000 of 1002.5\n")
+}
+
+expect per_point(100, 3) == "33.33"
+expect per_point(90_000_000_000_000_000, 0.001) == "90,000,000,000,000,000,000.00"
