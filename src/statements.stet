@@ -1,5 +1,4 @@
-// Writes the accounts as plain-text statements. A statement covers one cycle, given by its
-// position.
+// Writes the accounts as plain-text statements, each of which covers one cycle.
 import unicode
 import ./accounts { Accounts }
 import ./cycle { Cycle }
@@ -89,12 +88,91 @@ fn participant_balance(cycle: Cycle, who: Int) -> Text {
   ])
 }
 
+pub fn for_investors(accounts: Accounts, cycle_index: Int) -> Text {
+  require 0 <= cycle_index < accounts.cycles.size
+
+  cycle = accounts.cycles[cycle_index]
+  [
+    heading(accounts, cycle_index, "the investors"),
+    operating_weeks(cycle),
+    royalties(accounts, cycle),
+    reconciliation(cycle),
+    run_to_date(accounts.cycles[..cycle_index + 1]),
+  ].join("\n")
+}
+
+fn operating_weeks(cycle: Cycle) -> Text {
+  table_with_totals(
+    ["Week ending", "Receipts", "Running costs", "Profit", "Minimums paid", "Deferred"],
+    cycle.payrolls.map(payroll => Figures {
+      label: "{payroll.week.ending}",
+      amounts: [
+        payroll.week.receipts,
+        payroll.week.running_costs,
+        payroll.week.profit(),
+        payroll.payments.sum(payment => payment.paid),
+        payroll.payments.sum(payment => payment.deferred),
+      ],
+    }),
+  )
+}
+
+fn royalties(accounts: Accounts, cycle: Cycle) -> Text {
+  table_with_totals(
+    ["Participant", "Earned", "Paid weekly", "Top-up", "Deferred", "Repaid", "Still owed"],
+    List.filled_by(cycle.lines.size, who => {
+      line = cycle.lines[who]
+      Figures {
+        label: accounts.agreement.terms.participants[who].name,
+        amounts: [
+          line.earned,
+          line.paid_weekly,
+          line.top_up,
+          line.deferred,
+          cycle.repaid[who],
+          cycle.closing[who].owed(),
+        ],
+      }
+    }),
+  )
+}
+
+// Each figure follows from the ones above it.
+fn reconciliation(cycle: Cycle) -> Text {
+  deferred = cycle.lines.sum(line => line.deferred)
+  table([
+    row("Profit or loss", [cycle.profit]),
+    row("  less royalties paid", [cycle.lines.sum(line => line.paid())]),
+    row("  less royalties deferred", [deferred]),
+    row("Investors' result", [cycle.investors_result]),
+    row("  plus royalties deferred", [deferred]),
+    row("  less deferrals repaid", [cycle.repaid.sum()]),
+    row("Investors' cash", [cycle.investors_cash]),
+  ])
+}
+
+fn run_to_date(cycles: [Cycle]) -> Text {
+  table([
+    row("Investors' result to date", [cycles.sum(cycle => cycle.investors_result)]),
+    row("Investors' cash to date", [cycles.sum(cycle => cycle.investors_cash)]),
+  ])
+}
+
 fn heading(accounts: Accounts, cycle_index: Int, reader: Str) -> Text {
   cycle = accounts.cycles[cycle_index]
   last = cycle.payrolls.last() else panic("a cycle has at least one week")
   weeks = cycle.payrolls.size.with_noun("week", "weeks")
   state = if cycle.is_settled { "settled" } else { "still open" }
   "{accounts.title}: statement for {reader}\nCycle {cycle_index + 1}: {weeks} to {last.week.ending}, {state}\n"
+}
+
+data Figures { label: Text, amounts: List<Usd> }
+
+fn table_with_totals(titles: List<Text>, body: [Figures]) -> Text {
+  totals = List.filled_by(titles.size - 1, column => body.sum(figures => figures.amounts[column]))
+  table(
+    [titles] + body.map(figures => row(figures.label, figures.amounts)) + [row("Total", totals)]
+  )
 }
 
 // Lines up a column of labels and the columns of figures after it.

@@ -79,5 +79,55 @@ test "points may add up to more than one person can hold" {
   expect for_participant(Accounts.of(show), 0, 0).contains("Points: 1000 of 1002.5\n")
 }
 
+test "the investors' statement reconciles a loss with its deferrals" {
+  expect for_investors(Accounts.of(sample_show()), 0) == """
+    Tides: statement for the investors
+    Cycle 1: 2 weeks to 2027-01-10, settled
+
+    Week ending    Receipts  Running costs     Profit  Minimums paid  Deferred
+    2027-01-03   501,225.00     500,000.00   1,225.00       1,225.00    900.00
+    2027-01-10   494,000.00     500,000.00  -6,000.00         925.00  1,200.00
+    Total        995,225.00   1,000,000.00  -4,775.00       2,150.00  2,100.00
+
+    Participant    Earned  Paid weekly  Top-up  Deferred  Repaid  Still owed
+    Ann          3,000.00       900.00    0.00  2,100.00    0.00    2,100.00
+    Bo           1,250.00     1,250.00    0.00      0.00    0.00        0.00
+    Total        4,250.00     2,150.00    0.00  2,100.00    0.00    2,100.00
+
+    Profit or loss             -4,775.00
+      less royalties paid       2,150.00
+      less royalties deferred   2,100.00
+    Investors' result          -9,025.00
+      plus royalties deferred   2,100.00
+      less deferrals repaid         0.00
+    Investors' cash            -6,925.00
+
+    Investors' result to date  -9,025.00
+    Investors' cash to date    -6,925.00
+
+    """
+}
+
+test "a repayment comes out of the investors' cash, and not their result" {
+  expect for_investors(Accounts.of(sample_show()), 1).ends_with("""
+    Participant     Earned  Paid weekly    Top-up  Deferred    Repaid  Still owed
+    Ann           9,000.00     3,000.00  6,000.00      0.00  2,100.00        0.00
+    Bo            3,750.00     1,250.00  2,500.00      0.00      0.00        0.00
+    Total        12,750.00     4,250.00  8,500.00      0.00  2,100.00        0.00
+
+    Profit or loss             34,000.00
+      less royalties paid      12,750.00
+      less royalties deferred       0.00
+    Investors' result          21,250.00
+      plus royalties deferred       0.00
+      less deferrals repaid     2,100.00
+    Investors' cash            19,150.00
+
+    Investors' result to date  12,225.00
+    Investors' cash to date    12,225.00
+
+    """)
+}
+
 expect per_point(100, 3) == "33.33"
 expect per_point(90_000_000_000_000_000, 0.001) == "90,000,000,000,000,000,000.00"
