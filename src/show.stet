@@ -1,4 +1,5 @@
 // What the company manager enters about a show.
+import json { Json }
 import time
 import unicode
 import ./units { Amount, Percent, Points, Usd }
@@ -16,6 +17,11 @@ pub data Show {
   weeks: List<Week> = [],   // Every week so far, in order.
   is_closed: Bool = false,  // A closed show settles its last cycle, even if it's a short one.
 }
+
+pub Show is Json
+
+// An unknown field is refused, since a misspelled `matches` would otherwise drop a promise.
+pub fn Show.from_json(source: [u8]) -> Show { json.decode_strict<Show>(source) }
 
 pub data Participant {
   name: Name,

@@ -1,0 +1,114 @@
+// These tests run the real main on a simulated machine.
+import server/scenarios { CommandResult, run_command, write_file }
+
+const tides: Str = embed "../examples/tides.json"
+
+fn with_tool(scene: fn()) {
+  scenarios.run(main, autostart: false, files: [("tides.json", tides)], scene)
+}
+
+// The first two lines of each statement that the command prints.
+fn headings(arguments: Str) -> List<Text> {
+  result = run_command("tides.json {arguments}")
+  expect (result.exit_code, result.stderr) == (0, "")
+  result.stdout.split_text("=".repeat(80) + "\n")
+    .filter(text => not text.is_empty())
+    .map(text => text.lines()[..2].join(" / "))
+}
+
+fn failure(exit_code: u8, message: Str) -> CommandResult {
+  CommandResult { exit_code, stderr: "royalties: {message}\n" }
+}
+
+test "the options choose the statements" with scenarios {
+  with_tool(() => {
+    expect headings("").size == 15
+    expect headings("--cycle 3")
+      == ["Ann Okafor", "Bo Lindqvist", "Cy Marsh", "Di Reyes", "the investors"].map(
+        reader => "Tides: statement for {reader} / Cycle 3: 1 week to 2027-02-28, still open"
+      )
+    expect headings("--cycle 2 --participant 'Cy Marsh'")
+      == ["Tides: statement for Cy Marsh / Cycle 2: 4 weeks to 2027-02-21, settled"]
+    expect headings("--investors") == [
+      "Tides: statement for the investors / Cycle 1: 4 weeks to 2027-01-24, settled",
+      "Tides: statement for the investors / Cycle 2: 4 weeks to 2027-02-21, settled",
+      "Tides: statement for the investors / Cycle 3: 1 week to 2027-02-28, still open",
+    ]
+  })
+}
+
+test "closing the show settles its short last cycle" with scenarios {
+  with_tool(() => {
+    write_file("tides.json", tides.replace(`"weeks"`, `"is_closed": true, "weeks"`))
+    expect run_command("tides.json --cycle 3 --participant 'Ann Okafor'").stdout
+      .contains("Pool at 35%       10,150.00\nShare by points    6,246.15\n")
+  })
+}
+
+test "a request that can't be met exits with 2" with scenarios {
+  with_tool(() => {
+    expect run_command("x") == failure(2, `"x": no such file or folder`)
+    expect run_command("tides.json --cycle 4") == failure(2, "the last cycle so far is number 3")
+    expect run_command("tides.json --participant Ed") == failure(2, "Ed isn't a participant")
+    expect run_command("tides.json --participant Ed --investors")
+      == failure(2, "choose either --participant or --investors (see --help)")
+
+    write_file("new.json", tides.cut_text(`"weeks"`).0 + `"weeks": []}`)
+    expect run_command("new.json") == failure(2, "the show has no weeks yet")
+  })
+}
+
+fn expect_refusal(right: Str, wrong: Str, message: Str) {
+  write_file("wrong.json", tides.replace(right, wrong))
+  expect run_command("wrong.json") == failure(1, message)
+}
+
+test "a mistake in the show exits with 1, and prints no statement" with scenarios {
+  with_tool(() => {
+    expect_refusal(
+      "231400.50",
+      "231400.505",
+      `"weeks[0].receipts": must have at most 2 digits after the point`,
+    )
+    expect_refusal("231400.50", "-1", `"weeks[0].receipts": must be 0 to 1000000000`)
+    expect_refusal(": 35", ": 101", `"terms.pool_percent": must be 0 to 100`)
+    expect_refusal(": 4,", ": 0,", `"terms.cycle_weeks": must be at least 1`)
+    expect_refusal(
+      ": 6,",
+      ": 0,",
+      `"terms.participants[0].points": must be more than 0 and at most 1000`,
+    )
+    expect_refusal("Tides", `A\nB`, `"title": can't hold control characters`)
+    expect_refusal(
+      "2027-01-17",
+      "2027-01-18",
+      "the week ending 2027-01-18 isn't 7 days after the one ending 2027-01-10",
+    )
+    expect_refusal(`["Di Reyes`, `["Di Rayes`, "Cy Marsh matches Di Rayes, who isn't a participant")
+    expect_refusal(
+      `"matches"`,
+      `"match"`,
+      `"terms.participants[1]": line 17: the name at column 72 isn't allowed here. Did you mean matches?`,
+    )
+  })
+}
+
+test "a consent that's late, backward or unrecorded is refused" with scenarios {
+  with_tool(() => {
+    expect_refusal(
+      "2026-12-15",
+      "2027-01-04",
+      `"terms.participants[0].consents[0]": a consent can't start before it's signed`,
+    )
+    expect_refusal(
+      `"through": "2027`,
+      `"through": "2026`,
+      `"terms.participants[0].consents[0]": a consent can't end before it starts`,
+    )
+    expect_refusal(
+      "winter deferral letter",
+      " ",
+      `"terms.participants[0].consents[0].record": can't be blank`,
+    )
+  })
+}
