@@ -1,0 +1,61 @@
+#!/usr/bin/env python3
+"""Runs the built program on the longest run that dates allow, and on a large, tangled pool."""
+import datetime
+import json
+import os
+import subprocess
+from decimal import Decimal
+
+BILLION = 10**9
+FIRST_SUNDAY = datetime.date(1, 1, 7)
+ALL_WEEKS = (datetime.date.max - FIRST_SUNDAY).days // 7 + 1
+
+
+def consents(limit):
+    return [{"from": "0001-01-01", "through": "9999-12-31", "signed": "0001-01-01",
+             "weekly_limit": limit, "record": "letter"}]
+
+
+def statements(participants, profits, cycle_weeks, percent):
+    weeks = [{"ending": (FIRST_SUNDAY + datetime.timedelta(weeks=i)).isoformat(),
+              "receipts": max(profit, 0), "running_costs": max(-profit, 0)}
+             for i, profit in enumerate(profits)]
+    terms = {"pool_percent": percent, "cycle_weeks": cycle_weeks, "participants": participants}
+    with open("show.json", "w") as file:
+        json.dump({"title": "Long", "terms": terms, "weeks": weeks}, file)
+    return subprocess.check_output([os.environ["PROGRAM"], "show.json"], text=True).splitlines()
+
+
+def figures(lines, label):
+    return [Decimal(line.split()[-1].replace(",", "")) for line in lines if line.startswith(label)]
+
+
+# One cycle of every week, at the largest profit and then the largest loss, with the widest gap in
+# points. The matched minimums come to $999,000,999 a week.
+extremes = [{"name": "Small", "points": 0.001, "weekly_minimum": 999, "consents": consents(999)},
+            {"name": "Large", "points": 1000, "matches": ["Small"], "consents": consents(BILLION)}]
+
+lines = statements(extremes, [BILLION] * ALL_WEEKS, ALL_WEEKS, 100)
+assert figures(lines, "Pool at") == [BILLION * ALL_WEEKS] * 2
+assert figures(lines, "Investors' result to date") == [Decimal("0.01")]
+
+lines = statements(extremes, [-BILLION] * ALL_WEEKS, ALL_WEEKS, 100)
+assert figures(lines, "Still owed") == [999 * ALL_WEEKS, 999_000_000 * ALL_WEEKS]
+assert figures(lines, "Investors' result to date") == [-(BILLION + 999_000_999) * ALL_WEEKS]
+
+# Ten years of 100 people with odd points, who all match one another. This checks the printed
+# figures, which the proofs don't reach.
+names = [f"P{i}" for i in range(100)]
+points = [Decimal(101 + 83 * i) / 1000 for i in range(100)]
+tangle = [{"name": name, "points": float(points[i]), "weekly_minimum": 20 + i,
+           "matches": [other for other in names if other != name], "consents": consents(30 * i + 9)}
+          for i, name in enumerate(names)]
+profits = [week * 7919 % 1000 * 500 - 150_000 for week in range(520)]
+
+lines = statements(tangle, profits, 4, 35)
+paid = figures(lines, "Paid to date")[-100:]
+owed = figures(lines, "Still owed")[-100:]
+assert sum(figures(lines, "Repaid")) > 0
+assert sum(paid) + sum(owed) + figures(lines, "Investors' result to date")[-1] == sum(profits)
+assert sum(paid) + figures(lines, "Investors' cash to date")[-1] == sum(profits)
+assert all(paid[i] * points[0] == paid[0] * points[i] for i in range(100))
