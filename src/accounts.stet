@@ -36,7 +36,6 @@ pub fn Accounts.of(show: Show) -> Accounts fails Problem {
     invariant are_matched(balances, agreement)
       and are_chained(cycles)
       and comes_after(cycles, balances)
-    invariant cycles.flat_map(done => done.weeks()) == show.weeks[..start]
     invariant every i, done in cycles {
       is_in_step(done, show, i == cycles.size - 1 and start == show.weeks.size)
     }

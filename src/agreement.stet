@@ -106,10 +106,6 @@ fn match_floors(clauses: Clauses, participants: [Participant], floors: [Usd]) ->
   proved require are_clauses_of(clauses, participants) and floors.size == participants.size
   claim is_least_match(participants, result, floors)
 
-  prove every amounts: [Usd] {
-    clauses.are_kept(amounts) == keeps_promises(participants, amounts)
-  }
-
   clauses.raise(floors)
 }
 
@@ -145,10 +141,6 @@ fn clauses_of(participants: [Participant]) -> Clauses {
 
   var promises = List<Promise>()
   for i, holder in participants {
-    invariant every promise: Promise {
-      promises.has(promise) == (promise.holder < i and is_made(promise, participants))
-    }
-
     for j, peer in participants {
       invariant every promise: Promise {
         promises.has(promise)

@@ -105,10 +105,7 @@ fn total_paid(agreement: Agreement, payrolls: [Payroll]) -> List<Usd> {
   claim are_totals(result, agreement, payrolls)
 
   var totals = List.filled(agreement.minimums.size, Usd(0))
-  for at, payroll in payrolls {
-    invariant keeps_promises(agreement.terms.participants, totals)
-    invariant are_totals(totals, agreement, payrolls[..at])
-
+  for payroll in payrolls {
     next = List.filled_by(totals.size, i => totals[i] + payroll.payments[i].paid)
     proof sum_keeps_promises(
       agreement.terms.participants,

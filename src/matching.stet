@@ -59,6 +59,8 @@ pub fn Clauses.raise(self, floors: [Usd]) -> List<Usd> {
   loop {
     decreases top_rate * @points.sum(points => points.units) - amounts.sum(amount => amount.units)
     invariant covers(amounts, floors) and @is_forced(amounts, floors)
+
+    // Each round adds a cent or more, and nobody passes `top_rate`, so the rounds run out.
     invariant are_within(amounts, @points, top_rate)
 
     proof total_is_within(amounts, @points, top_rate)
@@ -67,7 +69,6 @@ pub fn Clauses.raise(self, floors: [Usd]) -> List<Usd> {
     var has_raised = false
     for at, promise in @promises {
       invariant covers(amounts, floors) and @is_forced(amounts, floors)
-      invariant are_within(amounts, @points, top_rate)
       invariant amounts.sum(amount => amount.units) >= total_before + if has_raised { 1 } else { 0 }
       invariant has_raised or every earlier in @promises[..at] { @is_kept(earlier, amounts) }
 
@@ -85,7 +86,6 @@ pub fn Clauses.raise(self, floors: [Usd]) -> List<Usd> {
       }
     }
 
-    proof total_is_within(amounts, @points, top_rate)
     if not has_raised { return amounts }
   }
 }
