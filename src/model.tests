@@ -1,9 +1,166 @@
-// Compares the accounts with a slow model that hands out one cent at a time. The model is written
+// Compares the accounts with a slow model that finds each amount by trial. The model is written
 // from the rules in NOTES.md, and has to stay independent of the library's code.
+import time
 import ./accounts { Accounts }
 import ./samples { consent, weeks_with }
-import ./show { Participant, Show, Terms }
+import ./show { Consent, Participant, Show, Terms, Week }
 import ./units { Amount, Percent, Points, Usd }
+
+// A cycle's figures in cents. The lists of Ints are by participant.
+pub data ModelCycle {
+  weeks: List<Week>,
+  is_settled: Bool,
+  profit: Int,
+  pool: Int,
+  weekly_cash: List<List<Int>>,
+  shares: List<Int>,
+  matched_shares: List<Int>,
+  earned: List<Int>,
+  paid: List<Int>,
+  repaid: List<Int>,
+  owed: List<Int>,
+  received: List<Int>,
+  investors_result: Int,
+  investors_cash: Int,
+}
+
+// Whether paying `who` this `offer` would leave them below the rate of someone they match.
+fn is_behind(people: [Participant], cents: [Int], who: Int, offer: Int) -> Bool {
+  for j, peer in people {
+    if i128(offer) * peer.points.units < i128(cents[j]) * people[who].points.units {
+      if people[who].matches.has(peer.name) { return true }
+    }
+  }
+
+  false
+}
+
+// Raises whoever is behind, in steps that are never a cent too long, until nobody is.
+fn matched(people: [Participant], floors: [Int]) -> List<Int> {
+  var cents = copy floors
+  loop {
+    who = List.filled_by(people.size, i => i).find_where(i => is_behind(people, cents, i, cents[i]))
+      else return cents
+
+    var step = 1
+    while is_behind(people, cents, who, cents[who] + 2 * step - 1) { step *= 2 }
+    cents[who] += step
+  }
+}
+
+// Everyone gets the whole cents of their exact part. Each cent that's left goes to whoever is
+// furthest below that part, or to the first of several.
+fn pro_rata(cents: Int, limits: [Int]) -> List<Int> {
+  total = limits.sum()
+  wanted = min(cents, total)
+  if wanted <= 0 { return limits.map(_ => 0) }
+
+  var parts = limits.map(limit => Int(i128(wanted) * limit / total))
+  while parts.sum() < wanted {
+    gaps = List.filled_by(parts.size, i => i128(parts[i]) * total - i128(wanted) * limits[i])
+    parts[gaps.find_min_by(gap => gap) else panic("there's at least one person")] += 1
+  }
+
+  parts
+}
+
+fn plus(a: [Int], b: [Int]) -> List<Int> { List.filled_by(a.size, i => a[i] + b[i]) }
+fn minus(a: [Int], b: [Int]) -> List<Int> { List.filled_by(a.size, i => a[i] - b[i]) }
+fn greater(a: [Int], b: [Int]) -> List<Int> { List.filled_by(a.size, i => max(a[i], b[i])) }
+
+pub fn profit_in(week: Week) -> Int { week.receipts.units - week.running_costs.units }
+
+pub fn matched_minimums(people: [Participant]) -> List<Int> {
+  matched(people, people.map(person => person.weekly_minimum.units))
+}
+
+// The consent with the highest limit for this week, or the first listed of several.
+pub fn consent_in_force(person: Participant, week: Week) -> Consent? {
+  var best: Consent? = none
+  for given in person.consents {
+    if time.days_between(given.from, week.ending) < 0 { continue }
+    if time.days_between(week.ending, given.through) < 0 { continue }
+    if best is some(earlier) and earlier.weekly_limit >= given.weekly_limit { continue }
+    best = given
+  }
+
+  best
+}
+
+fn cash_in_week(people: [Participant], minimums: [Int], week: Week) -> List<Int> {
+  limits = people.map(person => consent_in_force(person, week)?.weekly_limit.units else 0)
+  floors = minus(minimums, limits).map(cents => max(cents, 0))
+  deferrable = minus(minimums, matched(people, floors))
+  matched(people, minus(minimums, pro_rata(minimums.sum() - profit_in(week), deferrable)))
+}
+
+pub fn model_of(show: Show) -> List<ModelCycle> {
+  people = show.terms.participants
+  minimums = matched_minimums(people)
+  total_points = people.sum(person => person.points.units)
+
+  var cycles = List<ModelCycle>(), received = people.map(_ => 0), owed = people.map(_ => 0)
+  for weeks in show.weeks.chunks(show.terms.cycle_weeks) {
+    is_settled = weeks.size == show.terms.cycle_weeks or show.is_closed
+    profit = weeks.sum(profit_in)
+    percent = if is_settled and profit > 0 { show.terms.pool_percent.units } else { 0 }
+    pool = Int(i128(profit) * percent / 1_000_000)
+    shares = people.map(person => Int(i128(pool) * person.points.units / total_points))
+    matched_shares = matched(people, shares)
+
+    weekly_cash = weeks.map(week => cash_in_week(people, minimums, week))
+    earned = greater(matched_shares, minimums.map(minimum => minimum * weeks.size))
+    paid =
+      greater(matched_shares, List.filled_by(people.size, i => weekly_cash.sum(cash => cash[i])))
+    received = plus(received, paid)
+    owed = plus(owed, minus(earned, paid))
+
+    surplus = if is_settled { profit - paid.sum() } else { 0 }
+    repaid = minus(matched(people, plus(received, pro_rata(surplus, owed))), received)
+    received = plus(received, repaid)
+    owed = minus(owed, repaid)
+
+    cycles.push(ModelCycle {
+      weeks,
+      is_settled,
+      profit,
+      pool,
+      weekly_cash,
+      shares,
+      matched_shares,
+      earned,
+      paid,
+      repaid,
+      owed,
+      received,
+      investors_result: profit - earned.sum(),
+      investors_cash: profit - paid.sum() - repaid.sum(),
+    })
+  }
+
+  cycles
+}
+
+fn expect_to_agree(show: Show) {
+  actual = Accounts.of(show).cycles.map(cycle => ModelCycle {
+    weeks: cycle.payrolls.map(payroll => payroll.week),
+    is_settled: cycle.is_settled,
+    profit: cycle.profit.units,
+    pool: cycle.pool.units,
+    weekly_cash: cycle.payrolls.map(payroll => payroll.payments.map(payment => payment.paid.units)),
+    shares: cycle.lines.map(line => line.share.units),
+    matched_shares: cycle.lines.map(line => line.matched_share.units),
+    earned: cycle.lines.map(line => line.earned.units),
+    paid: cycle.lines.map(line => line.paid().units),
+    repaid: cycle.repaid.map(amount => amount.units),
+    owed: cycle.closing.map(balance => balance.owed().units),
+    received: cycle.closing.map(balance => balance.received.units),
+    investors_result: cycle.investors_result.units,
+    investors_cash: cycle.investors_cash.units,
+  })
+
+  expect actual == model_of(show)
+}
 
 // The values are few and small, so that loops, ties and odd cents are common.
 type Cents = Int where 0 <= it <= 60
@@ -30,101 +187,6 @@ data Run {
   is_closed: Bool,
 }
 
-// A cycle's figures in cents. The lists of Ints are by participant.
-data Figures {
-  weekly_cash: List<List<Int>>,
-  earned: List<Int>,
-  paid: List<Int>,
-  repaid: List<Int>,
-  owed: List<Int>,
-  investors_result: Int,
-  investors_cash: Int,
-}
-
-fn matched(people: [Person], floors: [Int]) -> List<Int> {
-  var cents = copy floors
-  loop {
-    behind = (List.filled_by(4, i => i)).find_where(
-      i => people[i].peers.any(
-        j => cents[i] * people[j].stake.thousandths < cents[j] * people[i].stake.thousandths
-      )
-    ) else return cents
-    cents[behind] += 1
-  }
-}
-
-// Each cent goes to whoever is furthest below their exact part, or to the first of several.
-fn pro_rata(cents: Int, limits: [Int]) -> List<Int> {
-  total = limits.sum()
-  var parts = List.filled(4, 0)
-  for _ in 0..min(cents, total) {
-    gaps = List.filled_by(4, i => parts[i] * total - min(cents, total) * limits[i])
-    parts[gaps.find_min_by(gap => gap) else panic("there are four people")] += 1
-  }
-
-  parts
-}
-
-fn plus(a: [Int], b: [Int]) -> List<Int> { List.filled_by(4, i => a[i] + b[i]) }
-fn minus(a: [Int], b: [Int]) -> List<Int> { List.filled_by(4, i => a[i] - b[i]) }
-fn greater(a: [Int], b: [Int]) -> List<Int> { List.filled_by(4, i => max(a[i], b[i])) }
-
-fn cash_in_week(run: Run, minimums: [Int], week: Int) -> List<Int> {
-  var floors = copy minimums
-  for i, person in run.people {
-    for waiver in person.waivers {
-      if waiver.first <= week <= waiver.first + waiver.extra_weeks {
-        floors[i] = min(floors[i], max(minimums[i] - waiver.limit, 0))
-      }
-    }
-  }
-
-  deferrable = minus(minimums, matched(run.people, floors))
-  matched(run.people, minus(minimums, pro_rata(minimums.sum() - run.profits[week], deferrable)))
-}
-
-fn model(run: Run) -> List<Figures> {
-  zeros = List.filled(4, 0)
-  minimums = matched(run.people, run.people.map(person => Int(person.minimum)))
-  total_points = run.people.sum(person => person.stake.thousandths)
-  length = run.extra_cycle_weeks + 1
-
-  var cycles = List<Figures>(), received = zeros, owed = zeros
-  for first in 0..run.profits.size by length {
-    count = min(length, run.profits.size - first)
-    is_settled = count == length or run.is_closed
-    profit = run.profits[first..first + count].sum(cents => Int(cents))
-    pool = if is_settled and profit > 0 { profit * run.percent / 100 } else { 0 }
-    shares =
-      matched(run.people, run.people.map(person => pool * person.stake.thousandths / total_points))
-
-    weekly_cash = List.filled_by(count, at => cash_in_week(run, minimums, first + at))
-    earned = greater(shares, minimums.map(minimum => minimum * count))
-    paid = greater(shares, List.filled_by(4, i => weekly_cash.sum(cash => cash[i])))
-    received = plus(received, paid)
-    owed = plus(owed, minus(earned, paid))
-
-    surplus = if is_settled { profit - paid.sum() } else { 0 }
-    repaid = minus(matched(run.people, plus(received, pro_rata(surplus, owed))), received)
-    received = plus(received, repaid)
-    owed = minus(owed, repaid)
-
-    investors_result = profit - earned.sum()
-    investors_cash = profit - paid.sum() - repaid.sum()
-    cycles.push(Figures {
-      weekly_cash,
-      earned,
-      paid,
-      repaid,
-      owed,
-      investors_result,
-      investors_cash,
-    })
-  }
-
-  cycles
-}
-
 fn show_of(run: Run) -> Show {
   participants = List.filled_by(4, i => Participant {
     name: "P{i}",
@@ -146,19 +208,7 @@ fn show_of(run: Run) -> Show {
   Show { title: "Tides", terms, weeks, is_closed: run.is_closed }
 }
 
-test "the accounts agree with the model" (run: Run) {
-  actual = Accounts.of(show_of(run)).cycles.map(cycle => Figures {
-    weekly_cash: cycle.payrolls.map(payroll => payroll.payments.map(payment => payment.paid.units)),
-    earned: cycle.lines.map(line => line.earned.units),
-    paid: cycle.lines.map(line => line.paid().units),
-    repaid: cycle.repaid.map(amount => amount.units),
-    owed: cycle.closing.map(balance => balance.owed().units),
-    investors_result: cycle.investors_result.units,
-    investors_cash: cycle.investors_cash.units,
-  })
-
-  expect actual == model(run)
-}
+test "the accounts agree with the model" (run: Run) { expect_to_agree(show_of(run)) }
 
 test "entering another week changes no week's payments and no settled cycle" (
   run: Run,
