@@ -1,10 +1,12 @@
 // Compares the accounts with a slow model that finds each amount by trial. The model is written
 // from the rules in NOTES.md, and has to stay independent of the library's code.
+import sim
 import time
 import ./accounts { Accounts }
 import ./samples { consent, weeks_with }
 import ./show { Consent, Participant, Show, Terms, Week }
 import ./units { Amount, Percent, Points, Usd }
+import ./varied { varied_show }
 
 // A cycle's figures in cents. The lists of Ints are by participant.
 pub data ModelCycle {
@@ -220,4 +222,48 @@ test "entering another week changes no week's payments and no settled cycle" (
     expect after[i].payrolls[..cycle.payrolls.size] == cycle.payrolls
     if cycle.is_settled { expect after[i] == cycle }
   }
+}
+
+test "varied shows agree with the model" (seed: u64) { expect_to_agree(varied_show(seed)) }
+
+test "a thousand varied shows agree with the model" {
+  for seed in 0..1000 { expect_to_agree(varied_show(u64(seed))) }
+}
+
+test "cutting a varied show short changes no week's payments and no settled cycle" (seed: u64) {
+  show = varied_show(seed)
+  whole = Accounts.of(show).cycles
+  so_far = Show { ..show, weeks: show.weeks[..Sim.below(show.weeks.size + 1)], is_closed: false }
+  for i, cycle in Accounts.of(so_far).cycles {
+    expect whole[i].payrolls[..cycle.payrolls.size] == cycle.payrolls
+    if cycle.is_settled { expect whole[i] == cycle }
+  }
+}
+
+// Without this, a change to the generator could leave the other tests with nothing hard to check.
+test "varied shows often reach the cases where money is divided" {
+  var counts = Map<Text, Int>()
+  for seed in 0..1000 {
+    for cycle in Accounts.of(varied_show(u64(seed))).cycles {
+      if cycle.repaid.count(repaid => repaid > 0) > 1 {
+        counts.increment(if cycle.investors_cash > 0 { "full repayment" } else { "part repayment" })
+        if cycle.investors_cash < 0 { counts.increment("raised repayment") }
+      }
+
+      if cycle.lines.any(line => line.matched_share > line.share) {
+        counts.increment("raised share")
+      }
+
+      for payroll in cycle.payrolls {
+        deferrals = payroll.payments.count(payment => payment.deferred > 0)
+        if deferrals > 1
+            and payroll.payments.sum(payment => payment.paid) == payroll.week.profit() {
+          counts.increment("part deferral")
+        }
+      }
+    }
+  }
+
+  expect counts.size == 5
+  expect counts.filter((_, count) => count < 10).keys() == []
 }
