@@ -37,6 +37,27 @@ test "the options choose the statements" with scenarios {
   })
 }
 
+test "the command prints each reader's own statements, whole and in order" with scenarios {
+  accounts = Accounts.of(Show.from_json(tides))
+  rule = "=".repeat(80) + "\n"
+  with_tool(() => {
+    var everything = ""
+    for cycle in 0..3 {
+      for who, name in ["Ann Okafor", "Bo Lindqvist", "Cy Marsh", "Di Reyes"] {
+        own = rule + statements.for_participant(accounts, cycle, who)
+        expect run_command("tides.json --cycle {cycle + 1} --participant '{name}'").stdout == own
+        everything.add(own)
+      }
+
+      investors = rule + statements.for_investors(accounts, cycle)
+      expect run_command("tides.json --cycle {cycle + 1} --investors").stdout == investors
+      everything.add(investors)
+    }
+
+    expect run_command("tides.json").stdout == everything
+  })
+}
+
 test "closing the show settles its short last cycle" with scenarios {
   with_tool(() => {
     write_file("tides.json", tides.replace(`"weeks"`, `"is_closed": true, "weeks"`))
