@@ -27,14 +27,17 @@ spec fn Payroll.pays_minimums(self, agreement: Agreement) -> Bool {
     }
 }
 
-// Each deferral cites a consent that this participant gave, for this week and for that much.
+// Each deferral cites the highest consent that this participant gave for this week, and is within
+// its limit. Nothing else cites one.
 spec fn Payroll.has_consent(self, participants: [Participant]) -> Bool {
   @payments.size == participants.size and every i, payment in @payments {
-    payment.deferred == 0
-      or (payment.consent is some(consent)
-        and participants[i].consents.has(consent)
-        and consent.signed <= consent.from <= @week.ending <= consent.through
-        and payment.deferred <= consent.weekly_limit)
+    if payment.consent is some(consent) {
+      participants[i].applies(consent, @week.ending)
+        and consent.signed <= consent.from
+        and 0 < payment.deferred <= consent.weekly_limit
+    } else {
+      payment.deferred == 0
+    }
   }
 }
 
@@ -63,7 +66,12 @@ pub fn pay_week(agreement: Agreement, week: Week) -> Payroll {
     consent: if deferrals[i] > 0 { consents[i] } else { none },
   })
 
+  prove payments.map(payment => payment.paid) == less(minimums, deferrals)
   Payroll { week, payments }
+}
+
+spec fn less(amounts: [Usd], deductions: [Usd]) -> [Usd] {
+  range_list(0, min(amounts.size, deductions.size)).map(i => amounts[i] - deductions[i])
 }
 
 // The most that each participant can defer, up to their limit, while the cash keeps every promise.
@@ -71,6 +79,7 @@ fn deferrals_within(agreement: Agreement, limits: [Usd]) -> List<Usd> {
   require limits.size == agreement.minimums.size, every limit in limits { limit >= 0 }
   claim result.size == limits.size
   claim every i, deferral in result { 0 <= deferral <= min(limits[i], agreement.minimums[i]) }
+  claim keeps_promises(agreement.terms.participants, less(agreement.minimums, result))
 
   minimums = agreement.minimums
   cash = agreement.raise(List.filled_by(minimums.size, i => max(minimums[i] - limits[i], 0)))

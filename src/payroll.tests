@@ -45,6 +45,20 @@ test "consents that overlap don't add up" {
   expect deferrals([ann([consent(0, 3, 300), consent(0, 0, 700), consent(0, 1, 400)])], 0) == [700]
 }
 
+test "of two consents with the same limit, the first listed is cited" {
+  first = Consent { ..consent(1, 1, 700), record: "first" }
+  second = Consent { ..consent(0, 2, 700), record: "second" }
+  expect payments([ann([first, second])], 0, 1)[0].consent == first
+  expect payments([ann([second, first])], 0, 1)[0].consent == second
+}
+
+test "a consent that falls between two weeks' endings covers neither" {
+  from = sunday(0).plus_days(1) else panic("that's a date")
+  through = sunday(1).plus_days(-1) else panic("that's a date")
+  between = Consent { ..consent(0, 1, 700), from, through }
+  expect deferrals([ann([between])], 0, each(0, 1)) == [0]
+}
+
 test "someone who matches another defers no more per point than they do" {
   matcher = bo([consent(0, 0, 500)], ["Ann"])
   expect deferrals([ann([]), matcher], 0) == [0, 0]

@@ -44,13 +44,18 @@ pub data Consent {
     // Otherwise it would turn a minimum that's already been paid into a deferred one.
     signed <= from, "a consent can't start before it's signed"
 
+pub spec fn Consent.covers(self, ending: time.Date) -> Bool { @from <= ending <= @through }
+
 // Consents that overlap don't add up. The one with the highest limit applies.
-pub fn Participant.consent_for(self, ending: time.Date) -> Consent? {
-  claim (result is none)
-    == @consents.all(consent => not (consent.from <= ending <= consent.through))
-  claim if result is some(chosen) {
-    @consents.has(chosen) and chosen.from <= ending <= chosen.through
+pub spec fn Participant.applies(self, consent: Consent, ending: time.Date) -> Bool {
+  @consents.has(consent) and consent.covers(ending) and every other in @consents {
+    if other.covers(ending) { other.weekly_limit <= consent.weekly_limit }
   }
+}
+
+pub fn Participant.consent_for(self, ending: time.Date) -> Consent? {
+  claim (result is none) == @consents.all(consent => not consent.covers(ending))
+  claim if result is some(chosen) { @applies(chosen, ending) }
 
   @consents
     .filter(consent => consent.from <= ending <= consent.through)
