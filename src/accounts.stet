@@ -1,6 +1,6 @@
 // The library's entry point, which turns all that's been entered about a show into its accounts.
 import time
-import ./agreement { Agreement }
+import ./agreement { Agreement, are_affordable, are_well_named }
 import ./balances { Balance, are_matched }
 import ./cycle { Cycle, account_for }
 import ./problem { Problem }
@@ -19,7 +19,11 @@ pub type Accounts {
   claim are_chained(@cycles)
 
 pub fn Accounts.of(show: Show) -> Accounts fails Problem {
-  claim if succeeds { result.agreement.terms == show.terms }
+  claim succeeds == is_valid(show)
+  claim terminates
+  claim if succeeds {
+    result.title == show.title and result.agreement.terms == show.terms
+  }
 
   // Every week is in exactly one cycle, and only the last cycle can be short or open.
   claim if succeeds { result.cycles.flat_map(cycle => cycle.weeks()) == show.weeks }
@@ -51,6 +55,16 @@ pub fn Accounts.of(show: Show) -> Accounts fails Problem {
   Accounts { title: show.title, agreement, cycles }
 }
 
+// All that a show has to meet, beyond what its types say.
+spec fn is_valid(show: Show) -> Bool {
+  participants = show.terms.participants
+  are_well_named(participants) and are_affordable(participants) and are_consecutive(show.weeks)
+}
+
+spec fn are_consecutive(weeks: [Week]) -> Bool {
+  every i in 1..weeks.size { time.days_between(weeks[i - 1].ending, weeks[i].ending) == 7 }
+}
+
 // The first cycle opens with nothing, and each other one with the balances that the last one left.
 spec fn are_chained(cycles: [Cycle]) -> Bool {
   every i, cycle in cycles { comes_after(cycles[..i], cycle.opening) }
@@ -70,8 +84,7 @@ spec fn is_in_step(cycle: Cycle, show: Show, is_last: Bool) -> Bool {
 
 // A week that's missing, repeated or out of order would be averaged with the wrong weeks.
 fn check_weeks(weeks: [Week]) fails Problem {
-  claim succeeds
-    == every i in 1..weeks.size { time.days_between(weeks[i - 1].ending, weeks[i].ending) == 7 }
+  claim succeeds == are_consecutive(weeks)
 
   for i in 1..weeks.size {
     previous = weeks[i - 1].ending

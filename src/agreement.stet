@@ -78,7 +78,32 @@ spec fn are_clauses_of(clauses: Clauses, participants: [Participant]) -> Bool {
     }
 }
 
+// There's at least one participant, no two have the same name, and each promise names another one.
+pub spec fn are_well_named(participants: [Participant]) -> Bool {
+  participants.size > 0 and every i in 0..participants.size { is_well_named(participants, i) }
+}
+
+spec fn is_well_named(participants: [Participant], i: Int) -> Bool {
+  holder = participants[i]
+  (every j in 0..i {
+    unicode.name_key(participants[j].name) != unicode.name_key(holder.name)
+  })
+    and every name in holder.matches {
+      name != holder.name and participants.any(peer => peer.name == name)
+    }
+}
+
+// There's a way to pay the minimums and keep the promises for at most $1,000,000,000 a week.
+pub spec fn are_affordable(participants: [Participant]) -> Bool {
+  any amounts: [Usd] {
+    covers(amounts, own_minimums(participants))
+      and keeps_promises(participants, amounts)
+      and amounts.sum() <= 1_000_000_000
+  }
+}
+
 pub fn Agreement.new(terms: Terms) -> Agreement fails Problem {
+  claim succeeds == (are_well_named(terms.participants) and are_affordable(terms.participants))
   claim if succeeds { result.terms == terms }
 
   check_names(terms.participants)
@@ -111,12 +136,7 @@ fn match_floors(clauses: Clauses, participants: [Participant], floors: [Usd]) ->
 
 // A misspelled name would silently void a promise, so every name has to be a participant's.
 fn check_names(participants: [Participant]) fails Problem {
-  claim if succeeds { participants.size > 0 }
-  claim if succeeds {
-    every holder in participants {
-      every name in holder.matches { participants.any(peer => peer.name == name) }
-    }
-  }
+  claim succeeds == are_well_named(participants)
 
   if participants.is_empty() { fail :no_participants }
 

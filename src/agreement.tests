@@ -28,6 +28,12 @@ test "terms with no participants, or with a doubtful name, are refused" {
   expect agree([Participant { ..ann, matches: ["Bo"] }]) fails :unknown_peer("Ann", "Bo")
 }
 
+test "names are the same however an accent was typed, but an accent tells two apart" {
+  rene = Participant { name: "Ren\u{e9}", points: 1 }
+  expect agree([rene, Participant { ..rene, name: "Rene\u{301}" }]) fails :repeated_name(_)
+  expect agree([rene, Participant { ..rene, name: "Rene" }]) succeeds
+}
+
 test "the matched minimums may come to a billion a week, and no more" {
   ann = Participant { name: "Ann", points: 1, weekly_minimum: 500_000_000 }
   bo = Participant { name: "Bo", points: 1, matches: ["Ann"] }

@@ -114,6 +114,30 @@ test "a mistake in the show exits with 1, and prints no statement" with scenario
   })
 }
 
+test "terms that can't be honored are refused, with the reason" with scenarios {
+  with_tool(() => {
+    expect_refusal(
+      `"name": "Bo Lindqvist"`,
+      `"name": "ANN OKAFOR"`,
+      "more than one participant is named ANN OKAFOR",
+    )
+    expect_refusal(`["Di Reyes`, `["Cy Marsh`, "Cy Marsh is promised their own terms")
+    expect_refusal(
+      ": 3000",
+      ": 800000000",
+      "once they're matched, the minimums come to over $1,000,000,000 a week",
+    )
+    expect_refusal(
+      `["Ann Okafor"]`,
+      `["Ann Okafor"], "matches": []`,
+      `"terms.participants[1].matches": appears twice`,
+    )
+
+    write_file("empty.json", tides.cut_text(`"participants"`).0 + `"participants": []}}`)
+    expect run_command("empty.json") == failure(1, "the pool has no participants")
+  })
+}
+
 test "a consent that's late, backward or unrecorded is refused" with scenarios {
   with_tool(() => {
     expect_refusal(
