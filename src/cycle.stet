@@ -1,11 +1,11 @@
 // Accounts for one cycle, whose good and bad weeks are taken together.
 import ./agreement { Agreement, sum_keeps_promises }
-import ./balances { Balance, are_matched, repay }
+import ./balances { Balance, all_earned, all_received, are_matched, is_repayment, repay }
 import ./lines { Line, keep_promises, lines_for, pay_what_is_earned, share_pool }
 import ./payroll { Payroll, pay_week }
 import ./pool { is_part, pool_of }
 import ./show { Week }
-import ./units { Usd }
+import ./units { Usd, minus }
 
 pub data Cycle {
   payrolls: List<Payroll>,  // There's one for each week.
@@ -71,6 +71,21 @@ pub spec fn Cycle.repays_first(self) -> Bool {
   }
 }
 
+// What a settled cycle's profit leaves after its own payments.
+pub spec fn Cycle.spare_cash(self) -> Usd {
+  if @is_settled {
+    max(@profit - @lines.sum(line => line.paid_weekly + line.top_up), 0)
+  } else {
+    0
+  }
+}
+
+// Only that is repaid, in proportion to what's owed, apart from what a promise then forces.
+pub spec fn Cycle.repays_spare_cash(self, agreement: Agreement) -> Bool {
+  received = all_received(@closing)
+  is_repayment(agreement, all_earned(@closing), minus(received, @repaid), received, @spare_cash())
+}
+
 pub fn account_for(
   agreement: Agreement,
   opening: [Balance],
@@ -85,6 +100,7 @@ pub fn account_for(
   claim result.is_matched(agreement)
   claim result.carries_deferrals()
   claim result.repays_first()
+  claim result.repays_spare_cash(agreement)
 
   payrolls = weeks.map(week => pay_week(agreement, week))
   profit = weeks.sum(week => week.profit())
@@ -95,6 +111,8 @@ pub fn account_for(
   before = balances_after(agreement, opening, lines)
   closing = repay(agreement, before, if is_settled { max(surplus, 0) } else { 0 })
   repaid = List.filled_by(before.size, i => closing[i].received - before[i].received)
+  prove all_earned(closing) == all_earned(before)
+  prove minus(all_received(closing), repaid) == all_received(before)
 
   investors_result = profit - lines.sum(line => line.earned)
   investors_cash = surplus - repaid.sum()

@@ -71,6 +71,11 @@ test "a cycle that can afford it repays its own deferrals" {
   expect (cycle.investors_result, cycle.investors_cash) == (1200, 1200)
 }
 
+test "a cycle with a cent left over repays a cent" {
+  cycle = cycle_with([-1000, 3300.01], ann_consents: [consent(0, 1, 1500)])
+  expect (cycle.repaid[0], cycle.closing[0].owed(), cycle.investors_cash) == (0.01, 1499.99, 0)
+}
+
 test "an open cycle repays nothing" {
   cycle = cycle_with([0, 5000], is_settled: false, ann_consents: [consent(0, 1, 1500)])
   expect cycle.closing[0] == Balance { earned: 3000, received: 1500 }

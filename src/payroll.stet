@@ -3,7 +3,7 @@
 import ./agreement { Agreement, keeps_promises }
 import ./pool { spread }
 import ./show { Consent, Participant, Week }
-import ./units { Usd }
+import ./units { Usd, minus }
 
 // `consent` is the one that allows the deferral, if there is a deferral.
 pub data Payment { paid: Usd, deferred: Usd, consent: Consent? }
@@ -66,12 +66,8 @@ pub fn pay_week(agreement: Agreement, week: Week) -> Payroll {
     consent: if deferrals[i] > 0 { consents[i] } else { none },
   })
 
-  prove payments.map(payment => payment.paid) == less(minimums, deferrals)
+  prove payments.map(payment => payment.paid) == minus(minimums, deferrals)
   Payroll { week, payments }
-}
-
-spec fn less(amounts: [Usd], deductions: [Usd]) -> [Usd] {
-  range_list(0, min(amounts.size, deductions.size)).map(i => amounts[i] - deductions[i])
 }
 
 // The most that each participant can defer, up to their limit, while the cash keeps every promise.
@@ -79,7 +75,7 @@ fn deferrals_within(agreement: Agreement, limits: [Usd]) -> List<Usd> {
   require limits.size == agreement.minimums.size, every limit in limits { limit >= 0 }
   claim result.size == limits.size
   claim every i, deferral in result { 0 <= deferral <= min(limits[i], agreement.minimums[i]) }
-  claim keeps_promises(agreement.terms.participants, less(agreement.minimums, result))
+  claim keeps_promises(agreement.terms.participants, minus(agreement.minimums, result))
 
   minimums = agreement.minimums
   cash = agreement.raise(List.filled_by(minimums.size, i => max(minimums[i] - limits[i], 0)))

@@ -31,11 +31,22 @@ pub spec fn are_shares(shares: [Usd], pool: Usd, participants: [Participant]) ->
 // Spreads as much of `amount` as will fit over `limits`, in proportion to them and to the cent.
 pub fn spread(amount: Usd, limits: [Usd]) -> List<Usd> {
   require amount >= 0, every limit in limits { limit >= 0 }
-  claim result.size == limits.size and every i, part in result { 0 <= part <= limits[i] }
-  claim result.sum() == min(amount, limits.sum())
+  claim is_spread(result, amount, limits)
 
   if amount >= limits.sum() { return limits }
   amount.split_by_weights(limits.map(limit => limit.units)) else panic("some limit is above zero")
+}
+
+// The parts add up to as much of `amount` as fits within `limits`, and each is less than a cent
+// from its exact proportion.
+pub spec fn is_spread(parts: [Usd], amount: Usd, limits: [Usd]) -> Bool {
+  total = limits.sum().units
+  fitted = min(amount.units, total)
+  parts.size == limits.size and parts.sum().units == fitted and every i, part in parts {
+    0 <= part <= limits[i]
+      and (total == 0
+        or (part.units - 1) * total < fitted * limits[i].units < (part.units + 1) * total)
+  }
 }
 
 // `part` is `whole * numerator / denominator`, rounded down to the cent.

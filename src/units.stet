@@ -10,3 +10,12 @@ pub type Amount = Usd where 0 <= it <= 1_000_000_000
 pub type Points = Decimal(3) where 0 < it <= 1000
 
 pub type Percent = Decimal(4) where 0 <= it <= 100
+
+// For claims about lists that have an amount for each participant.
+pub spec fn plus(a: [Usd], b: [Usd]) -> [Usd] {
+  range_list(0, min(a.size, b.size)).map(i => a[i] + b[i])
+}
+
+pub spec fn minus(a: [Usd], b: [Usd]) -> [Usd] {
+  range_list(0, min(a.size, b.size)).map(i => a[i] - b[i])
+}
