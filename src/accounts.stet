@@ -14,6 +14,7 @@ pub type Accounts {
   claim every cycle in @cycles { cycle.reconciles() }
   claim every cycle in @cycles { cycle.shares_pool(@agreement) }
   claim every cycle in @cycles { cycle.pays_what_is_earned(@agreement) }
+  claim every cycle in @cycles { cycle.defers_shortfalls(@agreement) }
   claim every cycle in @cycles { cycle.is_matched(@agreement) }
   claim every cycle in @cycles { cycle.carries_deferrals() and cycle.repays_first() }
   claim every cycle in @cycles { cycle.repays_spare_cash(@agreement) }

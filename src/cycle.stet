@@ -43,6 +43,10 @@ pub spec fn Cycle.pays_what_is_earned(self, agreement: Agreement) -> Bool {
     and pay_what_is_earned(@lines, agreement, @payrolls)
 }
 
+pub spec fn Cycle.defers_shortfalls(self, agreement: Agreement) -> Bool {
+  every payroll in @payrolls { payroll.defers_shortfall(agreement) }
+}
+
 pub spec fn Cycle.is_matched(self, agreement: Agreement) -> Bool {
   keep_promises(@lines, agreement) and are_matched(@closing, agreement)
 }
@@ -97,6 +101,7 @@ pub fn account_for(
   claim result.reconciles()
   claim result.shares_pool(agreement)
   claim result.pays_what_is_earned(agreement)
+  claim result.defers_shortfalls(agreement)
   claim result.is_matched(agreement)
   claim result.carries_deferrals()
   claim result.repays_first()

@@ -1,7 +1,7 @@
 // Pays one week's minimums, and defers what a poor week can't cover, as far as consents allow.
 // It looks at no other week, so nothing that's entered later changes a week's payments.
-import ./agreement { Agreement, keeps_promises }
-import ./pool { spread }
+import ./agreement { Agreement, is_least_match, keeps_promises }
+import ./pool { is_spread, spread }
 import ./show { Consent, Participant, Week }
 import ./units { Usd, minus }
 
@@ -43,12 +43,38 @@ spec fn Payroll.has_consent(self, participants: [Participant]) -> Bool {
 
 // No more is deferred than the week's profit falls short of the minimums.
 spec fn Payroll.defers_only_shortfall(self, agreement: Agreement) -> Bool {
-  @payments.sum(payment => payment.deferred)
-    <= max(agreement.minimums.sum() - (@week.receipts - @week.running_costs), 0)
+  @payments.sum(payment => payment.deferred) <= shortfall_in(@week, agreement)
+}
+
+pub spec fn shortfall_in(week: Week, agreement: Agreement) -> Usd {
+  max(agreement.minimums.sum() - (week.receipts - week.running_costs), 0)
+}
+
+// The shortfall is deferred as far as consents and promises allow, in proportion to what each
+// person may defer. Only what a promise then forces is paid after all.
+pub spec fn Payroll.defers_shortfall(self, agreement: Agreement) -> Bool {
+  opaque
+  limits = agreement.terms.participants.map(participant => participant.limit_for(@week.ending))
+  paid = @payments.map(payment => payment.paid)
+  any deferrable: [Usd] {
+    are_greatest_deferrals(deferrable, limits, agreement) and any parts: [Usd] {
+      is_spread(parts, shortfall_in(@week, agreement), deferrable)
+        and is_least_match(agreement.terms.participants, paid, minus(agreement.minimums, parts))
+    }
+  }
+}
+
+// Nobody could defer more without passing their limit or their minimum, or breaking a promise.
+pub spec fn are_greatest_deferrals(deferrals: [Usd], limits: [Usd], agreement: Agreement) -> Bool {
+  minimums = agreement.minimums
+  floors = minus(minimums, limits).map(cash => max(cash, 0))
+  deferrals.size == minimums.size
+    and is_least_match(agreement.terms.participants, minus(minimums, deferrals), floors)
 }
 
 pub fn pay_week(agreement: Agreement, week: Week) -> Payroll {
   claim result.week == week and result.follows(agreement)
+  claim result.defers_shortfall(agreement)
 
   minimums = agreement.minimums
   consents = agreement.terms.participants.map(participant => participant.consent_for(week.ending))
@@ -58,7 +84,8 @@ pub fn pay_week(agreement: Agreement, week: Week) -> Payroll {
   // can really be deferred. Spreading rounds, so the promises are then applied once more.
   deferrable = deferrals_within(agreement, limits)
   shortfall = max(minimums.sum() - week.profit(), 0)
-  deferrals = deferrals_within(agreement, spread(shortfall, deferrable))
+  parts = spread(shortfall, deferrable)
+  deferrals = deferrals_within(agreement, parts)
 
   payments = List.filled_by(minimums.size, i => Payment {
     paid: minimums[i] - deferrals[i],
@@ -67,7 +94,12 @@ pub fn pay_week(agreement: Agreement, week: Week) -> Payroll {
   })
 
   prove payments.map(payment => payment.paid) == minus(minimums, deferrals)
-  Payroll { week, payments }
+  prove limits
+    == agreement.terms.participants.map(participant => participant.limit_for(week.ending))
+  prove minus(minimums, parts).map(cash => max(cash, 0)) == minus(minimums, parts)
+  payroll = Payroll { week, payments }
+  proof unfold payroll.defers_shortfall(agreement)
+  payroll
 }
 
 // The most that each participant can defer, up to their limit, while the cash keeps every promise.
@@ -75,9 +107,13 @@ fn deferrals_within(agreement: Agreement, limits: [Usd]) -> List<Usd> {
   require limits.size == agreement.minimums.size, every limit in limits { limit >= 0 }
   claim result.size == limits.size
   claim every i, deferral in result { 0 <= deferral <= min(limits[i], agreement.minimums[i]) }
-  claim keeps_promises(agreement.terms.participants, minus(agreement.minimums, result))
+  claim are_greatest_deferrals(result, limits, agreement)
 
   minimums = agreement.minimums
-  cash = agreement.raise(List.filled_by(minimums.size, i => max(minimums[i] - limits[i], 0)))
-  List.filled_by(minimums.size, i => minimums[i] - cash[i])
+  floors = List.filled_by(minimums.size, i => max(minimums[i] - limits[i], 0))
+  cash = agreement.raise(floors)
+  deferrals = List.filled_by(minimums.size, i => minimums[i] - cash[i])
+  prove floors == minus(minimums, limits).map(each => max(each, 0))
+  prove minus(minimums, deferrals) == cash
+  deferrals
 }

@@ -53,9 +53,16 @@ pub spec fn Participant.applies(self, consent: Consent, ending: time.Date) -> Bo
   }
 }
 
+// The most that they've agreed to defer in the week that ends on this day.
+pub spec fn Participant.limit_for(self, ending: time.Date) -> Usd {
+  @consents.filter(consent => consent.covers(ending)).map(consent => consent.weekly_limit).max()
+    else 0
+}
+
 pub fn Participant.consent_for(self, ending: time.Date) -> Consent? {
   claim (result is none) == @consents.all(consent => not consent.covers(ending))
   claim if result is some(chosen) { @applies(chosen, ending) }
+  claim (result?.weekly_limit else 0) == @limit_for(ending)
 
   @consents
     .filter(consent => consent.from <= ending <= consent.through)
