@@ -1,5 +1,5 @@
 import ./samples { consent, sunday, weeks_with }
-import ./show { Participant, Terms }
+import ./show { Consent, Participant, Terms }
 import ./units { Usd }
 
 fn show_with(profits: [Usd]) -> Show {
@@ -48,4 +48,17 @@ test "a deferral is carried until later profits repay it, ahead of the investors
   expect cycles.map(cycle => cycle.repaid[0]) == [0, 500, 1500]
   expect cycles.map(cycle => cycle.investors_result) == [-2000, 500, 12_000]
   expect cycles.map(cycle => cycle.investors_cash) == [0, 0, 10_500]
+}
+
+// NOTES.md's first open question has this case, which is within the allowance in rounding.stet.
+test "a loop with odd points can turn a spare cent into $100 of repayments" {
+  consents: List<Consent> = [consent(0, 0, 100)]
+  participants: List<Participant> = [
+    Participant { name: "Ann", points: 3.333, weekly_minimum: 33.33, matches: ["Bo"], consents },
+    Participant { name: "Bo", points: 6.667, weekly_minimum: 66.67, matches: ["Ann"], consents },
+  ]
+  terms = Terms { pool_percent: 35, cycle_weeks: 1, participants }
+  cycle = Accounts.of(Show { title: "Tides", terms, weeks: weeks_with([0, 100.01]) }).cycles[1]
+  expect cycle.repaid == [33.33, 66.67]
+  expect cycle.investors_cash == -99.99
 }
