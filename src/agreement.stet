@@ -14,6 +14,7 @@ pub type Agreement {
   claim @terms.participants.size > 0
   claim are_clauses_of(@clauses, @terms.participants)
   claim is_least_match(@terms.participants, @minimums, own_minimums(@terms.participants))
+  claim @minimums.sum() <= 1_000_000_000
 
 // Everyone who was promised someone's terms, by name, gets at least that person's rate per point.
 pub spec fn keeps_promises(participants: [Participant], amounts: [Usd]) -> Bool {

@@ -5,8 +5,14 @@ import ./accounts { Accounts }
 import ./agreement { Agreement, is_least_match, keeps_promises, sum_keeps_promises }
 import ./balances { all_earned, all_received, is_repayment }
 import ./cycle { Cycle }
-import ./pool { is_spread }
-import ./rounding { are_payable, is_step, spread_is_raised_little, total_allowance }
+import ./matching { covers }
+import ./payroll { Payroll, are_greatest_deferrals, shortfall_in }
+import ./pool { are_shares, is_spread }
+import ./rounding {
+  Fractions, are_payable, are_rounded, is_step, raise_is_small, spread_is_raised_little,
+  total_allowance,
+}
+import ./show { Participant, Week }
 import ./units { Usd, minus, plus }
 
 // Repayments never come out of the investors' own pocket.
@@ -63,4 +69,115 @@ proof fn repayment_is_small(
     spread_is_raised_little(participants, after, floors, before, earned, parts, cash, step)
     prove plus(before, parts).sum() == before.sum() + parts.sum()
   }
+}
+
+// A week's cash comes to no more than its profit, unless the consents and promises leave no cheaper
+// way to pay. `other` is any way that they allow.
+pub proof fn poor_weeks_cost_the_least(
+  accounts: Accounts,
+  index: Int,
+  week: Int,
+  other: [Usd],
+  step: Int,
+) {
+  require 0 <= index < accounts.cycles.size, 0 <= week < accounts.cycles[index].payrolls.size
+
+  spec payroll = accounts.cycles[index].payrolls[week]
+  spec participants = accounts.agreement.terms.participants
+
+  require is_step(step, participants), is_allowed(other, payroll.week, accounts.agreement)
+
+  claim payroll.payments.sum(payment => payment.paid).units
+    <= max(payroll.week.receipts - payroll.week.running_costs, other.sum()).units
+      + total_allowance(participants, step)
+
+  prove payroll.follows(accounts.agreement) and payroll.defers_shortfall(accounts.agreement)
+  payroll_costs_the_least(accounts.agreement, payroll, other, step)
+}
+
+// This cash keeps every promise, and leaves nobody more to defer than they've consented to.
+spec fn is_allowed(cash: [Usd], week: Week, agreement: Agreement) -> Bool {
+  participants = agreement.terms.participants
+  are_payable(cash)
+    and keeps_promises(participants, cash)
+    and every i, participant in participants {
+      agreement.minimums[i] - cash[i] <= participant.limit_for(week.ending)
+    }
+}
+
+proof fn payroll_costs_the_least(agreement: Agreement, payroll: Payroll, other: [Usd], step: Int) {
+  spec participants = agreement.terms.participants
+  spec paid = payroll.payments.map(payment => payment.paid)
+  spec most = max(payroll.week.receipts - payroll.week.running_costs, other.sum()).units
+    + total_allowance(participants, step)
+
+  require payroll.follows(agreement), payroll.defers_shortfall(agreement), are_payable(paid)
+  require is_step(step, participants), is_allowed(other, payroll.week, agreement)
+
+  claim paid.sum().units <= most
+
+  unfold payroll.defers_shortfall(agreement)
+  minimums = agreement.minimums
+  limits = participants.map(participant => participant.limit_for(payroll.week.ending))
+  shortfall = shortfall_in(payroll.week, agreement)
+  prove every deferrable: [Usd] {
+    every parts: [Usd] {
+      if are_greatest_deferrals(deferrable, limits, agreement)
+          and is_spread(parts, shortfall, deferrable)
+          and is_least_match(participants, paid, minus(minimums, parts)) {
+        paid.sum().units <= most
+      }
+    }
+  } by {
+    cheapest = minus(minimums, deferrable)
+    consented = minus(minimums, limits).map(cash => max(cash, 0))
+    prove covers(other, consented)
+    prove covers(other, cheapest)
+    prove minus(minimums, cheapest) == deferrable
+    floors = minus(minimums, parts)
+    prove every i in 0..floors.size { 0 <= cheapest[i] <= floors[i] <= paid[i] }
+    prove are_payable(floors)
+    spread_is_raised_little(participants, paid, floors, cheapest, minimums, parts, shortfall, step)
+    prove cheapest.sum() <= other.sum()
+    prove cheapest.sum() == minimums.sum() - deferrable.sum()
+    prove floors.sum() == minimums.sum() - parts.sum()
+  }
+}
+
+// Shares are already at one rate, so matching adds only rounding to them.
+pub proof fn shares_stay_within_the_pool(accounts: Accounts, index: Int, step: Int) {
+  require 0 <= index < accounts.cycles.size, is_step(step, accounts.agreement.terms.participants)
+
+  spec cycle = accounts.cycles[index]
+  spec participants = accounts.agreement.terms.participants
+  claim cycle.lines.sum(line => line.matched_share).units
+    <= cycle.pool.units + total_allowance(participants, step)
+
+  shares = cycle.lines.map(line => line.share)
+  matched = cycle.lines.map(line => line.matched_share)
+  total = participants.sum(participant => participant.points.units)
+  fractions = Fractions {
+    numerators: participants.map(participant => cycle.pool.units * participant.points.units),
+    scale: total,
+  }
+
+  prove cycle.shares_pool(accounts.agreement)
+  prove total > 0
+  prove are_shares(shares, cycle.pool, participants)
+  prove are_rounded(participants, shares, fractions)
+  raise_is_small(participants, matched, shares, fractions, step)
+  prove matched.sum().units <= shares.sum().units + total_allowance(participants, step)
+  shares_fit(shares, cycle.pool, participants, total)
+}
+
+proof fn shares_fit(shares: [Usd], pool: Usd, participants: [Participant], total: Int) {
+  require shares.size == participants.size
+  require every i, participant in participants {
+    shares[i].units * total <= pool.units * participant.points.units
+  }
+
+  claim shares.sum().units * total
+    <= pool.units * participants.sum(participant => participant.points.units)
+
+  if shares.size > 0 { shares_fit(shares[1..], pool, participants[1..], total) }
 }
