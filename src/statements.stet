@@ -2,6 +2,7 @@
 import unicode
 import ./accounts { Accounts }
 import ./cycle { Cycle }
+import ./figures { Heading, PaidWeek, ParticipantStatement, Standing, heading_for }
 import ./units { Points, Usd }
 
 // `who` is the participant's position in the terms. Their statement shows nobody else's pay.
@@ -9,39 +10,35 @@ pub fn for_participant(accounts: Accounts, cycle_index: Int, who: Int) -> Text {
   require 0 <= cycle_index < accounts.cycles.size
   require 0 <= who < accounts.agreement.terms.participants.size
 
-  cycle = accounts.cycles[cycle_index]
+  participant_text(ParticipantStatement.of(accounts, cycle_index, who))
+}
+
+fn participant_text(statement: ParticipantStatement) -> Text {
   [
-    heading(accounts, cycle_index, accounts.agreement.terms.participants[who].name)
-      + participant_terms(accounts, who),
-    participant_weeks(cycle, who),
-    participant_earnings(accounts, cycle, who),
-    participant_balance(cycle, who),
+    heading(statement.heading, statement.standing.name) + participant_terms(statement),
+    participant_weeks(statement.weeks),
+    participant_earnings(statement),
+    participant_balance(statement.standing),
   ].join("\n")
 }
 
-fn participant_terms(accounts: Accounts, who: Int) -> Text {
-  participants = accounts.agreement.terms.participants
-  participant = participants[who]
-  total_points = participants.sum(other => other.points)
-  minimum = accounts.agreement.minimums[who]
-
-  var text = "Points: {short(participant.points)} of {short(total_points)}\n"
+fn participant_terms(statement: ParticipantStatement) -> Text {
+  participant = statement.participant
+  var text = "Points: {short(participant.points)} of {short(statement.total_points)}\n"
   if not participant.matches.is_empty() { text.add("Matches: {participant.matches.join(", ")}\n") }
-  text.add("Weekly minimum: {dollars(minimum)}")
-  if minimum > participant.weekly_minimum {
+  text.add("Weekly minimum: {dollars(statement.matched_minimum)}")
+  if statement.matched_minimum > participant.weekly_minimum {
     text.add(", raised by matching from {dollars(participant.weekly_minimum)}")
   }
 
   text + "\n"
 }
 
-fn participant_weeks(cycle: Cycle, who: Int) -> Text {
+fn participant_weeks(weeks: [PaidWeek]) -> Text {
   var rows: List<List<Text>> = [["Week ending", "Profit", "Paid", "Deferred"]]
-  for payroll in cycle.payrolls {
-    payment = payroll.payments[who]
-    var cells =
-      row("{payroll.week.ending}", [payroll.week.profit(), payment.paid, payment.deferred])
-    if payment.consent is some(consent) {
+  for week in weeks {
+    var cells = row("{week.ending}", [week.profit, week.payment.paid, week.payment.deferred])
+    if week.payment.consent is some(consent) {
       cells.push("by consent of {consent.signed}: {consent.record}")
     }
 
@@ -51,13 +48,12 @@ fn participant_weeks(cycle: Cycle, who: Int) -> Text {
   unicode.format_table(rows, [:left, :right, :right, :right, :left])
 }
 
-fn participant_earnings(accounts: Accounts, cycle: Cycle, who: Int) -> Text {
-  terms = accounts.agreement.terms
-  line = cycle.lines[who]
+fn participant_earnings(statement: ParticipantStatement) -> Text {
+  line = statement.standing.line
 
-  var rows: List<List<Text>> = [row("Profit or loss", [cycle.profit])]
-  if cycle.is_settled {
-    rows.push(row("Pool at {short(terms.pool_percent)}%", [cycle.pool]))
+  var rows: List<List<Text>> = [row("Profit or loss", [statement.profit])]
+  if statement.heading.is_settled {
+    rows.push(row("Pool at {short(statement.pool_percent)}%", [statement.pool]))
     rows.push(row("Share by points", [line.share]))
     if line.matched_share > line.share {
       rows.push(row("Share after matching", [line.matched_share]))
@@ -68,7 +64,7 @@ fn participant_earnings(accounts: Accounts, cycle: Cycle, who: Int) -> Text {
     rows + [
       row("Minimums", [line.minimums]),
       row("Earned", [line.earned]),
-      ["  for each point", per_point(line.earned, terms.participants[who].points)],
+      ["  for each point", per_point(line.earned, statement.participant.points)],
       row("  paid weekly", [line.paid_weekly]),
       row("  top-up", [line.top_up]),
       row("  deferred", [line.deferred]),
@@ -76,15 +72,14 @@ fn participant_earnings(accounts: Accounts, cycle: Cycle, who: Int) -> Text {
   )
 }
 
-fn participant_balance(cycle: Cycle, who: Int) -> Text {
-  line = cycle.lines[who]
+fn participant_balance(standing: Standing) -> Text {
   table([
-    row("Owed from earlier cycles", [cycle.opening[who].owed()]),
-    row("Deferred", [line.deferred]),
-    row("Repaid", [cycle.repaid[who]]),
-    row("Still owed", [cycle.closing[who].owed()]),
-    row("Due at settlement (top-up and repaid)", [line.top_up + cycle.repaid[who]]),
-    row("Paid to date", [cycle.closing[who].received]),
+    row("Owed from earlier cycles", [standing.owed_before]),
+    row("Deferred", [standing.line.deferred]),
+    row("Repaid", [standing.repaid]),
+    row("Still owed", [standing.still_owed]),
+    row("Due at settlement (top-up and repaid)", [standing.due_at_settlement]),
+    row("Paid to date", [standing.paid_to_date]),
   ])
 }
 
@@ -93,7 +88,7 @@ pub fn for_investors(accounts: Accounts, cycle_index: Int) -> Text {
 
   cycle = accounts.cycles[cycle_index]
   [
-    heading(accounts, cycle_index, "the investors"),
+    heading(heading_for(accounts, cycle_index), "the investors"),
     operating_weeks(cycle),
     royalties(accounts, cycle),
     reconciliation(cycle),
@@ -158,12 +153,10 @@ fn run_to_date(cycles: [Cycle]) -> Text {
   ])
 }
 
-fn heading(accounts: Accounts, cycle_index: Int, reader: Str) -> Text {
-  cycle = accounts.cycles[cycle_index]
-  last = cycle.payrolls.last() else panic("a cycle has at least one week")
-  weeks = cycle.payrolls.size.with_noun("week", "weeks")
+fn heading(cycle: Heading, reader: Str) -> Text {
+  weeks = cycle.week_count.with_noun("week", "weeks")
   state = if cycle.is_settled { "settled" } else { "still open" }
-  "{accounts.title}: statement for {reader}\nCycle {cycle_index + 1}: {weeks} to {last.week.ending}, {state}\n"
+  "{cycle.title}: statement for {reader}\nCycle {cycle.cycle_number}: {weeks} to {cycle.last_ending}, {state}\n"
 }
 
 data Figures { label: Text, amounts: List<Usd> }

@@ -7,7 +7,8 @@ pub type Usd = Decimal(2)
 pub type Amount = Usd where 0 <= it <= 1_000_000_000
 
 // Only the ratios between points matter, so they needn't add up to any particular total.
-pub type Points = Decimal(3) where 0 < it <= 1000
+pub type PointTotal = Decimal(3)
+pub type Points = PointTotal where 0 < it <= 1000
 
 pub type Percent = Decimal(4) where 0 <= it <= 100
 

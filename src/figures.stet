@@ -1,0 +1,181 @@
+// Picks out the figures that each statement shows, so that what's proved of the accounts reaches
+// the statements. statements.stet only puts these into words.
+import time
+import ./accounts { Accounts }
+import ./cycle { Cycle }
+import ./lines { Line }
+import ./payroll { Payment }
+import ./show { Participant }
+import ./units { Percent, PointTotal, Usd }
+
+pub data Heading {
+  title: Text,
+  cycle_number: Int,  // This counts from 1.
+  week_count: Int,
+  last_ending: time.Date,
+  is_settled: Bool,
+}
+
+// Where one participant stands at the end of a cycle.
+pub data Standing {
+  name: Text,
+  line: Line,
+  owed_before: Usd,
+  repaid: Usd,
+  still_owed: Usd,
+  due_at_settlement: Usd,
+  paid_to_date: Usd,
+}
+
+pub data PaidWeek { ending: time.Date, profit: Usd, payment: Payment }
+
+// It holds nobody else's pay, so a statement that's written from it can't show any.
+pub data ParticipantStatement {
+  heading: Heading,
+  participant: Participant,
+  total_points: PointTotal,
+  matched_minimum: Usd,
+  weeks: List<PaidWeek>,
+  profit: Usd,
+  pool_percent: Percent,
+  pool: Usd,
+  standing: Standing,
+}
+
+// `who` is the participant's position in the terms.
+pub fn ParticipantStatement.of(
+  accounts: Accounts,
+  cycle_index: Int,
+  who: Int,
+) -> ParticipantStatement {
+  require 0 <= cycle_index < accounts.cycles.size
+  require 0 <= who < accounts.agreement.terms.participants.size
+
+  claim result.heading.is_for(accounts, cycle_index)
+  claim result.has_terms_of(accounts, who)
+  claim result.has_weeks_of(accounts.cycles[cycle_index], who)
+  claim result.standing.belongs_to(accounts, cycle_index, who)
+
+  // The weeks' payments and what's due at settlement are all that they earned, less what's deferred
+  // and plus what's repaid.
+  claim result.weeks.sum(week => week.payment.paid) + result.standing.due_at_settlement
+    == result.standing.line.earned + result.standing.owed_before - result.standing.still_owed
+
+  terms = accounts.agreement.terms
+  cycle = accounts.cycles[cycle_index]
+  ParticipantStatement {
+    heading: heading_for(accounts, cycle_index),
+    participant: terms.participants[who],
+    total_points: terms.participants.sum(participant => participant.points),
+    matched_minimum: accounts.agreement.minimums[who],
+    weeks: cycle.payrolls.map(payroll => PaidWeek {
+      ending: payroll.week.ending,
+      profit: payroll.week.profit(),
+      payment: payroll.payments[who],
+    }),
+    profit: cycle.profit,
+    pool_percent: terms.pool_percent,
+    pool: cycle.pool,
+    standing: standing_of(accounts, cycle_index, who),
+  }
+}
+
+spec fn ParticipantStatement.has_terms_of(self, accounts: Accounts, who: Int) -> Bool {
+  terms = accounts.agreement.terms
+  @participant == terms.participants[who]
+    and @total_points.units == terms.participants.sum(participant => participant.points.units)
+    and @matched_minimum == accounts.agreement.minimums[who]
+    and @pool_percent == terms.pool_percent
+}
+
+spec fn ParticipantStatement.has_weeks_of(self, cycle: Cycle, who: Int) -> Bool {
+  @profit == cycle.profit
+    and @pool == cycle.pool
+    and @weeks.size == cycle.payrolls.size
+    and every i, payroll in cycle.payrolls {
+      @weeks[i].ending == payroll.week.ending
+        and @weeks[i].profit == payroll.week.receipts - payroll.week.running_costs
+        and @weeks[i].payment == payroll.payments[who]
+    }
+}
+
+pub fn heading_for(accounts: Accounts, cycle_index: Int) -> Heading {
+  require 0 <= cycle_index < accounts.cycles.size
+  claim result.is_for(accounts, cycle_index)
+
+  cycle = accounts.cycles[cycle_index]
+  last = cycle.payrolls.last() else panic("a cycle has at least one week")
+  Heading {
+    title: accounts.title,
+    cycle_number: cycle_index + 1,
+    week_count: cycle.payrolls.size,
+    last_ending: last.week.ending,
+    is_settled: cycle.is_settled,
+  }
+}
+
+spec fn Heading.is_for(self, accounts: Accounts, cycle_index: Int) -> Bool {
+  cycle = accounts.cycles[cycle_index]
+  @title == accounts.title
+    and @cycle_number == cycle_index + 1
+    and @week_count == cycle.payrolls.size
+    and cycle.payrolls.last()?.week.ending == @last_ending
+    and @is_settled == cycle.is_settled
+}
+
+fn standing_of(accounts: Accounts, cycle_index: Int, who: Int) -> Standing {
+  require 0 <= cycle_index < accounts.cycles.size
+  require 0 <= who < accounts.agreement.terms.participants.size
+  claim result.belongs_to(accounts, cycle_index, who)
+
+  proof opening_adds_up(accounts, cycle_index, who)
+
+  cycle = accounts.cycles[cycle_index]
+  Standing {
+    name: accounts.agreement.terms.participants[who].name,
+    line: cycle.lines[who],
+    owed_before: cycle.opening[who].owed(),
+    repaid: cycle.repaid[who],
+    still_owed: cycle.closing[who].owed(),
+    due_at_settlement: cycle.lines[who].top_up + cycle.repaid[who],
+    paid_to_date: cycle.closing[who].received,
+  }
+}
+
+// Every figure is this participant's own. The balances are worked out here from their whole
+// history, and not from the running totals that the code reads.
+spec fn Standing.belongs_to(self, accounts: Accounts, cycle_index: Int, who: Int) -> Bool {
+  cycle = accounts.cycles[cycle_index]
+  earlier = accounts.cycles[..cycle_index]
+  @name == accounts.agreement.terms.participants[who].name
+    and @line == cycle.lines[who]
+    and @repaid == cycle.repaid[who]
+    and @owed_before == owed_after(earlier, who)
+    and @still_owed == @owed_before + @line.deferred - @repaid
+    and @still_owed >= 0
+    and @due_at_settlement == @line.top_up + @repaid
+    and @paid_to_date == paid_in(earlier, who) + @line.paid_weekly + @due_at_settlement
+}
+
+// All that these cycles deferred for a participant, less all that they repaid.
+spec fn owed_after(cycles: [Cycle], who: Int) -> Usd {
+  cycles.sum(cycle => cycle.lines[who].deferred - cycle.repaid[who])
+}
+
+spec fn paid_in(cycles: [Cycle], who: Int) -> Usd {
+  cycles.sum(cycle => cycle.lines[who].paid_weekly + cycle.lines[who].top_up + cycle.repaid[who])
+}
+
+proof fn opening_adds_up(accounts: Accounts, cycle_index: Int, who: Int) {
+  require 0 <= cycle_index < accounts.cycles.size
+  require 0 <= who < accounts.agreement.terms.participants.size
+
+  spec opening = accounts.cycles[cycle_index].opening[who]
+  claim opening.received == paid_in(accounts.cycles[..cycle_index], who)
+  claim opening.earned - opening.received == owed_after(accounts.cycles[..cycle_index], who)
+
+  if cycle_index > 0 {
+    opening_adds_up(accounts, cycle_index - 1, who)
+    prove accounts.cycles[cycle_index].opening == accounts.cycles[cycle_index - 1].closing
+  }
+}
