@@ -5,7 +5,7 @@ import ./accounts { Accounts }
 import ./cycle { Cycle }
 import ./lines { Line }
 import ./payroll { Payment }
-import ./show { Participant }
+import ./show { Participant, Week }
 import ./units { Percent, PointTotal, Usd }
 
 pub data Heading {
@@ -99,7 +99,101 @@ spec fn ParticipantStatement.has_weeks_of(self, cycle: Cycle, who: Int) -> Bool 
     }
 }
 
-pub fn heading_for(accounts: Accounts, cycle_index: Int) -> Heading {
+// `paid` and `deferred` are of everyone's minimums.
+pub data OperatingWeek { week: Week, profit: Usd, paid: Usd, deferred: Usd }
+
+pub data InvestorsStatement {
+  heading: Heading,
+  weeks: List<OperatingWeek>,
+  standings: List<Standing>,  // These are in the order of the participants.
+  profit: Usd,
+  paid: Usd,
+  deferred: Usd,
+  repaid: Usd,
+  investors_result: Usd,
+  investors_cash: Usd,
+  result_to_date: Usd,
+  cash_to_date: Usd,
+}
+
+pub fn InvestorsStatement.of(accounts: Accounts, cycle_index: Int) -> InvestorsStatement {
+  require 0 <= cycle_index < accounts.cycles.size
+
+  claim result.heading.is_for(accounts, cycle_index)
+  claim result.has_weeks_of(accounts.cycles[cycle_index])
+  claim result.standings.size == accounts.agreement.terms.participants.size
+  claim every who, standing in result.standings { standing.belongs_to(accounts, cycle_index, who) }
+  claim result.reconciles()
+  claim result.reconciles_to_date(accounts.cycles[..cycle_index + 1])
+
+  cycle = accounts.cycles[cycle_index]
+  so_far = accounts.cycles[..cycle_index + 1]
+  standings = List.filled_by(cycle.lines.size, who => standing_of(accounts, cycle_index, who))
+
+  proof run_adds_up(accounts, cycle_index)
+  prove standings.map(standing => standing.line) == cycle.lines
+  prove standings.sum(standing => standing.repaid) == cycle.repaid.sum()
+  prove every who, standing in standings {
+    standing.paid_to_date == cycle.closing[who].received
+      and standing.still_owed == cycle.closing[who].earned - cycle.closing[who].received
+  } by {
+    opening_adds_up(accounts, cycle_index, who)
+  }
+
+  prove standings.sum(standing => standing.paid_to_date)
+    == cycle.closing.sum(balance => balance.received)
+  prove standings.sum(standing => standing.paid_to_date + standing.still_owed)
+    == cycle.closing.sum(balance => balance.earned)
+
+  InvestorsStatement {
+    heading: heading_for(accounts, cycle_index),
+    weeks: cycle.payrolls.map(payroll => OperatingWeek {
+      week: payroll.week,
+      profit: payroll.week.profit(),
+      paid: payroll.payments.sum(payment => payment.paid),
+      deferred: payroll.payments.sum(payment => payment.deferred),
+    }),
+    standings,
+    profit: cycle.profit,
+    paid: cycle.lines.sum(line => line.paid()),
+    deferred: cycle.lines.sum(line => line.deferred),
+    repaid: cycle.repaid.sum(),
+    investors_result: cycle.investors_result,
+    investors_cash: cycle.investors_cash,
+    result_to_date: so_far.sum(each => each.investors_result),
+    cash_to_date: so_far.sum(each => each.investors_cash),
+  }
+}
+
+spec fn InvestorsStatement.has_weeks_of(self, cycle: Cycle) -> Bool {
+  @weeks.size == cycle.payrolls.size and every i, payroll in cycle.payrolls {
+    @weeks[i].week == payroll.week
+      and @weeks[i].profit == payroll.week.receipts - payroll.week.running_costs
+      and @weeks[i].paid == payroll.payments.sum(payment => payment.paid)
+      and @weeks[i].deferred == payroll.payments.sum(payment => payment.deferred)
+  }
+}
+
+// Each total is the sum of the rows that the statement shows, and the investors get the rest.
+spec fn InvestorsStatement.reconciles(self) -> Bool {
+  @profit == @weeks.sum(week => week.profit)
+    and @paid == @standings.sum(standing => standing.line.paid_weekly + standing.line.top_up)
+    and @deferred == @standings.sum(standing => standing.line.deferred)
+    and @repaid == @standings.sum(standing => standing.repaid)
+    and @investors_result == @profit - @paid - @deferred
+    and @investors_cash == @profit - @paid - @repaid
+}
+
+// Every cent of the run's profit so far has been paid to someone, is owed to them, or is the
+// investors'.
+spec fn InvestorsStatement.reconciles_to_date(self, so_far: [Cycle]) -> Bool {
+  profit = so_far.sum(cycle => cycle.profit)
+  @cash_to_date + @standings.sum(standing => standing.paid_to_date) == profit
+    and @result_to_date + @standings.sum(standing => standing.paid_to_date + standing.still_owed)
+      == profit
+}
+
+fn heading_for(accounts: Accounts, cycle_index: Int) -> Heading {
   require 0 <= cycle_index < accounts.cycles.size
   claim result.is_for(accounts, cycle_index)
 
@@ -177,5 +271,28 @@ proof fn opening_adds_up(accounts: Accounts, cycle_index: Int, who: Int) {
   if cycle_index > 0 {
     opening_adds_up(accounts, cycle_index - 1, who)
     prove accounts.cycles[cycle_index].opening == accounts.cycles[cycle_index - 1].closing
+  }
+}
+
+proof fn run_adds_up(accounts: Accounts, cycle_index: Int) {
+  require 0 <= cycle_index < accounts.cycles.size
+
+  spec so_far = accounts.cycles[..cycle_index + 1]
+  spec cycle = accounts.cycles[cycle_index]
+  claim so_far.sum(each => each.investors_cash) + cycle.closing.sum(balance => balance.received)
+    == so_far.sum(each => each.profit)
+  claim so_far.sum(each => each.investors_result) + cycle.closing.sum(balance => balance.earned)
+    == so_far.sum(each => each.profit)
+
+  prove cycle.closing.sum(balance => balance.received)
+    == cycle.opening.sum(balance => balance.received)
+      + cycle.lines.sum(line => line.paid_weekly + line.top_up)
+      + cycle.repaid.sum()
+  prove cycle.closing.sum(balance => balance.earned)
+    == cycle.opening.sum(balance => balance.earned)
+      + cycle.lines.sum(line => line.paid_weekly + line.top_up + line.deferred)
+  if cycle_index > 0 {
+    run_adds_up(accounts, cycle_index - 1)
+    prove cycle.opening == accounts.cycles[cycle_index - 1].closing
   }
 }

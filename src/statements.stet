@@ -1,8 +1,9 @@
 // Writes the accounts as plain-text statements, each of which covers one cycle.
 import unicode
 import ./accounts { Accounts }
-import ./cycle { Cycle }
-import ./figures { Heading, PaidWeek, ParticipantStatement, Standing, heading_for }
+import ./figures {
+  Heading, InvestorsStatement, OperatingWeek, PaidWeek, ParticipantStatement, Standing,
+}
 import ./units { Points, Usd }
 
 // `who` is the participant's position in the terms. Their statement shows nobody else's pay.
@@ -86,70 +87,60 @@ fn participant_balance(standing: Standing) -> Text {
 pub fn for_investors(accounts: Accounts, cycle_index: Int) -> Text {
   require 0 <= cycle_index < accounts.cycles.size
 
-  cycle = accounts.cycles[cycle_index]
+  statement = InvestorsStatement.of(accounts, cycle_index)
   [
-    heading(heading_for(accounts, cycle_index), "the investors"),
-    operating_weeks(cycle),
-    royalties(accounts, cycle),
-    reconciliation(cycle),
-    run_to_date(accounts.cycles[..cycle_index + 1]),
+    heading(statement.heading, "the investors"),
+    operating_weeks(statement.weeks),
+    royalties(statement.standings),
+    reconciliation(statement),
+    run_to_date(statement),
   ].join("\n")
 }
 
-fn operating_weeks(cycle: Cycle) -> Text {
+fn operating_weeks(weeks: [OperatingWeek]) -> Text {
   table_with_totals(
     ["Week ending", "Receipts", "Running costs", "Profit", "Minimums paid", "Deferred"],
-    cycle.payrolls.map(payroll => Figures {
-      label: "{payroll.week.ending}",
+    weeks.map(each => Figures {
+      label: "{each.week.ending}",
+      amounts: [each.week.receipts, each.week.running_costs, each.profit, each.paid, each.deferred],
+    }),
+  )
+}
+
+fn royalties(standings: [Standing]) -> Text {
+  table_with_totals(
+    ["Participant", "Earned", "Paid weekly", "Top-up", "Deferred", "Repaid", "Still owed"],
+    standings.map(standing => Figures {
+      label: standing.name,
       amounts: [
-        payroll.week.receipts,
-        payroll.week.running_costs,
-        payroll.week.profit(),
-        payroll.payments.sum(payment => payment.paid),
-        payroll.payments.sum(payment => payment.deferred),
+        standing.line.earned,
+        standing.line.paid_weekly,
+        standing.line.top_up,
+        standing.line.deferred,
+        standing.repaid,
+        standing.still_owed,
       ],
     }),
   )
 }
 
-fn royalties(accounts: Accounts, cycle: Cycle) -> Text {
-  table_with_totals(
-    ["Participant", "Earned", "Paid weekly", "Top-up", "Deferred", "Repaid", "Still owed"],
-    List.filled_by(cycle.lines.size, who => {
-      line = cycle.lines[who]
-      Figures {
-        label: accounts.agreement.terms.participants[who].name,
-        amounts: [
-          line.earned,
-          line.paid_weekly,
-          line.top_up,
-          line.deferred,
-          cycle.repaid[who],
-          cycle.closing[who].owed(),
-        ],
-      }
-    }),
-  )
-}
-
 // Each figure follows from the ones above it.
-fn reconciliation(cycle: Cycle) -> Text {
-  deferred = cycle.lines.sum(line => line.deferred)
+fn reconciliation(statement: InvestorsStatement) -> Text {
   table([
-    row("Profit or loss", [cycle.profit]),
-    row("  less royalties paid", [cycle.lines.sum(line => line.paid())]),
-    row("  less royalties deferred", [deferred]),
-    row("Investors' result", [cycle.investors_result]),
-    row("  plus royalties deferred", [deferred]),
-    row("  less deferrals repaid", [cycle.repaid.sum()]),
-    row("Investors' cash", [cycle.investors_cash]),
+    row("Profit or loss", [statement.profit]),
+    row("  less royalties paid", [statement.paid]),
+    row("  less royalties deferred", [statement.deferred]),
+    row("Investors' result", [statement.investors_result]),
+    row("  plus royalties deferred", [statement.deferred]),
+    row("  less deferrals repaid", [statement.repaid]),
+    row("Investors' cash", [statement.investors_cash]),
   ])
 }
 
-fn run_to_date(cycles: [Cycle]) -> Text {
+fn run_to_date(statement: InvestorsStatement) -> Text {
   table([
-    row("Investors' result to date", [cycles.sum(cycle => cycle.investors_result)]),
-    row("Investors' cash to date", [cycles.sum(cycle => cycle.investors_cash)]),
+    row("Investors' result to date", [statement.result_to_date]),
+    row("Investors' cash to date", [statement.cash_to_date]),
   ])
 }
 
