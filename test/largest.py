@@ -43,6 +43,15 @@ lines = statements(extremes, [-BILLION] * ALL_WEEKS, ALL_WEEKS, 100)
 assert figures(lines, "Still owed") == [999 * ALL_WEEKS, 999_000_000 * ALL_WEEKS]
 assert figures(lines, "Investors' result to date") == [-(BILLION + 999_000_999) * ALL_WEEKS]
 
+# The largest repayment. Half of all the weeks defer every minimum, and the other half have a little
+# profit to spare. Small's part of it takes the odd cent, and Large is raised to match.
+half = ALL_WEEKS // 2
+lines = statements(extremes, [-BILLION] * half + [BILLION] * half, half, 0)
+small = round(Decimal((BILLION - 999_000_999) * half) / 1_000_001, 2)
+large = small * 1_000_000
+assert figures(lines, "Repaid")[-2:] == [small, large]
+assert figures(lines, "Still owed")[-2:] == [999 * half - small, 999_000_000 * half - large]
+
 # Ten years of 100 people with odd points, who all match one another. This checks the printed
 # figures, which the proofs don't reach.
 names = [f"P{i}" for i in range(100)]
