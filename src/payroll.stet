@@ -86,6 +86,7 @@ pub fn pay_week(agreement: Agreement, week: Week) -> Payroll {
   shortfall = max(minimums.sum() - week.profit(), 0)
   parts = spread(shortfall, deferrable)
   deferrals = deferrals_within(agreement, parts)
+  prove deferrals.sum() <= parts.sum() <= shortfall
 
   payments = List.filled_by(minimums.size, i => Payment {
     paid: minimums[i] - deferrals[i],
@@ -94,6 +95,7 @@ pub fn pay_week(agreement: Agreement, week: Week) -> Payroll {
   })
 
   prove payments.map(payment => payment.paid) == minus(minimums, deferrals)
+  prove payments.sum(payment => payment.deferred) == deferrals.sum()
   prove limits
     == agreement.terms.participants.map(participant => participant.limit_for(week.ending))
   prove minus(minimums, parts).map(cash => max(cash, 0)) == minus(minimums, parts)
