@@ -39,6 +39,7 @@ pub fn Accounts.of(show: Show) -> Accounts fails Problem {
   var cycles = List<Cycle>(), start: Size = 0
   var balances = List.filled(agreement.minimums.size, Balance {})
   while start < show.weeks.size {
+    // `balances` is what the cycles so far have left, and it keeps the promises.
     invariant are_matched(balances, agreement)
       and are_chained(cycles)
       and comes_after(cycles, balances)

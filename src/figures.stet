@@ -268,10 +268,7 @@ proof fn opening_adds_up(accounts: Accounts, cycle_index: Int, who: Int) {
   claim opening.received == paid_in(accounts.cycles[..cycle_index], who)
   claim opening.earned - opening.received == owed_after(accounts.cycles[..cycle_index], who)
 
-  if cycle_index > 0 {
-    opening_adds_up(accounts, cycle_index - 1, who)
-    prove accounts.cycles[cycle_index].opening == accounts.cycles[cycle_index - 1].closing
-  }
+  if cycle_index > 0 { opening_adds_up(accounts, cycle_index - 1, who) }
 }
 
 proof fn run_adds_up(accounts: Accounts, cycle_index: Int) {

@@ -15,7 +15,7 @@ import ./rounding {
 import ./show { Participant, Week }
 import ./units { Usd, minus, plus }
 
-// Repayments never come out of the investors' own pocket.
+// A cycle repays no more than its profit leaves after its own payments.
 pub proof fn repayments_come_from_profit(accounts: Accounts, index: Int, step: Int) {
   require 0 <= index < accounts.cycles.size, is_step(step, accounts.agreement.terms.participants)
 
@@ -57,7 +57,6 @@ proof fn repayment_is_small(
 
   claim after.sum().units <= (before.sum() + cash).units + total_allowance(participants, step)
 
-  unfold is_repayment(agreement, earned, before, after, cash)
   owed = minus(earned, before)
   prove every parts: [Usd] {
     if is_spread(parts, cash, owed) and is_least_match(participants, after, plus(before, parts)) {
@@ -91,7 +90,6 @@ pub proof fn poor_weeks_cost_the_least(
     <= max(payroll.week.receipts - payroll.week.running_costs, other.sum()).units
       + total_allowance(participants, step)
 
-  prove payroll.follows(accounts.agreement) and payroll.defers_shortfall(accounts.agreement)
   payroll_costs_the_least(accounts.agreement, payroll, other, step)
 }
 
@@ -161,7 +159,6 @@ pub proof fn shares_stay_within_the_pool(accounts: Accounts, index: Int, step: I
     scale: total,
   }
 
-  prove cycle.shares_pool(accounts.agreement)
   prove total > 0
   prove are_shares(shares, cycle.pool, participants)
   prove are_rounded(participants, shares, fractions)

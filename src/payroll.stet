@@ -116,6 +116,5 @@ fn deferrals_within(agreement: Agreement, limits: [Usd]) -> List<Usd> {
   cash = agreement.raise(floors)
   deferrals = List.filled_by(minimums.size, i => minimums[i] - cash[i])
   prove floors == minus(minimums, limits).map(each => max(each, 0))
-  prove minus(minimums, deferrals) == cash
   deferrals
 }

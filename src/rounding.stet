@@ -51,27 +51,18 @@ spec fn rounded_up(exact: Int, scale: Int, steps: Int) -> Int {
   steps * ceiling(exact, scale * steps)
 }
 
-proof fn rounding_up_is_near(floor: Int, exact: Int, scale: Int, steps: Int) {
-  require scale > 0, steps > 0, floor * scale - scale < exact < floor * scale + scale
-  claim floor <= rounded_up(exact, scale, steps) <= floor + steps
-
-  up = rounded_up(exact, scale, steps)
-  prove exact <= up * scale < exact + steps * scale
-}
-
 proof fn rounding_up_keeps_order(a: Int, a_steps: Int, b: Int, b_steps: Int, scale: Int) {
   require scale > 0, a_steps > 0, b_steps > 0, a * b_steps >= b * a_steps
   claim rounded_up(a, scale, a_steps) * b_steps >= rounded_up(b, scale, b_steps) * a_steps
 
   a_rate = ceiling(a, scale * a_steps)
   b_rate = ceiling(b, scale * b_steps)
-  prove a_rate * scale * a_steps >= a
   prove (b_rate - 1) * scale * b_steps < b
   prove a_rate * scale * a_steps * b_steps >= a * b_steps
-  prove (b_rate - 1) * scale * b_steps * a_steps < b * a_steps
-  prove a_rate >= b_rate
 }
 
+// Raising everyone with a promise to a whole number of cents for each step keeps the promises, and
+// is within the allowance. The least match can be no more than that.
 pub proof fn raise_is_small(
   participants: [Participant],
   least: [Usd],
@@ -93,11 +84,7 @@ pub proof fn raise_is_small(
   }
 
   up = range_list(0, participants.size).map(i => rounded_up(exact[i], scale, steps[i]))
-  prove every i in 0..participants.size {
-    floors[i].units <= up[i] <= floors[i].units + steps[i]
-  } by {
-    rounding_up_is_near(floors[i].units, exact[i], scale, steps[i])
-  }
+  prove every i in 0..participants.size { floors[i].units <= up[i] <= floors[i].units + steps[i] }
 
   prove every i in 0..participants.size {
     every j in 0..participants.size {
@@ -118,8 +105,6 @@ pub proof fn raise_is_small(
     Usd.units(up[i])
   })
 
-  prove covers(other, floors)
-  prove every i in 0..participants.size { other[i] <= least[i] and other[i].units <= up[i] }
   prove keeps_promises(participants, other)
   is_no_more(participants, least, floors, other)
 }
@@ -222,7 +207,6 @@ proof fn mix_is_raised_little(
   }
 
   fractions = Fractions { numerators, scale: mix.whole }
-  prove are_rounded(participants, floors, fractions)
   raise_is_small(participants, least, floors, fractions, step)
 }
 
