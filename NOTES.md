@@ -8,7 +8,9 @@ SPEC.md is a short brief, so these were decided without the owner.
    that allows it, at the investors' cost. That adds under 4 cents a point to a payment if their
    points are in quarters, under $1 in hundredths, and under $10 in thousandths. So a loop
    of 3.333 and 6.667 points turns $300.03 a point into $310, where 3.33 and 6.67 would pay $301.
-   The alternative is to let rates differ by a fraction of a cent.
+   The same goes for repayments. If those two are owed $100 and a cycle has one cent to spare, all
+   $100 is repaid, and the investors put in $99.99. The alternative is to let rates differ by a
+   fraction of a cent.
 2. **Does a matching clause cover cash, or only what's earned?** Both. Someone who has consented to a
    deferral is still paid, per point, as much cash as the person they match.
 3. **Who pays when a minimum or a clause is worth more than a share of the pool?** The investors.
@@ -31,6 +33,10 @@ SPEC.md is a short brief, so these were decided without the owner.
    minimums if they're more.
 6. What I deferred stays owed until it's repaid, it's never repaid twice, and the investors get no
    cash from a settled cycle while any of it is owed.
+7. As an investor, I put in no cash for a minimum that could have been deferred, or for a repayment,
+   beyond the rounding in the first question above.
+8. My statement shows my own figures, and the investors' statement agrees with it.
+9. A valid show is never refused.
 
 ## Other rules
 - The pool and each share are rounded down to the cent, and the odd cents stay with the investors.
@@ -43,10 +49,10 @@ SPEC.md is a short brief, so these were decided without the owner.
   has less to be repaid.
 - Deferrals that are still owed when the show closes stay on its last statements.
 - A consent can't start before the day that it's signed. Consents that overlap don't add up, and the
-  highest limit applies.
-- Two participants' names have to differ by more than case or the spaces around them. `matches` and
-  `--participant` need the exact name, and nobody may match themselves.
-- A show is refused if it has an unknown field, a fraction of a cent, or matched minimums that come
-  to over $1,000,000,000 a week.
+  highest limit applies. Of two with that limit, the first listed is cited.
+- Two participants' names have to differ by more than case, the spaces around them or how an accent
+  was typed. `matches` and `--participant` need the exact name, and nobody may match themselves.
+- A show is refused if it has an unknown or repeated field, a fraction of a cent, or matched
+  minimums that come to over $1,000,000,000 a week.
 - A participant's statement has no line for anyone else's pay, and its rate for each point is shown
   rounded down.

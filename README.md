@@ -40,7 +40,8 @@ from 0 to 1,000,000,000. Fields in brackets can be left out.
 
 ## As a library
 `Accounts.of(show)` returns every figure as data, or fails with a `Problem`. src/show.stet has the
-types that go in, and src/cycle.stet has those that come out. From a file in src/:
+types that go in, and src/cycle.stet has those that come out. src/figures.stet gives one statement's
+figures as data. From a file in src/:
 
 ```stet
 import time
@@ -66,24 +67,52 @@ fn main() {
 ```
 
 ## What's proved
+A show is accepted if it has participants with different names, each promise names another of them,
+its weeks are 7 days apart, and its minimums can be matched for at most $1,000,000,000 a week. Any
+other show is refused. Working out the accounts always comes to an end.
+
 For any accounts that the library returns:
 - Every week is in exactly one cycle. A cycle's payments, deferrals and investors' result add up to
   its profit or loss, to the cent. So do its payments, repayments and investors' cash.
 - Anyone promised another's terms gets at least that person's rate per point, loops included. That
   holds for each week's cash, each cycle's earnings, the cash for a cycle's own weeks, and the
   earnings and cash to date with repayments.
-- Matching raises a weekly minimum or a share by no more than it must, and resolving the promises
-  always comes to an end.
-- Every weekly minimum is paid or recorded as deferred. Each deferral cites that person's consent,
-  is within its dates and limit, and a week defers no more than its profit falls short.
+- Matching raises a weekly minimum, a share, a week's cash or a repayment by no more than it must.
+- Every weekly minimum is paid or recorded as deferred. Each deferral cites the highest of that
+  person's consents for the week, and is within its limit.
+- A week defers no more than its profit falls short. It defers all of that shortfall that consents
+  and promises allow, in proportion to what each person may defer, less what rounding adds.
 - In a settled cycle, each person earns the greater of their matched share and their minimums.
 - A deferral stays owed until it's made good, and nobody is paid more than they've earned. The
   investors get no cash from a settled cycle while any deferral is owed.
+- Only a settled cycle repays. It repays from the profit that's left after its own payments, in
+  proportion to what's owed, plus what rounding adds.
+- Rounding a share, a deferral or a repayment to the cent can leave a promise short, and the
+  investors make that up. Each time, it costs them at most 4 cents for each point of those who have
+  a matching clause, if everyone's points are in quarters. It's $1 in hundredths, and $10 in
+  thousandths. With no clauses it costs nothing. src/harms.stet has these claims.
+
+For the figures that a statement is written from, in src/figures.stet:
+- A participant's are their own or the whole cycle's, and never another person's. What's owed and
+  what's been paid to date agree with their whole history, and what's due at settlement is their
+  top-up and their repayment.
+- The investors' have the same figures for each participant. They reconcile with the cycle's profit,
+  and with the run's profit to date.
+
+The proofs start from a `Show` and stop at those figures. They cover the calls that return, so they
+don't rule out an overflow.
 
 ## What's only tested
-- That a poor week defers as much as it may, how deferrals and repayments are divided, that a
-  repayment takes no more than it should from the investors, and that a new week changes no earlier
-  payment. Generated shows check these, mostly against an independent model.
-- Reading the file, which shows are accepted or refused, and the text of the statements.
-- That totals don't overflow. This is checked as the program runs, and tested at the largest
-  amounts over 9,999 years of weeks.
+- The text of a statement: which figure goes beside which label, how it's written, the rate for each
+  point and the rows of totals. Every line is compared with an independent model's, for over a
+  thousand generated shows. Those have 1 to 7 people, odd points, any percent, amounts from cents to
+  the limit, and consents that start and end on any day.
+- Who gets an odd cent, which of two equal consents is cited, and that a new week changes no earlier
+  payment. The same shows check these.
+- Reading the file, which spellings count as the same name, the reason that's given for a refusal,
+  and that the command prints the statements that were asked for.
+
+## What's checked as it runs
+- That each amount, name and consent is within its limits, as it's read or built.
+- That totals don't overflow. One that did would stop the program, and not print a wrong figure.
+  That's tested at the largest profit, loss and repayment over 9,999 years of weeks.
