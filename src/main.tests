@@ -157,3 +157,23 @@ test "a consent that's late, backward or unrecorded is refused" with scenarios {
     )
   })
 }
+
+test "a consent whose record is only a zero-width space is refused" with scenarios {
+  with_tool(() => {
+    expect_refusal(
+      "winter deferral letter",
+      "\u{200b}",
+      `"terms.participants[0].consents[0].record": can't be blank`,
+    )
+  })
+}
+
+test "a name that's pasted again with a zero-width space is refused" with scenarios {
+  with_tool(() => {
+    expect_refusal(
+      `"name": "Bo Lindqvist"`,
+      "\"name\": \"Ann\u{200b} Okafor\"",
+      "more than one participant is named Ann\u{200b} Okafor",
+    )
+  })
+}
