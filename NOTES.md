@@ -50,8 +50,11 @@ SPEC.md is a short brief, so these were decided without the owner.
 - Deferrals that are still owed when the show closes stay on its last statements.
 - A consent can't start before the day that it's signed. Consents that overlap don't add up, and the
   highest limit applies. Of two with that limit, the first listed is cited.
-- Two participants' names have to differ by more than case, the spaces around them or how an accent
-  was typed. `matches` and `--participant` need the exact name, and nobody may match themselves.
+- Two participants' names have to differ by more than case, the kind or number of spaces, invisible
+  characters or how an accent was typed. Letters of different alphabets differ, even if they look
+  alike. `matches` and `--participant` need the exact name, and nobody may match themselves.
+- A name, a title or a consent's record is blank, and is refused, if it has only spaces and the
+  characters that Unicode calls invisible, such as a zero-width space.
 - A show is refused if it has an unknown or repeated field, a fraction of a cent, or matched
   minimums that come to over $1,000,000,000 a week.
 - A participant's statement has no line for anyone else's pay, and its rate for each point is shown

@@ -1,8 +1,7 @@
 // A show's terms, once they've been checked and their clauses have been resolved.
-import unicode
 import ./matching { Clauses, Promise, covers, is_as_good }
 import ./problem { Problem }
-import ./show { Participant, Terms }
+import ./show { Participant, Terms, name_key }
 import ./units { Amount, Usd }
 
 // Each list of amounts here is in the order of the participants.
@@ -86,9 +85,7 @@ pub spec fn are_well_named(participants: [Participant]) -> Bool {
 
 spec fn is_well_named(participants: [Participant], i: Int) -> Bool {
   holder = participants[i]
-  (every j in 0..i {
-    unicode.name_key(participants[j].name) != unicode.name_key(holder.name)
-  })
+  (every j in 0..i { name_key(participants[j].name) != name_key(holder.name) })
     and every name in holder.matches {
       name != holder.name and participants.any(peer => peer.name == name)
     }
@@ -143,7 +140,7 @@ fn check_names(participants: [Participant]) fails Problem {
 
   var keys = Set<Text>()
   for holder in participants {
-    if not keys.add(unicode.name_key(holder.name)) { fail :repeated_name(holder.name) }
+    if not keys.add(name_key(holder.name)) { fail :repeated_name(holder.name) }
     for name in holder.matches {
       if name == holder.name { fail :matches_self(name) }
       if not participants.any(peer => peer.name == name) { fail :unknown_peer(holder.name, name) }

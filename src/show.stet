@@ -6,8 +6,17 @@ import ./units { Amount, Percent, Points, Usd }
 
 // Names are printed on statements, where a line break could forge a line.
 pub type Name = Text
-  where not unicode.trim(it).is_empty(), "can't be blank",
+  where not as_seen(it).is_empty(), "can't be blank",
     not it.chars.any(char => char.is_unsafe_to_print()), "can't hold control characters"
+
+// Two names with the same key are taken for one person's.
+pub fn name_key(name: Str) -> Text { unicode.name_key(as_seen(name)) }
+
+// The words that a reader sees, with one space between them. Pasted text often has more in it.
+fn as_seen(text: Str) -> Text {
+  visible = unicode.split_where(text, unicode.is_default_ignorable).join("")
+  unicode.words(visible).join(" ")
+}
 
 pub type CycleWeeks = Int where it >= 1
 
