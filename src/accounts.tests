@@ -62,3 +62,21 @@ test "a loop with odd points can turn a spare cent into $100 of repayments" {
   expect cycle.repaid == [33.33, 66.67]
   expect cycle.investors_cash == -99.99
 }
+
+// 1,000 points won't divide by 12, so four people have an extra thousandth. This has to finish
+// within a test's usual limit.
+test "ten years are worked out quickly for twelve people who all match one another" {
+  names: List<Text> = List.filled_by(12, i => "P{i}")
+  participants = List.filled_by(12, i => Participant {
+    name: names[i],
+    points: if i < 8 { 83.333 } else { 83.334 },
+    weekly_minimum: 1500,
+    matches: names.filter(name => name != names[i]),
+    consents: [consent(0, 519, 1500)],
+  })
+
+  terms = Terms { pool_percent: 35, cycle_weeks: 4, participants }
+  weeks = weeks_with(List.filled(520, Usd(100)))
+  cycle = Accounts.of(Show { title: "Tides", terms, weeks }).cycles[129]
+  expect cycle.payrolls[3].payments.map(payment => payment.paid)[7..9] == [833.33, 833.34]
+}
