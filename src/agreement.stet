@@ -1,5 +1,5 @@
 // A show's terms, once they've been checked and their clauses have been resolved.
-import ./matching { Clauses, Promise, covers, is_as_good }
+import ./matching { Clauses, Matcher, Promise, covers, is_as_good }
 import ./problem { Problem }
 import ./show { Participant, Terms, name_key }
 import ./units { Amount, Usd }
@@ -8,10 +8,10 @@ import ./units { Amount, Usd }
 pub type Agreement {
   pub readonly terms: Terms,
   pub readonly minimums: List<Usd>,  // The weekly minimums, raised where a promise requires it.
-  clauses: Clauses,
+  matcher: Matcher,
 }
   claim @terms.participants.size > 0
-  claim are_clauses_of(@clauses, @terms.participants)
+  claim are_clauses_of(@matcher.clauses, @terms.participants)
   claim is_least_match(@terms.participants, @minimums, own_minimums(@terms.participants))
   claim @minimums.sum() <= 1_000_000_000
 
@@ -105,16 +105,16 @@ pub fn Agreement.new(terms: Terms) -> Agreement fails Problem {
   claim if succeeds { result.terms == terms }
 
   check_names(terms.participants)
-  clauses = clauses_of(terms.participants)
+  matcher = Matcher(clauses_of(terms.participants))
   floors: List<Usd> = terms.participants.map(participant => participant.weekly_minimum)
-  minimums = match_floors(clauses, terms.participants, floors)
+  minimums = match_floors(matcher, terms.participants, floors)
 
   var total: Amount = 0
   for minimum in minimums {
     total = Amount.of(total + minimum) else fail :minimums_too_large
   }
 
-  Agreement { terms, minimums, clauses }
+  Agreement { terms, minimums, matcher }
 }
 
 // Returns the smallest amounts that are at least `floors` and keep every promise.
@@ -122,14 +122,14 @@ pub fn Agreement.raise(self, floors: [Usd]) -> List<Usd> {
   require floors.size == @terms.participants.size
   claim is_least_match(@terms.participants, result, floors)
 
-  match_floors(@clauses, @terms.participants, floors)
+  match_floors(@matcher, @terms.participants, floors)
 }
 
-fn match_floors(clauses: Clauses, participants: [Participant], floors: [Usd]) -> List<Usd> {
-  proved require are_clauses_of(clauses, participants) and floors.size == participants.size
+fn match_floors(matcher: Matcher, participants: [Participant], floors: [Usd]) -> List<Usd> {
+  proved require are_clauses_of(matcher.clauses, participants) and floors.size == participants.size
   claim is_least_match(participants, result, floors)
 
-  clauses.raise(floors)
+  matcher.raise(floors)
 }
 
 // A misspelled name would silently void a promise, so every name has to be a participant's.

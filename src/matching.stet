@@ -1,5 +1,6 @@
 // Resolves matching clauses, which promise one participant at least another's rate per point.
 // Participants are known here by their positions, and a list of amounts has one for each of them.
+import ./loops { increments_of, is_increment, multiple_divides }
 import ./units { Points, Usd }
 
 // The holder gets at least the peer's rate per point.
@@ -42,46 +43,69 @@ fn amount_to_match(points: Points, peer_amount: Usd, peer_points: Points) -> Usd
     else panic("the limits on amounts and points keep a matched amount in range")
 }
 
+// A set of clauses, with what's known of their loops.
+pub type Matcher { pub readonly clauses: Clauses, increments: List<Int> }
+  claim @increments.size == @clauses.points.size
+  claim every who, increment in @increments { is_increment(@clauses, who, increment) }
+
+pub fn Matcher.new(clauses: Clauses) -> Matcher {
+  claim result.clauses == clauses
+
+  Matcher { clauses, increments: increments_of(clauses) }
+}
+
 // Returns the smallest amounts that are at least `floors` and keep every promise.
 //
-// Rounding one member of a loop up to a cent can leave the next one behind, so this may go round a
-// loop many times. It can't run away, because a rate that's a whole number of cents for each
-// thousandth of a point needs no rounding, and so no raise goes past one.
-pub fn Clauses.raise(self, floors: [Usd]) -> List<Usd> {
-  require floors.size == @points.size
-  claim covers(result, floors) and @are_kept(result)
-  claim @is_forced(result, floors)
+// A raise goes straight to a multiple of the holder's increment, which the rest of their loop can
+// match exactly. Rounding up by a cent at a time could go round a loop a million times.
+//
+// It can't run away, because a rate that's a whole number of cents for each thousandth of a point
+// needs no rounding, and so no raise goes past one.
+pub fn Matcher.raise(self, floors: [Usd]) -> List<Usd> {
+  require floors.size == @clauses.points.size
+  claim covers(result, floors) and @clauses.are_kept(result)
+  claim @clauses.is_forced(result, floors)
   claim terminates
 
   spec top_rate = max(floors.map(floor => floor.units).max() else 0, 0)
 
+  points = @clauses.points
   var amounts = copy floors
   loop {
-    decreases top_rate * @points.sum(points => points.units) - amounts.sum(amount => amount.units)
-    invariant covers(amounts, floors) and @is_forced(amounts, floors)
+    decreases top_rate * points.sum(each => each.units) - amounts.sum(amount => amount.units)
+    invariant covers(amounts, floors) and @clauses.is_forced(amounts, floors)
 
     // Each round adds a cent or more, and nobody passes `top_rate`, so the rounds run out.
-    invariant are_within(amounts, @points, top_rate)
+    invariant are_within(amounts, points, top_rate)
 
-    proof total_is_within(amounts, @points, top_rate)
+    proof total_is_within(amounts, points, top_rate)
     spec total_before = amounts.sum(amount => amount.units)
 
     var has_raised = false
-    for at, promise in @promises {
-      invariant covers(amounts, floors) and @is_forced(amounts, floors)
+    for at, promise in @clauses.promises {
+      invariant covers(amounts, floors) and @clauses.is_forced(amounts, floors)
       invariant amounts.sum(amount => amount.units) >= total_before + if has_raised { 1 } else { 0 }
-      invariant has_raised or every earlier in @promises[..at] { @is_kept(earlier, amounts) }
+      invariant has_raised
+        or every earlier in @clauses.promises[..at] { @clauses.is_kept(earlier, amounts) }
 
-      due = amount_to_match(@points[promise.holder], amounts[promise.peer], @points[promise.peer])
-      proof match_is_within(
-        @points[promise.holder],
-        amounts[promise.peer],
-        @points[promise.peer],
-        due,
-        top_rate,
-      )
-      if amounts[promise.holder] < due {
-        amounts[promise.holder] = due
+      Promise { holder, peer } = promise
+      due = amount_to_match(points[holder], amounts[peer], points[peer])
+      proof match_is_within(points[holder], amounts[peer], points[peer], due, top_rate)
+      if amounts[holder] < due {
+        increment = @increments[holder]
+        raised = Usd.units(due.units.round_up(increment))
+        proof multiple_divides(increment, points[holder].units, top_rate)
+        proof round_up_is_least(due.units, raised.units, top_rate * points[holder].units, increment)
+        prove every other: [Usd] {
+          if covers(other, floors) and @clauses.are_kept(other) { other[holder] >= raised }
+        } by {
+          prove other[peer] >= amounts[peer]
+          prove @clauses.is_kept(promise, other)
+          prove other[holder] >= due
+          round_up_is_least(due.units, raised.units, other[holder].units, increment)
+        }
+
+        amounts[holder] = raised
         has_raised = true
       }
     }
@@ -113,4 +137,10 @@ proof fn match_is_within(
   require peer_amount.units <= rate * peer_points.units
   require (due.units - 1) * peer_points.units < peer_amount.units * points.units
   claim due.units <= rate * points.units
+}
+
+proof fn round_up_is_least(due: Int, raised: Int, other: Int, increment: Int) {
+  require increment > 0, raised % increment == 0, raised < due + increment
+  require other % increment == 0, other >= due
+  claim other >= raised
 }

@@ -1,5 +1,5 @@
-fn clauses(points: List<Points>, promises: List<(Size, Size)>) -> Clauses {
-  Clauses { points, promises: promises.map(((holder, peer)) => Promise { holder, peer }) }
+fn clauses(points: List<Points>, promises: List<(Size, Size)>) -> Matcher {
+  Matcher(Clauses { points, promises: promises.map(((holder, peer)) => Promise { holder, peer }) })
 }
 
 test "a promise goes one way, and by the point" {

@@ -1,0 +1,168 @@
+// Finds the loops among the promises. Everyone in a loop has exactly the same rate per point, and
+// is paid in whole cents, so only some amounts are possible. With 3 and 7 points they go up by 3
+// and 7 cents at a time.
+import ./matching { Clauses, is_as_good }
+import ./units { Points, Usd }
+
+// Every way to keep the promises pays `who` a multiple of `increment` cents.
+pub spec fn is_increment(clauses: Clauses, who: Int, increment: Int) -> Bool {
+  increment > 0 and clauses.points[who].units % increment == 0 and every amounts: [Usd] {
+    if clauses.are_kept(amounts) { amounts[who].units % increment == 0 }
+  }
+}
+
+// Returns each person's points in lowest terms with the rest of their loop's. That's 1 for someone
+// who's in no loop.
+pub fn increments_of(clauses: Clauses) -> List<Int> {
+  claim result.size == clauses.points.size
+  claim every who, increment in result { is_increment(clauses, who, increment) }
+
+  chains = chains_of(clauses)
+  List.filled_by(clauses.points.size, who => increment_of(clauses, chains, who))
+}
+
+fn increment_of(clauses: Clauses, chains: [List<Bool>], who: Int) -> Int {
+  require 0 <= who < clauses.points.size
+  proved require are_chains(chains, clauses)
+  claim is_increment(clauses, who, result)
+
+  points = clauses.points[who].units
+  var common = points
+  for other, other_points in clauses.points {
+    invariant common > 0 and points % common == 0 and pays_whole_cents(clauses, who, common)
+
+    if chains[who][other] and chains[other][who] {
+      proof loop_pays_whole_cents(clauses, who, other, common)
+      common = common.gcd(other_points.units)
+    }
+  }
+
+  proof whole_cents_give_increment(clauses, who, common)
+  points / common
+}
+
+// However the promises are kept, this many thousandths of a point come to a whole number of cents
+// at `who`'s rate.
+spec fn pays_whole_cents(clauses: Clauses, who: Int, thousandths: Int) -> Bool {
+  every amounts: [Usd] {
+    if clauses.are_kept(amounts) {
+      amounts[who].units * thousandths % clauses.points[who].units == 0
+    }
+  }
+}
+
+// `other` is paid whole cents at the same rate, so what their points have in common would be too.
+proof fn loop_pays_whole_cents(clauses: Clauses, who: Int, other: Int, common: Int) {
+  require 0 <= who < clauses.points.size, 0 <= other < clauses.points.size
+  require is_chain(clauses, who, other), is_chain(clauses, other, who)
+
+  spec points = clauses.points[who].units
+  spec other_points = clauses.points[other].units
+
+  require 0 < common <= points, points % common == 0, pays_whole_cents(clauses, who, common)
+
+  spec next = common.gcd(other_points)
+  claim points % next == 0 and pays_whole_cents(clauses, who, next)
+
+  multiple_divides(next, common, points / common)
+  prove every amounts: [Usd] {
+    if clauses.are_kept(amounts) { amounts[who].units * next % points == 0 }
+  } by {
+    prove amounts[who].units * other_points == amounts[other].units * points
+    multiple_divides(points, points, amounts[other].units)
+    gcd_divides(points, amounts[who].units, common, other_points)
+  }
+}
+
+proof fn whole_cents_give_increment(clauses: Clauses, who: Int, common: Int) {
+  require 0 <= who < clauses.points.size
+
+  spec points = clauses.points[who].units
+
+  require common > 0, points % common == 0, pays_whole_cents(clauses, who, common)
+
+  claim is_increment(clauses, who, points / common)
+
+  increment = points / common
+  prove points == increment * common and increment > 0
+  multiple_divides(increment, increment, common)
+  prove every amounts: [Usd] {
+    if clauses.are_kept(amounts) { amounts[who].units % increment == 0 }
+  } by {
+    times = amounts[who].units * common / points
+    prove amounts[who].units * common == times * points
+    prove amounts[who].units == times * increment
+    multiple_divides(increment, increment, times)
+  }
+}
+
+// This follows Euclid's algorithm.
+proof fn gcd_divides(divisor: Int, n: Int, a: Int, b: Int) {
+  require divisor > 0, 0 < a <= 1_000_000, 0 <= b <= 1_000_000
+  require n * a % divisor == 0, n * b % divisor == 0
+  claim n * a.gcd(b) % divisor == 0
+  decreases b
+
+  if b > 0 {
+    prove n * (a % b) == n * a - (a / b) * (n * b)
+    sum_divides(divisor, n * a, n * b, -(a / b))
+    gcd_divides(divisor, n, b, a % b)
+    sum_divides(a.gcd(b), a, b, -(a / b))
+    sum_divides(b.gcd(a % b), a % b, b, a / b)
+    prove a.gcd(b) == b.gcd(a % b)
+  } else {
+    prove a.gcd(b) == a
+  }
+}
+
+proof fn sum_divides(divisor: Int, a: Int, b: Int, times: Int) {
+  require divisor > 0, a % divisor == 0, b % divisor == 0
+  claim (a + times * b) % divisor == 0
+
+  prove a + times * b == (a / divisor + times * (b / divisor)) * divisor
+}
+
+pub proof fn multiple_divides(divisor: Int, n: Int, times: Int) {
+  require divisor > 0, n % divisor == 0
+  claim times * n % divisor == 0
+
+  sum_divides(divisor, 0, n, times)
+}
+
+// Every way to keep the promises gives `holder` at least `peer`'s rate.
+spec fn is_chain(clauses: Clauses, holder: Int, peer: Int) -> Bool {
+  every amounts: [Usd] {
+    if clauses.are_kept(amounts) {
+      is_as_good(amounts[holder], clauses.points[holder], amounts[peer], clauses.points[peer])
+    }
+  }
+}
+
+spec fn are_chains(chains: [List<Bool>], clauses: Clauses) -> Bool {
+  count = clauses.points.size
+  chains.size == count and every holder in 0..count {
+    chains[holder].size == count and every peer in 0..count {
+      if chains[holder][peer] { is_chain(clauses, holder, peer) }
+    }
+  }
+}
+
+// `result[holder][peer]` says whether promises lead from one to the other, directly or not.
+fn chains_of(clauses: Clauses) -> List<List<Bool>> {
+  claim are_chains(result, clauses)
+
+  count = clauses.points.size
+  var chains = List.filled(count, List.filled(count, false))
+  for promise in clauses.promises { chains[promise.holder][promise.peer] = true }
+
+  for via in 0..count {
+    for holder in 0..count {
+      if not chains[holder][via] { continue }
+      for peer in 0..count {
+        if chains[via][peer] { chains[holder][peer] = true }
+      }
+    }
+  }
+
+  chains
+}
