@@ -100,6 +100,11 @@ pub spec fn are_affordable(participants: [Participant]) -> Bool {
   }
 }
 
+proof fn least_is_cheapest(participants: [Participant], minimums: [Usd]) {
+  require is_least_match(participants, minimums, own_minimums(participants))
+  claim are_affordable(participants) == (minimums.sum() <= 1_000_000_000)
+}
+
 pub fn Agreement.new(terms: Terms) -> Agreement fails Problem {
   claim succeeds == (are_well_named(terms.participants) and are_affordable(terms.participants))
   claim if succeeds { result.terms == terms }
@@ -108,6 +113,7 @@ pub fn Agreement.new(terms: Terms) -> Agreement fails Problem {
   matcher = Matcher(clauses_of(terms.participants))
   floors: List<Usd> = terms.participants.map(participant => participant.weekly_minimum)
   minimums = match_floors(matcher, terms.participants, floors)
+  proof least_is_cheapest(terms.participants, minimums)
 
   var total: Amount = 0
   for minimum in minimums {
