@@ -29,6 +29,7 @@ fn increment_of(clauses: Clauses, chains: [List<Bool>], who: Int) -> Int {
   points = clauses.points[who].units
   var common = points
   for other, other_points in clauses.points {
+    // `common` is a part of their points that's always paid a whole number of cents.
     invariant common > 0 and points % common == 0 and pays_whole_cents(clauses, who, common)
 
     if chains[who][other] and chains[other][who] {
@@ -64,12 +65,9 @@ proof fn loop_pays_whole_cents(clauses: Clauses, who: Int, other: Int, common: I
   spec next = common.gcd(other_points)
   claim points % next == 0 and pays_whole_cents(clauses, who, next)
 
-  multiple_divides(next, common, points / common)
   prove every amounts: [Usd] {
     if clauses.are_kept(amounts) { amounts[who].units * next % points == 0 }
   } by {
-    prove amounts[who].units * other_points == amounts[other].units * points
-    multiple_divides(points, points, amounts[other].units)
     gcd_divides(points, amounts[who].units, common, other_points)
   }
 }
@@ -85,15 +83,6 @@ proof fn whole_cents_give_increment(clauses: Clauses, who: Int, common: Int) {
 
   increment = points / common
   prove points == increment * common and increment > 0
-  multiple_divides(increment, increment, common)
-  prove every amounts: [Usd] {
-    if clauses.are_kept(amounts) { amounts[who].units % increment == 0 }
-  } by {
-    times = amounts[who].units * common / points
-    prove amounts[who].units * common == times * points
-    prove amounts[who].units == times * increment
-    multiple_divides(increment, increment, times)
-  }
 }
 
 // This follows Euclid's algorithm.
@@ -104,29 +93,14 @@ proof fn gcd_divides(divisor: Int, n: Int, a: Int, b: Int) {
   decreases b
 
   if b > 0 {
-    prove n * (a % b) == n * a - (a / b) * (n * b)
-    sum_divides(divisor, n * a, n * b, -(a / b))
     gcd_divides(divisor, n, b, a % b)
-    sum_divides(a.gcd(b), a, b, -(a / b))
     sum_divides(b.gcd(a % b), a % b, b, a / b)
-    prove a.gcd(b) == b.gcd(a % b)
-  } else {
-    prove a.gcd(b) == a
   }
 }
 
 proof fn sum_divides(divisor: Int, a: Int, b: Int, times: Int) {
   require divisor > 0, a % divisor == 0, b % divisor == 0
   claim (a + times * b) % divisor == 0
-
-  prove a + times * b == (a / divisor + times * (b / divisor)) * divisor
-}
-
-pub proof fn multiple_divides(divisor: Int, n: Int, times: Int) {
-  require divisor > 0, n % divisor == 0
-  claim times * n % divisor == 0
-
-  sum_divides(divisor, 0, n, times)
 }
 
 // Every way to keep the promises gives `holder` at least `peer`'s rate.

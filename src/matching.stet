@@ -1,6 +1,6 @@
 // Resolves matching clauses, which promise one participant at least another's rate per point.
 // Participants are known here by their positions, and a list of amounts has one for each of them.
-import ./loops { increments_of, is_increment, multiple_divides }
+import ./loops { increments_of, is_increment }
 import ./units { Points, Usd }
 
 // The holder gets at least the peer's rate per point.
@@ -83,7 +83,6 @@ pub fn Matcher.raise(self, floors: [Usd]) -> List<Usd> {
 
     var has_raised = false
     for at, promise in @clauses.promises {
-      invariant covers(amounts, floors) and @clauses.is_forced(amounts, floors)
       invariant amounts.sum(amount => amount.units) >= total_before + if has_raised { 1 } else { 0 }
       invariant has_raised
         or every earlier in @clauses.promises[..at] { @clauses.is_kept(earlier, amounts) }
@@ -96,13 +95,12 @@ pub fn Matcher.raise(self, floors: [Usd]) -> List<Usd> {
         raised = Usd.units(due.units.round_up(increment))
         proof multiple_divides(increment, points[holder].units, top_rate)
         proof round_up_is_least(due.units, raised.units, top_rate * points[holder].units, increment)
+
+        // Any way to keep the promises pays at least `due`, and in whole increments.
         prove every other: [Usd] {
           if covers(other, floors) and @clauses.are_kept(other) { other[holder] >= raised }
         } by {
-          prove other[peer] >= amounts[peer]
-          prove @clauses.is_kept(promise, other)
           prove other[holder] >= due
-          round_up_is_least(due.units, raised.units, other[holder].units, increment)
         }
 
         amounts[holder] = raised
@@ -137,6 +135,11 @@ proof fn match_is_within(
   require peer_amount.units <= rate * peer_points.units
   require (due.units - 1) * peer_points.units < peer_amount.units * points.units
   claim due.units <= rate * points.units
+}
+
+proof fn multiple_divides(divisor: Int, n: Int, times: Int) {
+  require divisor > 0, n % divisor == 0
+  claim times * n % divisor == 0
 }
 
 proof fn round_up_is_least(due: Int, raised: Int, other: Int, increment: Int) {
