@@ -1,0 +1,32 @@
+#!/bin/sh
+# Adds the library to a new project, and calls it from there. It starts in an empty folder.
+set -eu
+
+project="$(cd "$(dirname "$0")/.." && pwd)"
+
+stet new caller tool empty
+cd caller
+stet add "$project" theater/royalties
+
+cat > src/main.stet <<'END'
+import theater/royalties { Accounts, InvestorsStatement, ParticipantStatement, Show }
+
+fn main() {
+  accounts = Accounts.of(Show.from_json(embed "tides.json"))
+  Console.print("{ParticipantStatement.of(accounts, 1, 0).standing.repaid}")
+  Console.print("{InvestorsStatement.of(accounts, 1).investors_cash}")
+  Console.print(royalties.participant_text(accounts, 1, 0))
+  Console.print(royalties.investors_text(accounts, 1))
+}
+END
+cp "$project/examples/tides.json" src/
+stet run > out
+
+# A caller gets the figures, and the same statements that the command prints after its rule.
+{
+  printf '4208.65\n90661.00\n'
+  "$PROGRAM" src/tides.json --cycle 2 --participant "Ann Okafor" | tail -n +2
+  echo
+  "$PROGRAM" src/tides.json --cycle 2 --investors | tail -n +2
+  echo
+} | diff - out
