@@ -39,15 +39,14 @@ from 0 to 1,000,000,000. Fields in brackets can be left out.
 [NOTES.md](NOTES.md) has the finer rules, and the questions that are open.
 
 ## As a library
-`Accounts.of(show)` returns every figure as data, or fails with a `Problem`. src/show.stet has the
-types that go in, and src/cycle.stet has those that come out. src/figures.stet gives one statement's
-figures as data. From a file in src/:
+Add it to your own project with `stet add DIR theater/royalties`, where DIR is this folder.
+[royalties.stet](royalties.stet) lists what you can use. `Accounts.of(show)` returns every figure as
+data, or fails with a `Problem`. `ParticipantStatement.of` and `InvestorsStatement.of` give one
+statement's figures, and `participant_text` and `investors_text` write it out.
 
 ```stet
 import time
-import ./accounts { Accounts }
-import ./show { Participant, Show, Terms, Week }
-import ./statements
+import theater/royalties { Accounts, Participant, Show, Terms, Week }
 
 fn main() {
   participants: List<Participant> = [
@@ -62,7 +61,7 @@ fn main() {
   })
 
   Console.print("Bo is paid {accounts.cycles[0].lines[1].paid()}")  // 500.00
-  Console.print(statements.for_investors(accounts, 0))
+  Console.print(royalties.investors_text(accounts, 0))
 }
 ```
 

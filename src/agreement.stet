@@ -105,7 +105,7 @@ proof fn least_is_cheapest(participants: [Participant], minimums: [Usd]) {
   claim are_affordable(participants) == (minimums.sum() <= 1_000_000_000)
 }
 
-pub fn Agreement.new(terms: Terms) -> Agreement fails Problem {
+internal fn Agreement.new(terms: Terms) -> Agreement fails Problem {
   claim succeeds == (are_well_named(terms.participants) and are_affordable(terms.participants))
   claim if succeeds { result.terms == terms }
 
@@ -124,7 +124,7 @@ pub fn Agreement.new(terms: Terms) -> Agreement fails Problem {
 }
 
 // Returns the smallest amounts that are at least `floors` and keep every promise.
-pub fn Agreement.raise(self, floors: [Usd]) -> List<Usd> {
+internal fn Agreement.raise(self, floors: [Usd]) -> List<Usd> {
   require floors.size == @terms.participants.size
   claim is_least_match(@terms.participants, result, floors)
 

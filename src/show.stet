@@ -30,7 +30,7 @@ pub data Show {
 pub Show is Json
 
 // An unknown field is refused, since a misspelled `matches` would otherwise drop a promise.
-pub fn Show.from_json(source: [u8]) -> Show { json.decode_strict<Show>(source) }
+pub fn Show.from_json(source: [u8]) -> Show fails json.Error { json.decode_strict<Show>(source) }
 
 pub data Participant {
   name: Name,

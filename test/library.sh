@@ -11,8 +11,10 @@ stet add "$project" theater/royalties
 cat > src/main.stet <<'END'
 import theater/royalties { Accounts, InvestorsStatement, ParticipantStatement, Show }
 
+const tides: [u8] = embed "tides.json"
+
 fn main() {
-  accounts = Accounts.of(Show.from_json(embed "tides.json"))
+  accounts = Accounts.of(Show.from_json(tides))
   Console.print("{ParticipantStatement.of(accounts, 1, 0).standing.repaid}")
   Console.print("{InvestorsStatement.of(accounts, 1).investors_cash}")
   Console.print(royalties.participant_text(accounts, 1, 0))
@@ -30,3 +32,8 @@ stet run > out
   "$PROGRAM" src/tides.json --cycle 2 --investors | tail -n +2
   echo
 } | diff - out
+
+# The README's example builds a show in code.
+sed -n '/^```stet$/,/^```$/p' "$project/README.md" | grep -v '^```' > src/main.stet
+stet run > out
+grep -qx "Bo is paid 500.00" out
