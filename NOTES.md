@@ -9,8 +9,10 @@ SPEC.md is a short brief, so these were decided without the owner.
    points are in quarters, under $1 in hundredths, and under $10 in thousandths. So a loop
    of 3.333 and 6.667 points turns $300.03 a point into $310, where 3.33 and 6.67 would pay $301.
    The same goes for repayments. If those two are owed $100 and a cycle has one cent to spare, all
-   $100 is repaid, and the investors put in $99.99. The alternative is to let rates differ by a
-   fraction of a cent.
+   $100 is repaid, and the investors put in $99.99. It costs most on minimums, which come every
+   week. If three people with 33.333, 33.333 and 33.334 points match one another, minimums of $500
+   become $666.66 or $666.68, and their consents to defer $300 each defer nothing. Entering 1 point
+   each avoids that. The alternative is to let rates differ by a fraction of a cent.
 2. **Does a matching clause cover cash, or only what's earned?** Both. Someone who has consented to a
    deferral is still paid, per point, as much cash as the person they match.
 3. **Who pays when a minimum or a clause is worth more than a share of the pool?** The investors.
@@ -19,7 +21,12 @@ SPEC.md is a short brief, so these were decided without the owner.
    own payments, and before the investors get any. There's no interest, and they never lapse.
 5. **Are minimums owed for a dark week?** Yes. No week may be left out, and each one owes them.
 6. **Can the terms change during a run,** as they often do once the investors have recouped? Not
-   yet. One set of terms covers every week, so editing them restates the past.
+   yet. One set of terms covers every week, so editing them restates the past. So does a consent
+   that's entered late: weeks that were paid in full show as deferred, and are then repaid.
+7. **Should an open cycle hold anything back from the investors?** It doesn't. Their figures, for
+   the cycle and to date, include what will go to top-ups when it's settled. In examples/tides.json,
+   cycle 3 shows them $24,187.50, and $18,849.98 if the show closes that week. The alternative is to
+   leave an open cycle out of those figures, or to show a reserve.
 
 ## Rules that must always hold
 1. In every cycle, what we were paid, what was deferred and the investors' result add up to the

@@ -89,7 +89,8 @@ For any accounts that the library returns:
 - Rounding a share, a deferral or a repayment to the cent can leave a promise short, and the
   investors make that up. Each time, it costs them at most 4 cents for each point of those who have
   a matching clause, if everyone's points are in quarters. It's $1 in hundredths, and $10 in
-  thousandths. With no clauses it costs nothing. src/harms.stet has these claims.
+  thousandths. With no clauses it costs nothing. src/harms.stet has these claims. Matched minimums
+  are rounded up too, every week, and no limit on that is proved. See question 1 in NOTES.md.
 
 For the figures that a statement is written from, in src/figures.stet:
 - A participant's are their own or the whole cycle's, and never another person's. What's owed and
@@ -108,8 +109,9 @@ don't rule out an overflow.
   the limit, and consents that start and end on any day.
 - Who gets an odd cent, which of two equal consents is cited, and that a new week changes no earlier
   payment. The same shows check these.
-- Reading the file, which spellings count as the same name, the reason that's given for a refusal,
-  and that the command prints the statements that were asked for.
+- Reading the file, which spellings count as blank or as the same name, the reason that's given for
+  a refusal, and that the command prints the statements that were asked for.
+- That loops are settled quickly, whatever their points.
 
 ## What's checked as it runs
 - That each amount, name and consent is within its limits, as it's read or built.

@@ -63,6 +63,20 @@ test "a loop with odd points can turn a spare cent into $100 of repayments" {
   expect cycle.investors_cash == -99.99
 }
 
+// That question has this case too.
+test "a loop of thirds raises $500 minimums by a third, and defers none of them" {
+  consents: List<Consent> = [consent(0, 0, 300)]
+  participants: List<Participant> = [
+    Participant { name: "Ann", points: 33.333, weekly_minimum: 500, matches: ["Bo"], consents },
+    Participant { name: "Bo", points: 33.333, weekly_minimum: 500, matches: ["Cy"], consents },
+    Participant { name: "Cy", points: 33.334, weekly_minimum: 500, matches: ["Ann"], consents },
+  ]
+  terms = Terms { pool_percent: 35, cycle_weeks: 1, participants }
+  cycle = Accounts.of(Show { title: "Tides", terms, weeks: weeks_with([0]) }).cycles[0]
+  expect cycle.lines.map(line => line.paid()) == [666.66, 666.66, 666.68]
+  expect cycle.lines.map(line => line.deferred) == [0, 0, 0]
+}
+
 // 1,000 points won't divide by 12, so four people have an extra thousandth. This has to finish
 // within a test's usual limit.
 test "ten years are worked out quickly for twelve people who all match one another" {
