@@ -1,32 +1,7 @@
 # Notes
 
 ## Open questions
-SPEC.md is a short brief, so these were decided without the owner.
-
-1. **Is "the same rate per point" exact?** Yes, with no allowance for rounding. People whose promises
-   form a loop therefore need exactly equal rates in whole cents, and are raised to the next rate
-   that allows it, at the investors' cost. That adds under 4 cents a point to a payment if their
-   points are in quarters, under $1 in hundredths, and under $10 in thousandths. So a loop
-   of 3.333 and 6.667 points turns $300.03 a point into $310, where 3.33 and 6.67 would pay $301.
-   The same goes for repayments. If those two are owed $100 and a cycle has one cent to spare, all
-   $100 is repaid, and the investors put in $99.99. It costs most on minimums, which come every
-   week. If three people with 33.333, 33.333 and 33.334 points match one another, minimums of $500
-   become $666.66 or $666.68, and their consents to defer $300 each defer nothing. Entering 1 point
-   each avoids that. The alternative is to let rates differ by a fraction of a cent.
-2. **Does a matching clause cover cash, or only what's earned?** Both. Someone who has consented to a
-   deferral is still paid, per point, as much cash as the person they match.
-3. **Who pays when a minimum or a clause is worth more than a share of the pool?** The investors.
-   Nobody else's share shrinks.
-4. **When are deferrals repaid?** At the end of a cycle, from whatever its profit leaves after its
-   own payments, and before the investors get any. There's no interest, and they never lapse.
-5. **Are minimums owed for a dark week?** Yes. No week may be left out, and each one owes them.
-6. **Can the terms change during a run,** as they often do once the investors have recouped? Not
-   yet. One set of terms covers every week, so editing them restates the past. So does a consent
-   that's entered late: weeks that were paid in full show as deferred, and are then repaid.
-7. **Should an open cycle hold anything back from the investors?** It doesn't. Their figures, for
-   the cycle and to date, include what will go to top-ups when it's settled. In examples/tides.json,
-   cycle 3 shows them $24,187.50, and $18,849.98 if the show closes that week. The alternative is to
-   leave an open cycle out of those figures, or to show a reserve.
+None.
 
 ## Rules that must always hold
 1. In every cycle, what we were paid, what was deferred and the investors' result add up to the
@@ -41,14 +16,43 @@ SPEC.md is a short brief, so these were decided without the owner.
 6. What I deferred stays owed until it's repaid, it's never repaid twice, and the investors get no
    cash from a settled cycle while any of it is owed.
 7. As an investor, I put in no cash for a minimum that could have been deferred, or for a repayment,
-   beyond the rounding in the first question above.
+   beyond what it takes to keep rates exact in whole cents.
 8. My statement shows my own figures, and the investors' statement agrees with it.
 9. A valid show is never refused.
+10. As an investor, my "if settled now" figures are, to the cent, those that I get by marking the
+    show closed. My cash to date less what's held is my cash to date if settled now.
+11. Whenever rounding adds $1.00 a week or more to the minimums, the investors' statement says how
+    much and for whom. What a clause itself is worth is never counted as rounding.
 
 ## Other rules
+- "The same rate per point" is exact. People whose promises form a loop need equal rates in whole
+  cents, and are raised to the next rate that allows it, at the investors' cost. That adds under 4
+  cents a point to a payment if their points are in quarters, under $1 in hundredths, and under $10
+  in thousandths. It goes for minimums, shares, a poor week's cash and repayments alike, so it can
+  leave a consent deferring nothing, or turn a spare cent into $100 of repayments.
+- A person's *plain minimum* is their points times the best entered minimum per point among
+  themselves and everyone they match, directly or through others, rounded up to the cent once. Their
+  *rounding* is their matched minimum less their plain minimum, so it leaves out that first part of
+  a cent.
+- When everyone's rounding comes to 1.00 or more, every investors' statement gives the total under
+  its "Cycle" line, and names each person with any, in the order of the terms. The show is still
+  accepted.
+- A matching clause covers cash as well as what's earned. Someone who has consented to a deferral is
+  still paid, per point, as much cash as the person they match.
+- The investors pay when a minimum or a clause is worth more than a share of the pool. Nobody else's
+  share shrinks.
+- Deferrals are repaid at the end of a cycle, from whatever its profit leaves after its own
+  payments, and before the investors get any. There's no interest, and they never lapse.
+- Minimums are owed for a dark week. No week may be left out.
+- One set of terms covers the whole run, so editing them restates the past. So does a consent that's
+  entered late, which the file can't tell from any other.
 - The pool and each share are rounded down to the cent, and the odd cents stay with the investors.
 - A cycle's loss isn't carried into the next cycle's pool.
 - An open cycle pays only minimums. It has no pool, and repays nothing.
+- The investors' figures for an open cycle include what would go to top-ups and repayments. Their
+  statement then ends with that amount, and their result and cash to date if the show closed after
+  its last entered week, even when nothing is held. Nothing held is paid, or owed, until the cycle
+  settles.
 - Cycles are counted from the first week that's entered.
 - When a deferral or a repayment is divided, an odd cent goes to whoever lost most by rounding, or to
   the first listed of several. If that leaves a promise short, the investors make up the difference.

@@ -36,7 +36,7 @@ from 0 to 1,000,000,000. Fields in brackets can be left out.
 3. **Profit that's left** repays deferrals, in proportion to what's owed, and then goes to the
    investors. Their *result* counts a deferral when it's made, and their *cash* when it's repaid.
 
-[NOTES.md](NOTES.md) has the finer rules, and the questions that are open.
+[NOTES.md](NOTES.md) has the finer rules.
 
 ## As a library
 Add it to your own project with `stet add DIR theater/royalties`, where DIR is this folder.
@@ -90,7 +90,7 @@ For any accounts that the library returns:
   investors make that up. Each time, it costs them at most 4 cents for each point of those who have
   a matching clause, if everyone's points are in quarters. It's $1 in hundredths, and $10 in
   thousandths. With no clauses it costs nothing. src/harms.stet has these claims. Matched minimums
-  are rounded up too, every week, and no limit on that is proved. See question 1 in NOTES.md.
+  are rounded up too, every week, and no limit on that is proved.
 
 For the figures that a statement is written from, in src/figures.stet:
 - A participant's are their own or the whole cycle's, and never another person's. What's owed and

@@ -50,7 +50,7 @@ test "a deferral is carried until later profits repay it, ahead of the investors
   expect cycles.map(cycle => cycle.investors_cash) == [0, 0, 10_500]
 }
 
-// NOTES.md's first open question has this case, which is within the allowance in rounding.stet.
+// NOTES.md's rule on exact rates has this case, which is within the allowance in rounding.stet.
 test "a loop with odd points can turn a spare cent into $100 of repayments" {
   consents: List<Consent> = [consent(0, 0, 100)]
   participants: List<Participant> = [
@@ -63,7 +63,7 @@ test "a loop with odd points can turn a spare cent into $100 of repayments" {
   expect cycle.investors_cash == -99.99
 }
 
-// That question has this case too.
+// That rule has this case too.
 test "a loop of thirds raises $500 minimums by a third, and defers none of them" {
   consents: List<Consent> = [consent(0, 0, 300)]
   participants: List<Participant> = [
