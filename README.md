@@ -26,6 +26,11 @@ from 0 to 1,000,000,000. Fields in brackets can be left out.
 | A consent | `from` and `through`, which cover the weeks that end on those dates or between them, `weekly_limit`, `signed`, and `record`, which says where it's written down |
 | A week | `ending`, 7 days after the last one's, `receipts`, `running_costs` without these royalties |
 
+**Take care with a late consent.** Every run works out all the weeks afresh, under one set of terms,
+and the file can't tell when a consent was entered. One that covers a week that you've already paid
+can show that week as deferred, and make it fall due again. So a new consent's `from` should be
+later than the last week already paid.
+
 ## How it pays
 1. **Each week** everyone is due their minimum, raised to the rate per point of anyone they match.
    If the week's profit can't cover the minimums, the shortfall is deferred among those who
