@@ -43,6 +43,18 @@ later than the last week already paid.
 
 [NOTES.md](NOTES.md) has the finer rules.
 
+## Reading the investors' statement
+**While a cycle is open,** the investors' result and cash include money that may go to the creators,
+so don't distribute their cash to date. The statement ends with what the cycle would come to if the
+show closed after its last entered week:
+
+    Held for top-ups and repayments           32,622.67
+    Investors' result to date if settled now  46,078.98
+    Investors' cash to date if settled now    46,078.98
+
+Nothing held is paid, or owed, until the cycle settles, and later weeks can move it either way. The
+library has these figures in `InvestorsStatement.if_settled`.
+
 ## As a library
 Add it to your own project with `stet add DIR theater/royalties`, where DIR is this folder.
 [royalties.stet](royalties.stet) lists what you can use. `Accounts.of(show)` returns every figure as

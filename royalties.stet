@@ -47,6 +47,7 @@ pub type Heading = figures.Heading
 pub type Standing = figures.Standing
 pub type PaidWeek = figures.PaidWeek
 pub type OperatingWeek = figures.OperatingWeek
+pub type IfSettled = figures.IfSettled
 
 // A participant's statement for one cycle. `who` is their position in the terms.
 pub fn participant_text(books: Accounts, cycle_index: Int, who: Int) -> Text {

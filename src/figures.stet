@@ -2,7 +2,7 @@
 // the statements. statements.stet only puts these into words.
 import time
 import ./accounts { Accounts }
-import ./cycle { Cycle }
+import ./cycle { Cycle, account_for }
 import ./lines { Line }
 import ./payroll { Payment }
 import ./show { Participant, Week }
@@ -102,6 +102,13 @@ spec fn ParticipantStatement.has_weeks_of(self, cycle: Cycle, who: Int) -> Bool 
 // `paid` and `deferred` are of everyone's minimums.
 pub data OperatingWeek { week: Week, profit: Usd, paid: Usd, deferred: Usd }
 
+// What an open cycle would come to if the show closed after its last entered week.
+pub data IfSettled {
+  held: Usd,  // Everyone's top-ups and repayments. None of it is paid or owed yet.
+  result_to_date: Usd,
+  cash_to_date: Usd,
+}
+
 pub data InvestorsStatement {
   heading: Heading,
   weeks: List<OperatingWeek>,
@@ -114,6 +121,7 @@ pub data InvestorsStatement {
   investors_cash: Usd,
   result_to_date: Usd,
   cash_to_date: Usd,
+  if_settled: IfSettled?,  // Only an open cycle has this.
 }
 
 pub fn InvestorsStatement.of(accounts: Accounts, cycle_index: Int) -> InvestorsStatement {
@@ -162,6 +170,22 @@ pub fn InvestorsStatement.of(accounts: Accounts, cycle_index: Int) -> InvestorsS
     investors_cash: cycle.investors_cash,
     result_to_date: so_far.sum(each => each.investors_result),
     cash_to_date: so_far.sum(each => each.investors_cash),
+    if_settled: if cycle.is_settled { none } else { if_settled(accounts, cycle_index) },
+  }
+}
+
+// Accounts for the cycle again, just as closing the show would.
+fn if_settled(accounts: Accounts, cycle_index: Int) -> IfSettled {
+  require 0 <= cycle_index < accounts.cycles.size
+
+  earlier = accounts.cycles[..cycle_index]
+  open = accounts.cycles[cycle_index]
+  weeks = open.payrolls.map(payroll => payroll.week)
+  settled = account_for(accounts.agreement, open.opening, weeks, true)
+  IfSettled {
+    held: settled.lines.sum(line => line.top_up) + settled.repaid.sum(),
+    result_to_date: earlier.sum(each => each.investors_result) + settled.investors_result,
+    cash_to_date: earlier.sum(each => each.investors_cash) + settled.investors_cash,
   }
 }
 

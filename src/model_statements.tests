@@ -140,6 +140,20 @@ fn investors_lines(show: Show, cycles: [ModelCycle]) -> List<Text> {
       row("Investors' result to date", [cash_to_date - cycle.owed.sum()]),
       row("Investors' cash to date", [cash_to_date]),
     ]
+    + if cycle.is_settled { [] } else { if_settled_lines(show) }
+}
+
+// Only the last cycle can be open, so these come from the whole run, with the show marked closed.
+fn if_settled_lines(show: Show) -> List<Text> {
+  cycles = model_of(Show { ..show, is_closed: true })
+  cycle = cycles[cycles.size - 1]
+  top_ups = cycle.paid.sum() - cycle.weekly_cash.sum(cash => cash.sum())
+  cash_to_date = cycles.sum(each => each.profit) - cycle.received.sum()
+  [
+    row("Held for top-ups and repayments", [top_ups + cycle.repaid.sum()]),
+    row("Investors' result to date if settled now", [cash_to_date - cycle.owed.sum()]),
+    row("Investors' cash to date if settled now", [cash_to_date]),
+  ]
 }
 
 fn without_spacing(statement: Str) -> List<Text> {

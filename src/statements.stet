@@ -2,7 +2,7 @@
 import unicode
 import ./accounts { Accounts }
 import ./figures {
-  Heading, InvestorsStatement, OperatingWeek, PaidWeek, ParticipantStatement, Standing,
+  Heading, IfSettled, InvestorsStatement, OperatingWeek, PaidWeek, ParticipantStatement, Standing,
 }
 import ./units { Points, Usd }
 
@@ -88,13 +88,15 @@ pub fn for_investors(accounts: Accounts, cycle_index: Int) -> Text {
   require 0 <= cycle_index < accounts.cycles.size
 
   statement = InvestorsStatement.of(accounts, cycle_index)
-  [
+  var sections: List<Text> = [
     heading(statement.heading, "the investors"),
     operating_weeks(statement.weeks),
     royalties(statement.standings),
     reconciliation(statement),
     run_to_date(statement),
-  ].join("\n")
+  ]
+  if statement.if_settled is some(figures) { sections.push(if_settled_now(figures)) }
+  sections.join("\n")
 }
 
 fn operating_weeks(weeks: [OperatingWeek]) -> Text {
@@ -141,6 +143,14 @@ fn run_to_date(statement: InvestorsStatement) -> Text {
   table([
     row("Investors' result to date", [statement.result_to_date]),
     row("Investors' cash to date", [statement.cash_to_date]),
+  ])
+}
+
+fn if_settled_now(figures: IfSettled) -> Text {
+  table([
+    row("Held for top-ups and repayments", [figures.held]),
+    row("Investors' result to date if settled now", [figures.result_to_date]),
+    row("Investors' cash to date if settled now", [figures.cash_to_date]),
   ])
 }
 

@@ -1,4 +1,7 @@
 import ./samples { sample_show }
+import ./show { Show }
+
+const tides: Str = embed "../examples/tides.json"
 
 test "a participant's statement cites the consent for each deferral" {
   expect for_participant(Accounts.of(sample_show()), 0, 0) == """
@@ -125,6 +128,62 @@ test "a repayment comes out of the investors' cash, and not their result" {
 
     Investors' result to date  12,225.00
     Investors' cash to date    12,225.00
+
+    """)
+}
+
+// The investors' last statement, after this many weeks of the example.
+fn tides_after(week_count: Int, is_closed: Bool = false) -> Text {
+  show = Show.from_json(tides)
+  accounts = Accounts.of(Show { ..show, weeks: show.weeks[..week_count], is_closed })
+  for_investors(accounts, accounts.cycles.size - 1)
+}
+
+test "an open cycle ends with what's held, and what the investors would have without it" {
+  expect tides_after(9).ends_with("""
+    Investors' cash to date    94,511.50
+
+    Held for top-ups and repayments            5,337.52
+    Investors' result to date if settled now  89,173.98
+    Investors' cash to date if settled now    89,173.98
+
+    """)
+}
+
+test "what's held includes repayments, even if that leaves the investors short" {
+  expect tides_after(6).ends_with("""
+    Investors' result to date   -223.50
+    Investors' cash to date    7,863.75
+
+    Held for top-ups and repayments           10,957.51
+    Investors' result to date if settled now  -3,093.76
+    Investors' cash to date if settled now    -3,093.76
+
+    """)
+}
+
+test "an open cycle has the three rows even when nothing is held" {
+  expect tides_after(2).ends_with("""
+
+    Held for top-ups and repayments                0.00
+    Investors' result to date if settled now  -8,474.50
+    Investors' cash to date if settled now    -6,349.50
+
+    """)
+}
+
+test "closing the show gives the investors what they were told, and drops the three rows" {
+  expect tides_after(7).ends_with("""
+    Investors' cash to date    78,701.65
+
+    Held for top-ups and repayments           32,622.67
+    Investors' result to date if settled now  46,078.98
+    Investors' cash to date if settled now    46,078.98
+
+    """)
+  expect tides_after(7, is_closed: true).ends_with("""
+    Investors' result to date  46,078.98
+    Investors' cash to date    46,078.98
 
     """)
 }
