@@ -8,6 +8,7 @@ import ./units { Amount, Usd }
 pub type Agreement {
   pub readonly terms: Terms,
   pub readonly minimums: List<Usd>,  // The weekly minimums, raised where a promise requires it.
+  pub readonly plain_minimums: List<Usd>,  // The same, before exact rates force any more rounding.
   matcher: Matcher,
 }
   claim @terms.participants.size > 0
@@ -120,7 +121,13 @@ internal fn Agreement.new(terms: Terms) -> Agreement fails Problem {
     total = Amount.of(total + minimum) else fail :minimums_too_large
   }
 
-  Agreement { terms, minimums, matcher }
+  plain_minimums = List.filled_by(floors.size, who => matcher.plain_amount(floors, who))
+  Agreement { terms, minimums, plain_minimums, matcher }
+}
+
+// What it adds to each participant's weekly minimum to keep rates exact in whole cents.
+pub fn Agreement.roundings(self) -> List<Usd> {
+  List.filled_by(@minimums.size, who => @minimums[who] - @plain_minimums[who])
 }
 
 // Returns the smallest amounts that are at least `floors` and keep every promise.

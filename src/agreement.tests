@@ -40,3 +40,33 @@ test "the matched minimums may come to a billion a week, and no more" {
   expect agree([ann, bo]).minimums == [500_000_000, 500_000_000]
   expect agree([ann, Participant { ..bo, points: 1.001 }]) fails :minimums_too_large
 }
+
+test "a loop of thirds is rounded far past its plain minimums" {
+  agreement = agree([
+    Participant { name: "A", points: 33.333, weekly_minimum: 500, matches: ["B", "C"] },
+    Participant { name: "B", points: 33.333, weekly_minimum: 500, matches: ["A", "C"] },
+    Participant { name: "C", points: 33.334, weekly_minimum: 500, matches: ["A", "B"] },
+  ])
+  expect agreement.plain_minimums == [500, 500, 500.02]
+  expect agreement.minimums == [666.66, 666.66, 666.68]
+}
+
+test "a loop's rounding reaches someone who matches it, and nobody else" {
+  agreement = agree([
+    Participant { name: "A", points: 2.333, weekly_minimum: 2000, matches: ["B"] },
+    Participant { name: "B", points: 2.334, weekly_minimum: 2000, matches: ["A"] },
+    Participant { name: "C", points: 1, matches: ["A"] },
+    Participant { name: "D", points: 1, weekly_minimum: 100 },
+  ])
+  expect agreement.roundings() == [6.38, 6.38, 2.73, 0]
+}
+
+test "a plain minimum is rounded once, however long the chain that leads to it" {
+  agreement = agree([
+    Participant { name: "Ann", points: 1000, matches: ["Bo"] },
+    Participant { name: "Bo", points: 0.001, matches: ["Cy"] },
+    Participant { name: "Cy", points: 3, weekly_minimum: 100 },
+  ])
+  expect agreement.plain_minimums == [33_333.34, 0.04, 100]
+  expect agreement.minimums == [40_000, 0.04, 100]
+}

@@ -13,11 +13,11 @@ pub spec fn is_increment(clauses: Clauses, who: Int, increment: Int) -> Bool {
 
 // Returns each person's points in lowest terms with the rest of their loop's. That's 1 for someone
 // who's in no loop.
-pub fn increments_of(clauses: Clauses) -> List<Int> {
+pub fn increments_of(clauses: Clauses, chains: [List<Bool>]) -> List<Int> {
+  proved require are_chains(chains, clauses)
   claim result.size == clauses.points.size
   claim every who, increment in result { is_increment(clauses, who, increment) }
 
-  chains = chains_of(clauses)
   List.filled_by(clauses.points.size, who => increment_of(clauses, chains, who))
 }
 
@@ -112,7 +112,7 @@ spec fn is_chain(clauses: Clauses, holder: Int, peer: Int) -> Bool {
   }
 }
 
-spec fn are_chains(chains: [List<Bool>], clauses: Clauses) -> Bool {
+pub spec fn are_chains(chains: [List<Bool>], clauses: Clauses) -> Bool {
   count = clauses.points.size
   chains.size == count and every holder in 0..count {
     chains[holder].size == count and every peer in 0..count {
@@ -122,7 +122,7 @@ spec fn are_chains(chains: [List<Bool>], clauses: Clauses) -> Bool {
 }
 
 // `result[holder][peer]` says whether promises lead from one to the other, directly or not.
-fn chains_of(clauses: Clauses) -> List<List<Bool>> {
+pub fn chains_of(clauses: Clauses) -> List<List<Bool>> {
   claim are_chains(result, clauses)
 
   count = clauses.points.size

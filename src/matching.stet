@@ -1,6 +1,6 @@
 // Resolves matching clauses, which promise one participant at least another's rate per point.
 // Participants are known here by their positions, and a list of amounts has one for each of them.
-import ./loops { increments_of, is_increment }
+import ./loops { are_chains, chains_of, increments_of, is_increment }
 import ./units { Points, Usd }
 
 // The holder gets at least the peer's rate per point.
@@ -43,15 +43,34 @@ fn amount_to_match(points: Points, peer_amount: Usd, peer_points: Points) -> Usd
     else panic("the limits on amounts and points keep a matched amount in range")
 }
 
-// A set of clauses, with what's known of their loops.
-pub type Matcher { pub readonly clauses: Clauses, increments: List<Int> }
+// A set of clauses, with what's known of their chains and loops.
+pub type Matcher { pub readonly clauses: Clauses, chains: List<List<Bool>>, increments: List<Int> }
+  claim are_chains(@chains, @clauses)
   claim @increments.size == @clauses.points.size
   claim every who, increment in @increments { is_increment(@clauses, who, increment) }
 
 pub fn Matcher.new(clauses: Clauses) -> Matcher {
   claim result.clauses == clauses
 
-  Matcher { clauses, increments: increments_of(clauses) }
+  chains = chains_of(clauses)
+  increments = increments_of(clauses, chains)
+  Matcher { clauses, chains, increments }
+}
+
+// What the clauses themselves make `who`'s floor worth. That's their points at the best rate among
+// their own floor and those of everyone they match, directly or not, rounded up just once.
+pub fn Matcher.plain_amount(self, floors: [Usd], who: Int) -> Usd {
+  require floors.size == @clauses.points.size, 0 <= who < floors.size
+
+  points = @clauses.points
+  var best = floors[who]
+  for peer, floor in floors {
+    if @chains[who][peer] {
+      best = max(best, amount_to_match(points[who], floor, points[peer]))
+    }
+  }
+
+  best
 }
 
 // Returns the smallest amounts that are at least `floors` and keep every promise.

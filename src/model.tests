@@ -76,6 +76,31 @@ pub fn matched_minimums(people: [Participant]) -> List<Int> {
   matched(people, people.map(person => person.weekly_minimum.units))
 }
 
+// Everyone whom `person` matches, directly or through others, and `person` too.
+fn circle_of(people: [Participant], person: Participant) -> List<Participant> {
+  var circle: List<Participant> = [person]
+  loop {
+    next = people.first_where(
+      other => not circle.has(other) and circle.any(member => member.matches.has(other.name))
+    ) else return circle
+    circle.push(next)
+  }
+}
+
+pub fn plain_minimums(people: [Participant]) -> List<Int> {
+  people.map(person => {
+    var cents = 0, points = 1  // The best rate so far.
+    for other in circle_of(people, person) {
+      if other.weekly_minimum.units * points > cents * other.points.units {
+        cents = other.weekly_minimum.units
+        points = other.points.units
+      }
+    }
+
+    (person.points.units * cents).ceil_div(points)
+  })
+}
+
 // The consent with the highest limit for this week, or the first listed of several.
 pub fn consent_in_force(person: Participant, week: Week) -> Consent? {
   var best: Consent? = none
@@ -144,7 +169,11 @@ pub fn model_of(show: Show) -> List<ModelCycle> {
 }
 
 fn expect_to_agree(show: Show) {
-  actual = Accounts.of(show).cycles.map(cycle => ModelCycle {
+  accounts = Accounts.of(show)
+  expect accounts.agreement.plain_minimums.map(minimum => minimum.units)
+    == plain_minimums(show.terms.participants)
+
+  actual = accounts.cycles.map(cycle => ModelCycle {
     weeks: cycle.payrolls.map(payroll => payroll.week),
     is_settled: cycle.is_settled,
     profit: cycle.profit.units,
