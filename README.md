@@ -55,6 +55,19 @@ show closed after its last entered week:
 Nothing held is paid, or owed, until the cycle settles, and later weeks can move it either way. The
 library has these figures in `InvestorsStatement.if_settled`.
 
+**Matched rates are exact,** and everyone is paid in whole cents, so a minimum may be raised past
+what its clause is worth. If three people with 33.333, 33.333 and 33.334 points match one another,
+minimums of $500 become $666.66 or $666.68, and every investors' statement says so:
+
+    Exact matching adds 499.98 a week to the minimums of: A, B, C
+
+A person's *plain minimum* is their points times the best entered minimum per point among themselves
+and everyone they match, directly or through others, rounded up to the cent once. Whatever their
+matched minimum adds to that is *rounding*. The line gives the total, and names everyone who has
+any. Under 1.00 a week there's no line. **Simpler points avoid the cost:** with 1 point each, those
+three are paid $500. The library has the line's figures in `InvestorsStatement.rounding`, and each
+person's, however small, in `accounts.agreement.plain_minimums` and `accounts.agreement.roundings()`.
+
 ## As a library
 Add it to your own project with `stet add DIR theater/royalties`, where DIR is this folder.
 [royalties.stet](royalties.stet) lists what you can use. `Accounts.of(show)` returns every figure as

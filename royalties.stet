@@ -48,6 +48,7 @@ pub type Standing = figures.Standing
 pub type PaidWeek = figures.PaidWeek
 pub type OperatingWeek = figures.OperatingWeek
 pub type IfSettled = figures.IfSettled
+pub type RoundingNotice = figures.RoundingNotice
 
 // A participant's statement for one cycle. `who` is their position in the terms.
 pub fn participant_text(books: Accounts, cycle_index: Int, who: Int) -> Text {

@@ -70,3 +70,13 @@ test "a plain minimum is rounded once, however long the chain that leads to it" 
   expect agreement.plain_minimums == [33_333.34, 0.04, 100]
   expect agreement.minimums == [40_000, 0.04, 100]
 }
+
+test "a cent more on a minimum can leave the pay as it was, with less of it rounding" {
+  a = Participant { name: "A", points: 1, weekly_minimum: 500.50, matches: ["B"] }
+  b = Participant { name: "B", points: 1.01, matches: ["A"] }
+  before = agree([a, b])
+  after = agree([Participant { ..a, weekly_minimum: 500.51 }, b])
+  expect before.minimums == [501, 506.01] and after.minimums == before.minimums
+  expect before.roundings() == [0.50, 0.50]
+  expect after.roundings() == [0.49, 0.49]
+}

@@ -2,11 +2,15 @@
 // the statements. statements.stet only puts these into words.
 import time
 import ./accounts { Accounts }
+import ./agreement { Agreement }
 import ./cycle { Cycle, account_for }
 import ./lines { Line }
 import ./payroll { Payment }
 import ./show { Participant, Week }
 import ./units { Percent, PointTotal, Usd }
+
+// The investors are told of rounding once it adds this much to a week's minimums.
+const notable_rounding: Usd = 1
 
 pub data Heading {
   title: Text,
@@ -109,8 +113,12 @@ pub data IfSettled {
   cash_to_date: Usd,
 }
 
+// What exact matching adds to a week's minimums, and to whose, in the order of the participants.
+pub data RoundingNotice { total: Usd, names: List<Text> }
+
 pub data InvestorsStatement {
   heading: Heading,
+  rounding: RoundingNotice?,  // There's none under $1.00 a week.
   weeks: List<OperatingWeek>,
   standings: List<Standing>,  // These are in the order of the participants.
   profit: Usd,
@@ -155,6 +163,7 @@ pub fn InvestorsStatement.of(accounts: Accounts, cycle_index: Int) -> InvestorsS
 
   InvestorsStatement {
     heading: heading_for(accounts, cycle_index),
+    rounding: rounding_notice(accounts.agreement),
     weeks: cycle.payrolls.map(payroll => OperatingWeek {
       week: payroll.week,
       profit: payroll.week.profit(),
@@ -172,6 +181,19 @@ pub fn InvestorsStatement.of(accounts: Accounts, cycle_index: Int) -> InvestorsS
     cash_to_date: so_far.sum(each => each.investors_cash),
     if_settled: if cycle.is_settled { none } else { if_settled(accounts, cycle_index) },
   }
+}
+
+fn rounding_notice(agreement: Agreement) -> RoundingNotice? {
+  roundings = agreement.roundings()
+  total = roundings.sum()
+  if total < notable_rounding { return none }
+
+  var names = List<Text>()
+  for who, participant in agreement.terms.participants {
+    if roundings[who] > 0 { names.push(participant.name) }
+  }
+
+  RoundingNotice { total, names }
 }
 
 // Accounts for the cycle again, just as closing the show would.

@@ -1,8 +1,10 @@
 // Compares every line of every statement with the model's figures. Spacing is left to the examples
 // in statements.tests.
 import ./accounts { Accounts }
-import ./model { ModelCycle, consent_in_force, matched_minimums, model_of, profit_in }
-import ./show { Show }
+import ./model {
+  ModelCycle, consent_in_force, matched_minimums, model_of, plain_minimums, profit_in,
+}
+import ./show { Participant, Show }
 import ./statements
 import ./varied { varied_show }
 
@@ -127,6 +129,7 @@ fn investors_lines(show: Show, cycles: [ModelCycle]) -> List<Text> {
   deferred = cycle.earned.sum() - cycle.paid.sum()
   cash_to_date = cycles.sum(each => each.profit) - cycle.received.sum()
   heading(cycles, "the investors")
+    + rounding_lines(people)
     + with_totals("Week ending Receipts Running costs Profit Minimums paid Deferred", weeks)
     + with_totals("Participant Earned Paid weekly Top-up Deferred Repaid Still owed", royalties)
     + [
@@ -141,6 +144,17 @@ fn investors_lines(show: Show, cycles: [ModelCycle]) -> List<Text> {
       row("Investors' cash to date", [cash_to_date]),
     ]
     + if cycle.is_settled { [] } else { if_settled_lines(show) }
+}
+
+fn rounding_lines(people: [Participant]) -> List<Text> {
+  (paid, plain) = (matched_minimums(people), plain_minimums(people))
+  cents = paid.sum() - plain.sum()
+  if cents < 100 { return [] }
+  names = List
+    .filled_by(people.size, who => who)
+    .filter(who => paid[who] != plain[who])
+    .map(who => Text(people[who].name))
+  ["Exact matching adds {money(cents)} a week to the minimums of: {names.join(", ")}"]
 }
 
 // Only the last cycle can be open, so these come from the whole run, with the show marked closed.
@@ -181,4 +195,14 @@ test "every statement has the model's figures" (seed: u64) {
 // These are the shows that model.tests knows to have repayments.
 test "so do the statements of a thousand varied shows" {
   for seed in 0..1000 { expect_statements_to_agree(varied_show(u64(seed))) }
+}
+
+test "those shows often have rounding on each side of a dollar" {
+  totals = List.filled_by(1000, seed => {
+    people = varied_show(u64(seed)).terms.participants
+    matched_minimums(people).sum() - plain_minimums(people).sum()
+  })
+
+  expect totals.count(cents => 0 < cents < 100) >= 10
+  expect totals.count(cents => cents >= 100) >= 10
 }

@@ -2,7 +2,8 @@
 import unicode
 import ./accounts { Accounts }
 import ./figures {
-  Heading, IfSettled, InvestorsStatement, OperatingWeek, PaidWeek, ParticipantStatement, Standing,
+  Heading, IfSettled, InvestorsStatement, OperatingWeek, PaidWeek, ParticipantStatement,
+  RoundingNotice, Standing,
 }
 import ./units { Points, Usd }
 
@@ -89,7 +90,7 @@ pub fn for_investors(accounts: Accounts, cycle_index: Int) -> Text {
 
   statement = InvestorsStatement.of(accounts, cycle_index)
   var sections: List<Text> = [
-    heading(statement.heading, "the investors"),
+    heading(statement.heading, "the investors") + rounding_line(statement.rounding),
     operating_weeks(statement.weeks),
     royalties(statement.standings),
     reconciliation(statement),
@@ -97,6 +98,12 @@ pub fn for_investors(accounts: Accounts, cycle_index: Int) -> Text {
   ]
   if statement.if_settled is some(figures) { sections.push(if_settled_now(figures)) }
   sections.join("\n")
+}
+
+fn rounding_line(rounding: RoundingNotice?) -> Text {
+  notice = rounding else return ""
+  names = notice.names.join(", ")
+  "Exact matching adds {dollars(notice.total)} a week to the minimums of: {names}\n"
 }
 
 fn operating_weeks(weeks: [OperatingWeek]) -> Text {

@@ -17,6 +17,9 @@ fn main() {
   accounts = Accounts.of(Show.from_json(tides))
   Console.print("{ParticipantStatement.of(accounts, 1, 0).standing.repaid}")
   Console.print("{InvestorsStatement.of(accounts, 1).investors_cash}")
+  Console.print("{InvestorsStatement.of(accounts, 2).if_settled?.held else panic("it's open")}")
+  Console.print("{InvestorsStatement.of(accounts, 2).rounding is none}")
+  Console.print("{accounts.agreement.plain_minimums[1]} {accounts.agreement.roundings()[1]}")
   Console.print(royalties.participant_text(accounts, 1, 0))
   Console.print(royalties.investors_text(accounts, 1))
 }
@@ -26,7 +29,7 @@ stet run > out
 
 # A caller gets the figures, and the same statements that the command prints after its rule.
 {
-  printf '4208.65\n90661.00\n'
+  printf '4208.65\n90661.00\n5337.52\ntrue\n1250.00 0.00\n'
   "$PROGRAM" src/tides.json --cycle 2 --participant "Ann Okafor" | tail -n +2
   echo
   "$PROGRAM" src/tides.json --cycle 2 --investors | tail -n +2
