@@ -2,7 +2,7 @@
 import ./matching { Clauses, Matcher, Promise, covers, is_as_good }
 import ./problem { Problem }
 import ./show { Participant, Terms, name_key }
-import ./units { Amount, Usd }
+import ./units { Amount, Usd, minus }
 
 // Each list of amounts here is in the order of the participants.
 pub type Agreement {
@@ -15,6 +15,9 @@ pub type Agreement {
   claim are_clauses_of(@matcher.clauses, @terms.participants)
   claim is_least_match(@terms.participants, @minimums, own_minimums(@terms.participants))
   claim @minimums.sum() <= 1_000_000_000
+  claim every who, plain in @plain_minimums { is_plain_minimum(@terms.participants, who, plain) }
+  claim covers(@minimums, @plain_minimums)
+  claim covers(@plain_minimums, own_minimums(@terms.participants))
 
 // Everyone who was promised someone's terms, by name, gets at least that person's rate per point.
 pub spec fn keeps_promises(participants: [Participant], amounts: [Usd]) -> Bool {
@@ -69,6 +72,37 @@ pub spec fn own_minimums(participants: [Participant]) -> [Usd] {
   participants.map(participant => participant.weekly_minimum)
 }
 
+// `plain` gives `who` the entered rate of everyone that they lead to, and a cent less wouldn't.
+pub spec fn is_plain_minimum(participants: [Participant], who: Int, plain: Usd) -> Bool {
+  0 <= who < participants.size
+    and (every j, peer in participants {
+      if leads_to(participants, who, j) {
+        is_as_good(plain, participants[who].points, peer.weekly_minimum, peer.points)
+      }
+    })
+    and any j, peer in participants {
+      leads_to(participants, who, j)
+        and (plain.units - 1) * peer.points.units
+          < peer.weekly_minimum.units * participants[who].points.units
+    }
+}
+
+// `holder` is `peer`, or matches them by name, directly or through others.
+pub spec fn leads_to(participants: [Participant], holder: Int, peer: Int) -> Bool {
+  0 <= holder < participants.size and 0 <= peer < participants.size and every group: [Bool] {
+    if is_closed(participants, group) and group[holder] { group[peer] }
+  }
+}
+
+// Whoever is matched by someone in this group is in it too.
+spec fn is_closed(participants: [Participant], group: [Bool]) -> Bool {
+  group.size == participants.size and every i, holder in participants {
+    every j, peer in participants {
+      if group[i] and holder.matches.has(peer.name) { group[j] }
+    }
+  }
+}
+
 spec fn are_clauses_of(clauses: Clauses, participants: [Participant]) -> Bool {
   clauses.points.size == participants.size
     and (every i, participant in participants { clauses.points[i] == participant.points })
@@ -121,12 +155,15 @@ internal fn Agreement.new(terms: Terms) -> Agreement fails Problem {
     total = Amount.of(total + minimum) else fail :minimums_too_large
   }
 
-  plain_minimums = List.filled_by(floors.size, who => matcher.plain_amount(floors, who))
+  plain_minimums =
+    List.filled_by(floors.size, who => plain_minimum(matcher, terms.participants, floors, who))
   Agreement { terms, minimums, plain_minimums, matcher }
 }
 
 // What it adds to each participant's weekly minimum to keep rates exact in whole cents.
 pub fn Agreement.roundings(self) -> List<Usd> {
+  claim result == minus(@minimums, @plain_minimums)
+
   List.filled_by(@minimums.size, who => @minimums[who] - @plain_minimums[who])
 }
 
@@ -143,6 +180,25 @@ fn match_floors(matcher: Matcher, participants: [Participant], floors: [Usd]) ->
   claim is_least_match(participants, result, floors)
 
   matcher.raise(floors)
+}
+
+fn plain_minimum(matcher: Matcher, participants: [Participant], floors: [Usd], who: Int) -> Usd {
+  proved require are_clauses_of(matcher.clauses, participants)
+  proved require floors == own_minimums(participants) and 0 <= who < participants.size
+  claim is_plain_minimum(participants, who, result) and result >= floors[who]
+  claim every amounts: [Usd] {
+    if covers(amounts, floors) and keeps_promises(participants, amounts) { result <= amounts[who] }
+  }
+
+  prove every group: [Bool] {
+    is_closed(participants, group) == matcher.clauses.is_closed(group)
+  }
+
+  prove every peer in 0..participants.size {
+    leads_to(participants, who, peer) == matcher.clauses.leads_to(who, peer)
+  }
+
+  matcher.plain_amount(floors, who)
 }
 
 // A misspelled name would silently void a promise, so every name has to be a participant's.

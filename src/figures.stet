@@ -140,6 +140,7 @@ pub fn InvestorsStatement.of(accounts: Accounts, cycle_index: Int) -> InvestorsS
   claim result.standings.size == accounts.agreement.terms.participants.size
   claim every who, standing in result.standings { standing.belongs_to(accounts, cycle_index, who) }
   claim result.reconciles()
+  claim tells_of_rounding(result.rounding, accounts.agreement)
   claim result.reconciles_to_date(accounts.cycles[..cycle_index + 1])
 
   cycle = accounts.cycles[cycle_index]
@@ -184,16 +185,36 @@ pub fn InvestorsStatement.of(accounts: Accounts, cycle_index: Int) -> InvestorsS
 }
 
 fn rounding_notice(agreement: Agreement) -> RoundingNotice? {
+  claim tells_of_rounding(result, agreement)
+
   roundings = agreement.roundings()
   total = roundings.sum()
   if total < notable_rounding { return none }
 
   var names = List<Text>()
   for who, participant in agreement.terms.participants {
+    invariant names == names_with_rounding(agreement, who)
+
     if roundings[who] > 0 { names.push(participant.name) }
   }
 
   RoundingNotice { total, names }
+}
+
+// There's a notice just when the matched minimums come to 100 cents or more above the plain ones.
+spec fn tells_of_rounding(rounding: RoundingNotice?, agreement: Agreement) -> Bool {
+  total = agreement.minimums.sum() - agreement.plain_minimums.sum()
+  notice = rounding else return total.units < 100
+  total.units >= 100
+    and notice.total == total
+    and notice.names == names_with_rounding(agreement, agreement.terms.participants.size)
+}
+
+// Those of the first `count` participants whose matched minimum isn't their plain one.
+spec fn names_with_rounding(agreement: Agreement, count: Int) -> [Text] {
+  range_list(0, min(count, agreement.minimums.size))
+    .filter(who => agreement.minimums[who] != agreement.plain_minimums[who])
+    .map(who => agreement.terms.participants[who].name)
 }
 
 // Accounts for the cycle again, just as closing the show would.

@@ -116,27 +116,100 @@ pub spec fn are_chains(chains: [List<Bool>], clauses: Clauses) -> Bool {
   count = clauses.points.size
   chains.size == count and every holder in 0..count {
     chains[holder].size == count and every peer in 0..count {
-      if chains[holder][peer] { is_chain(clauses, holder, peer) }
+      if chains[holder][peer] {
+        is_chain(clauses, holder, peer) and clauses.leads_to(holder, peer)
+      }
     }
   }
 }
 
-// `result[holder][peer]` says whether promises lead from one to the other, directly or not.
+// No chain is left out.
+pub spec fn are_complete(chains: [List<Bool>], clauses: Clauses) -> Bool {
+  count = clauses.points.size
+  is_square(chains, count) and every holder in 0..count {
+    every peer in 0..count {
+      if clauses.leads_to(holder, peer) { chains[holder][peer] }
+    }
+  }
+}
+
+spec fn is_square(chains: [List<Bool>], count: Int) -> Bool {
+  chains.size == count and every row in chains { row.size == count }
+}
+
+// Everyone leads to themselves, and to those whom they match directly.
+spec fn has_promises(chains: [List<Bool>], clauses: Clauses) -> Bool {
+  is_square(chains, clauses.points.size)
+    and (every who in 0..chains.size { chains[who][who] })
+    and every promise in clauses.promises { chains[promise.holder][promise.peer] }
+}
+
+// Two chains that meet at any of the first `done` people have been joined.
+spec fn are_joined(chains: [List<Bool>], done: Int) -> Bool {
+  count = chains.size
+  is_square(chains, count) and done <= count and every via in 0..done {
+    every holder in 0..count {
+      every peer in 0..count {
+        if chains[holder][via] and chains[via][peer] { chains[holder][peer] }
+      }
+    }
+  }
+}
+
+// `chains` is `before` with the chains that meet at `via` joined, up to this row and column.
+spec fn is_extended(
+  chains: [List<Bool>],
+  before: [List<Bool>],
+  via: Int,
+  row: Int,
+  column: Int,
+) -> Bool {
+  count = before.size
+  is_square(chains, count)
+    and is_square(before, count)
+    and 0 <= via < count
+    and every holder in 0..count {
+      every peer in 0..count {
+        is_done = holder < row or (holder == row and peer < column)
+        chains[holder][peer]
+          == (before[holder][peer] or (is_done and before[holder][via] and before[via][peer]))
+      }
+    }
+}
+
+proof fn joined_is_complete(chains: [List<Bool>], clauses: Clauses) {
+  require has_promises(chains, clauses), are_joined(chains, chains.size)
+  claim are_complete(chains, clauses)
+
+  prove every holder in 0..chains.size { clauses.is_closed(chains[holder]) }
+}
+
+// `result[holder][peer]` says whether they're one person, or promises lead from one to the other,
+// directly or not.
 pub fn chains_of(clauses: Clauses) -> List<List<Bool>> {
-  claim are_chains(result, clauses)
+  claim are_chains(result, clauses) and are_complete(result, clauses)
 
   count = clauses.points.size
-  var chains = List.filled(count, List.filled(count, false))
+  var chains = List.filled_by(count, holder => List.filled_by(count, peer => peer == holder))
   for promise in clauses.promises { chains[promise.holder][promise.peer] = true }
 
   for via in 0..count {
+    invariant are_chains(chains, clauses) and has_promises(chains, clauses)
+    invariant are_joined(chains, via)
+
+    spec before = chains
     for holder in 0..count {
+      invariant is_extended(chains, before, via, holder, 0)
+
       if not chains[holder][via] { continue }
       for peer in 0..count {
+        invariant is_extended(chains, before, via, holder, peer)
+
         if chains[via][peer] { chains[holder][peer] = true }
       }
     }
   }
 
+  proof joined_is_complete(chains, clauses)
   chains
 }

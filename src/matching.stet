@@ -1,6 +1,6 @@
 // Resolves matching clauses, which promise one participant at least another's rate per point.
 // Participants are known here by their positions, and a list of amounts has one for each of them.
-import ./loops { are_chains, chains_of, increments_of, is_increment }
+import ./loops { are_chains, are_complete, chains_of, increments_of, is_increment }
 import ./units { Points, Usd }
 
 // The holder gets at least the peer's rate per point.
@@ -34,6 +34,32 @@ pub spec fn Clauses.is_forced(self, amounts: [Usd], floors: [Usd]) -> Bool {
   }
 }
 
+// Whoever is matched by someone in this group is in it too.
+pub spec fn Clauses.is_closed(self, group: [Bool]) -> Bool {
+  group.size == @points.size and every promise in @promises {
+    if group[promise.holder] { group[promise.peer] }
+  }
+}
+
+// `holder` is `peer`, or matches them directly or through others. So no closed group parts them.
+pub spec fn Clauses.leads_to(self, holder: Int, peer: Int) -> Bool {
+  0 <= holder < @points.size and 0 <= peer < @points.size and every group: [Bool] {
+    if @is_closed(group) and group[holder] { group[peer] }
+  }
+}
+
+// `amount` gives `who` the rate of every floor that they lead to, and a cent less wouldn't.
+pub spec fn Clauses.is_plain(self, amount: Usd, floors: [Usd], who: Int) -> Bool {
+  floors.size == @points.size
+    and (every peer, floor in floors {
+      if @leads_to(who, peer) { is_as_good(amount, @points[who], floor, @points[peer]) }
+    })
+    and any peer in 0..floors.size {
+      @leads_to(who, peer)
+        and (amount.units - 1) * @points[peer].units < floors[peer].units * @points[who].units
+    }
+}
+
 // The least that `points` can be paid without falling below the peer's rate.
 fn amount_to_match(points: Points, peer_amount: Usd, peer_points: Points) -> Usd {
   claim is_as_good(result, points, peer_amount, peer_points)
@@ -45,7 +71,7 @@ fn amount_to_match(points: Points, peer_amount: Usd, peer_points: Points) -> Usd
 
 // A set of clauses, with what's known of their chains and loops.
 pub type Matcher { pub readonly clauses: Clauses, chains: List<List<Bool>>, increments: List<Int> }
-  claim are_chains(@chains, @clauses)
+  claim are_chains(@chains, @clauses) and are_complete(@chains, @clauses)
   claim @increments.size == @clauses.points.size
   claim every who, increment in @increments { is_increment(@clauses, who, increment) }
 
@@ -61,6 +87,12 @@ pub fn Matcher.new(clauses: Clauses) -> Matcher {
 // their own floor and those of everyone they match, directly or not, rounded up just once.
 pub fn Matcher.plain_amount(self, floors: [Usd], who: Int) -> Usd {
   require floors.size == @clauses.points.size, 0 <= who < floors.size
+  claim @clauses.is_plain(result, floors, who)
+  claim every amounts: [Usd] {
+    if covers(amounts, floors) and @clauses.are_kept(amounts) {
+      floors[who] <= result <= amounts[who]
+    }
+  }
 
   points = @clauses.points
   var best = floors[who]
