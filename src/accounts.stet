@@ -15,10 +15,14 @@ pub type Accounts {
   claim every cycle in @cycles { cycle.shares_pool(@agreement) }
   claim every cycle in @cycles { cycle.pays_what_is_earned(@agreement) }
   claim every cycle in @cycles { cycle.defers_shortfalls(@agreement) }
+  claim every cycle in @cycles { cycle.pays_each_week_alone(@agreement) }
   claim every cycle in @cycles { cycle.is_matched(@agreement) }
   claim every cycle in @cycles { cycle.carries_deferrals() and cycle.repays_first() }
   claim every cycle in @cycles { cycle.repays_spare_cash(@agreement) }
   claim are_chained(@cycles)
+  claim every cycle in @cycles {
+    cycle.comes_from(@agreement, cycle.opening, cycle.weeks(), cycle.is_settled)
+  }
 
 pub fn Accounts.of(show: Show) -> Accounts fails Problem {
   claim succeeds == is_valid(show)
@@ -27,10 +31,17 @@ pub fn Accounts.of(show: Show) -> Accounts fails Problem {
     result.title == show.title and result.agreement.terms == show.terms
   }
 
+  claim if succeeds { result.agreement == Agreement.new(show.terms) }
+
   // Every week is in exactly one cycle, and only the last cycle can be short or open.
   claim if succeeds { result.cycles.flat_map(cycle => cycle.weeks()) == show.weeks }
   claim if succeeds {
     every i, cycle in result.cycles { is_in_step(cycle, show, i == result.cycles.size - 1) }
+  }
+
+  claim if succeeds {
+    are_cut_from(result.cycles, show)
+      and show.weeks.size <= result.cycles.size * show.terms.cycle_weeks
   }
 
   agreement = Agreement.new(show.terms)
@@ -46,6 +57,9 @@ pub fn Accounts.of(show: Show) -> Accounts fails Problem {
     invariant every i, done in cycles {
       is_in_step(done, show, i == cycles.size - 1 and start == show.weeks.size)
     }
+
+    invariant are_cut_from(cycles, show)
+      and start == min(cycles.size * show.terms.cycle_weeks, show.weeks.size)
 
     weeks = show.weeks[start..].first_items(show.terms.cycle_weeks)
     is_settled = weeks.size == show.terms.cycle_weeks or show.is_closed
@@ -76,6 +90,15 @@ spec fn are_chained(cycles: [Cycle]) -> Bool {
 spec fn comes_after(cycles: [Cycle], balances: [Balance]) -> Bool {
   if cycles.last() is some(last) { return balances == last.closing }
   every balance in balances { balance.earned == 0 and balance.received == 0 }
+}
+
+// Each cycle's weeks follow from its number alone.
+pub spec fn are_cut_from(cycles: [Cycle], show: Show) -> Bool {
+  every i, cycle in cycles {
+    start = i * show.terms.cycle_weeks
+    start < show.weeks.size
+      and cycle.weeks() == show.weeks[start..].first_items(show.terms.cycle_weeks)
+  }
 }
 
 spec fn is_in_step(cycle: Cycle, show: Show, is_last: Bool) -> Bool {

@@ -47,6 +47,12 @@ pub spec fn Cycle.defers_shortfalls(self, agreement: Agreement) -> Bool {
   every payroll in @payrolls { payroll.defers_shortfall(agreement) }
 }
 
+// A week's payments depend on nothing but the terms and that week.
+pub spec fn Cycle.pays_each_week_alone(self, agreement: Agreement) -> Bool {
+  opaque
+  every payroll in @payrolls { payroll == pay_week(agreement, payroll.week) }
+}
+
 pub spec fn Cycle.is_matched(self, agreement: Agreement) -> Bool {
   keep_promises(@lines, agreement) and are_matched(@closing, agreement)
 }
@@ -90,6 +96,21 @@ pub spec fn Cycle.repays_spare_cash(self, agreement: Agreement) -> Bool {
   is_repayment(agreement, all_earned(@closing), minus(received, @repaid), received, @spare_cash())
 }
 
+// It's exactly what `account_for` makes of these, down to who gets an odd cent.
+pub spec fn Cycle.comes_from(
+  self,
+  agreement: Agreement,
+  opening: [Balance],
+  weeks: [Week],
+  is_settled: Bool,
+) -> Bool {
+  opaque
+  are_matched(opening, agreement)
+    and opening.size <= 1 << 48
+    and weeks.size <= 1 << 48
+    and self == account_for(agreement, opening, weeks, is_settled)
+}
+
 pub fn account_for(
   agreement: Agreement,
   opening: [Balance],
@@ -98,6 +119,7 @@ pub fn account_for(
 ) -> Cycle {
   proved require are_matched(opening, agreement)
   claim result.opening == opening and result.weeks() == weeks and result.is_settled == is_settled
+  claim result.pays_each_week_alone(agreement)
   claim result.reconciles()
   claim result.shares_pool(agreement)
   claim result.pays_what_is_earned(agreement)

@@ -3,6 +3,7 @@
 import time
 import ./accounts { Accounts }
 import ./agreement { Agreement }
+import ./closing { settling_costs_what_is_held }
 import ./cycle { Cycle, account_for }
 import ./lines { Line }
 import ./payroll { Payment }
@@ -142,6 +143,13 @@ pub fn InvestorsStatement.of(accounts: Accounts, cycle_index: Int) -> InvestorsS
   claim result.reconciles()
   claim tells_of_rounding(result.rounding, accounts.agreement)
   claim result.reconciles_to_date(accounts.cycles[..cycle_index + 1])
+  claim result.result_to_date
+      == accounts.cycles[..cycle_index + 1].sum(each => each.investors_result)
+    and result.cash_to_date == accounts.cycles[..cycle_index + 1].sum(each => each.investors_cash)
+  claim looks_ahead(result.if_settled, accounts, cycle_index)
+  claim if result.if_settled is some(figures) {
+    figures.held >= 0 and result.cash_to_date - figures.held == figures.cash_to_date
+  }
 
   cycle = accounts.cycles[cycle_index]
   so_far = accounts.cycles[..cycle_index + 1]
@@ -180,7 +188,7 @@ pub fn InvestorsStatement.of(accounts: Accounts, cycle_index: Int) -> InvestorsS
     investors_cash: cycle.investors_cash,
     result_to_date: so_far.sum(each => each.investors_result),
     cash_to_date: so_far.sum(each => each.investors_cash),
-    if_settled: if cycle.is_settled { none } else { if_settled(accounts, cycle_index) },
+    if_settled: if_settled(accounts, cycle_index),
   }
 }
 
@@ -217,19 +225,50 @@ spec fn names_with_rounding(agreement: Agreement, count: Int) -> [Text] {
     .map(who => agreement.terms.participants[who].name)
 }
 
-// Accounts for the cycle again, just as closing the show would.
-fn if_settled(accounts: Accounts, cycle_index: Int) -> IfSettled {
+// Accounts for an open cycle again, just as closing the show would.
+fn if_settled(accounts: Accounts, cycle_index: Int) -> IfSettled? {
   require 0 <= cycle_index < accounts.cycles.size
+  claim looks_ahead(result, accounts, cycle_index)
+  claim if result is some(figures) {
+    cash_to_date = accounts.cycles[..cycle_index + 1].sum(each => each.investors_cash)
+    figures.held >= 0 and cash_to_date - figures.held == figures.cash_to_date
+  }
+
+  open = accounts.cycles[cycle_index]
+  if open.is_settled { return none }
 
   earlier = accounts.cycles[..cycle_index]
-  open = accounts.cycles[cycle_index]
   weeks = open.payrolls.map(payroll => payroll.week)
   settled = account_for(accounts.agreement, open.opening, weeks, true)
+
+  proof settling_costs_what_is_held(accounts, cycle_index, settled)
+  prove accounts.cycles[..cycle_index + 1].sum(each => each.investors_cash)
+    == earlier.sum(each => each.investors_cash) + open.investors_cash
+
   IfSettled {
     held: settled.lines.sum(line => line.top_up) + settled.repaid.sum(),
     result_to_date: earlier.sum(each => each.investors_result) + settled.investors_result,
     cash_to_date: earlier.sum(each => each.investors_cash) + settled.investors_cash,
   }
+}
+
+// Only an open cycle has these figures, and they're those of its weeks, settled. closing.stet goes
+// on to compare them with a closed show's statement.
+pub spec fn looks_ahead(shown: IfSettled?, accounts: Accounts, cycle_index: Int) -> Bool {
+  opaque
+  cycle = accounts.cycles[cycle_index]
+  earlier = accounts.cycles[..cycle_index]
+  figures = shown else return cycle.is_settled
+  not cycle.is_settled and any settled: Cycle {
+    settled.comes_from(accounts.agreement, cycle.opening, cycle.weeks(), true)
+      and figures.are_of(earlier, settled)
+  }
+}
+
+pub spec fn IfSettled.are_of(self, earlier: [Cycle], settled: Cycle) -> Bool {
+  @held == settled.lines.sum(line => line.top_up) + settled.repaid.sum()
+    and @result_to_date == earlier.sum(each => each.investors_result) + settled.investors_result
+    and @cash_to_date == earlier.sum(each => each.investors_cash) + settled.investors_cash
 }
 
 spec fn InvestorsStatement.has_weeks_of(self, cycle: Cycle) -> Bool {
