@@ -20,20 +20,12 @@ pub proof fn closing_gives_what_was_shown(
       agrees_with(figures, statement)
     }
 
-  prove index < closed.cycles.size
-  prove not open.cycles[index].is_settled and closed.cycles[index].is_settled
-  prove open.agreement == closed.agreement
+  // Closing the show changes neither its terms nor its weeks, and settles only this cycle.
+  prove open.agreement == closed.agreement and index < closed.cycles.size
   prove every i in 0..=index { open.cycles[i].weeks() == closed.cycles[i].weeks() }
-  prove every i in 0..index { open.cycles[i].is_settled and closed.cycles[i].is_settled }
 
   earlier_cycles_agree(open, closed, index)
   cycle = closed.cycles[index]
-  prove cycle.comes_from(
-    open.agreement,
-    open.cycles[index].opening,
-    open.cycles[index].weeks(),
-    true,
-  )
   only_one_settlement(open, index, figures, cycle)
   if InvestorsStatement.of(closed, index) returns statement {
     statement_has_them(closed, index, figures, statement)
@@ -54,11 +46,6 @@ proof fn only_one_settlement(accounts: Accounts, index: Int, figures: IfSettled,
   require settled.comes_from(accounts.agreement, open.opening, open.weeks(), true)
 
   claim figures.are_of(accounts.cycles[..index], settled)
-
-  unfold looks_ahead(figures, accounts, index)
-  prove every other: Cycle {
-    if other.comes_from(accounts.agreement, open.opening, open.weeks(), true) { other == settled }
-  }
 }
 
 proof fn statement_has_them(
@@ -72,13 +59,9 @@ proof fn statement_has_them(
   claim agrees_with(figures, statement)
 
   cycle = accounts.cycles[index]
-  prove accounts.cycles[..index + 1] == accounts.cycles[..index] + [cycle]
   prove every who, standing in statement.standings {
     standing.due_at_settlement == cycle.lines[who].top_up + cycle.repaid[who]
   }
-
-  prove statement.standings.sum(standing => standing.due_at_settlement)
-    == cycle.lines.sum(line => line.top_up) + cycle.repaid.sum()
 }
 
 // The same terms and the same settled weeks make the same cycles, and leave the same balances.
@@ -91,10 +74,7 @@ proof fn earlier_cycles_agree(a: Accounts, b: Accounts, index: Int) {
   claim a.cycles[..index] == b.cycles[..index]
   claim a.cycles[index].opening == b.cycles[index].opening
 
-  if index > 0 {
-    earlier_cycles_agree(a, b, index - 1)
-    prove a.cycles[index - 1] == b.cycles[index - 1]
-  }
+  if index > 0 { earlier_cycles_agree(a, b, index - 1) }
 }
 
 // Settling changes no week's payments, so it takes just the top-ups and repayments from the
@@ -111,17 +91,11 @@ pub proof fn settling_costs_what_is_held(accounts: Accounts, index: Int, settled
 
   claim held >= 0 and open.investors_cash - held == settled.investors_cash
 
-  unfold settled.pays_each_week_alone(accounts.agreement)
-  unfold open.pays_each_week_alone(accounts.agreement)
   prove every i, payroll in settled.payrolls { payroll.week == open.payrolls[i].week }
   prove settled.payrolls == open.payrolls
-  prove settled.profit == open.profit
   open_cycle_has_no_top_ups(accounts.agreement, open)
   prove open.repaid.sum() == 0
   prove every i, line in settled.lines { line.paid_weekly == open.lines[i].paid_weekly }
-  prove settled.lines.sum(line => line.paid_weekly + line.top_up)
-    == open.lines.sum(line => line.paid_weekly + line.top_up)
-      + settled.lines.sum(line => line.top_up)
   prove settled.lines.sum(line => line.top_up) >= 0
   prove settled.repaid.sum() >= 0
 }
@@ -130,12 +104,10 @@ proof fn open_cycle_has_no_top_ups(agreement: Agreement, cycle: Cycle) {
   require not cycle.is_settled, cycle.shares_pool(agreement), cycle.pays_what_is_earned(agreement)
   claim every line in cycle.lines { line.top_up == 0 }
 
+  // With no pool every share is nothing, and paying nothing keeps every promise.
   participants = agreement.terms.participants
   shares = cycle.lines.map(line => line.share)
   prove cycle.pool == 0
-  prove participants.sum(participant => participant.points.units) > 0
-  prove every share in shares { share == 0 }
-  prove keeps_promises(participants, shares)
   is_no_more(participants, cycle.lines.map(line => line.matched_share), shares, shares)
   prove every i, line in cycle.lines { line.paid_weekly >= 0 } by {
     prove every payroll in cycle.payrolls { payroll.payments[i].paid >= 0 }

@@ -177,13 +177,6 @@ spec fn is_extended(
     }
 }
 
-proof fn joined_is_complete(chains: [List<Bool>], clauses: Clauses) {
-  require has_promises(chains, clauses), are_joined(chains, chains.size)
-  claim are_complete(chains, clauses)
-
-  prove every holder in 0..chains.size { clauses.is_closed(chains[holder]) }
-}
-
 // `result[holder][peer]` says whether they're one person, or promises lead from one to the other,
 // directly or not.
 pub fn chains_of(clauses: Clauses) -> List<List<Bool>> {
@@ -210,6 +203,7 @@ pub fn chains_of(clauses: Clauses) -> List<List<Bool>> {
     }
   }
 
-  proof joined_is_complete(chains, clauses)
+  // Each row is now a closed group, so it has everyone that its holder leads to.
+  prove every holder in 0..count { clauses.is_closed(chains[holder]) }
   chains
 }
