@@ -52,6 +52,19 @@ large = small * 1_000_000
 assert figures(lines, "Repaid")[-2:] == [small, large]
 assert figures(lines, "Still owed")[-2:] == [999 * half - small, 999_000_000 * half - large]
 
+# An open cycle after the largest deferrals, with all but one of the weeks that are left. Its spare
+# profit would all be repaid, and this time Large would take the odd cent, so nobody is raised.
+lines = statements(extremes, [-BILLION] * half + [BILLION] * (half - 1), half, 0)
+held = (BILLION - 999_000_999) * (half - 1)
+cash = figures(lines, "Investors' cash to date  ")[-1]
+assert figures(lines, "Held for") == [held]
+assert figures(lines, "Investors' cash to date if") == [cash - held]
+
+# The longest open cycle, at the largest profit. All but an odd cent would go to top-ups.
+lines = statements(extremes, [BILLION] * ALL_WEEKS, ALL_WEEKS + 1, 100)
+assert figures(lines, "Held for") == [(BILLION - 999_000_999) * ALL_WEEKS - Decimal("0.01")]
+assert figures(lines, "Investors' result to date if") == [Decimal("0.01")]
+
 # Ten years of 100 people with odd points, who all match one another. This checks the printed
 # figures, which the proofs don't reach.
 names = [f"P{i}" for i in range(100)]
@@ -68,3 +81,8 @@ assert sum(figures(lines, "Repaid")) > 0
 assert sum(paid) + sum(owed) + figures(lines, "Investors' result to date")[-1] == sum(profits)
 assert sum(paid) + figures(lines, "Investors' cash to date")[-1] == sum(profits)
 assert all(paid[i] * points[0] == paid[0] * points[i] for i in range(100))
+
+# P0's 20.00 for 0.101 points is the best rate, which goes up to 20 cents a thousandth.
+rounding = sum(200 * each - Decimal(-(-2000 * int(each * 1000) // 101)) / 100 for each in points)
+notice = f"Exact matching adds {rounding:,.2f} a week to the minimums of: {', '.join(names)}"
+assert lines.count(notice) == 130
