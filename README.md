@@ -66,11 +66,11 @@ and everyone they match, directly or through others, rounded up to the cent once
 matched minimum adds to that is *rounding*. The line gives the total, and names everyone who has
 any. Under 1.00 a week there's no line. **Simpler points avoid the cost:** with 1 point each, those
 three are paid $500. The library has the line's figures in `InvestorsStatement.rounding`, and each
-person's, however small, in `accounts.agreement.plain_minimums` and `accounts.agreement.roundings()`.
+person's, however small, in the `plain_minimums` and `roundings()` of `accounts.agreement`.
 
 ## As a library
 Add it to your own project with `stet add DIR theater/royalties`, where DIR is this folder.
-[royalties.stet](royalties.stet) lists what you can use. `Accounts.of(show)` returns every figure as
+[royalties.stet](royalties.stet) lists what you can use. `Accounts.of(show)` returns the accounts as
 data, or fails with a `Problem`. `ParticipantStatement.of` and `InvestorsStatement.of` give one
 statement's figures, and `participant_text` and `investors_text` write it out.
 
@@ -120,7 +120,10 @@ For any accounts that the library returns:
   investors make that up. Each time, it costs them at most 4 cents for each point of those who have
   a matching clause, if everyone's points are in quarters. It's $1 in hundredths, and $10 in
   thousandths. With no clauses it costs nothing. src/harms.stet has these claims. Matched minimums
-  are rounded up too, every week, and no limit on that is proved.
+  are rounded up too, every week. No limit on that is proved, but it's reported, as below.
+- Each plain minimum is the least whole number of cents that gives that person the entered rate of
+  everyone they match, directly or through others, and their own. So what a clause is worth is never
+  counted as rounding, and nobody's rounding is below zero.
 
 For the figures that a statement is written from, in src/figures.stet:
 - A participant's are their own or the whole cycle's, and never another person's. What's owed and
@@ -128,6 +131,12 @@ For the figures that a statement is written from, in src/figures.stet:
   top-up and their repayment.
 - The investors' have the same figures for each participant. They reconcile with the cycle's profit,
   and with the run's profit to date.
+- The investors' have "if settled now" figures just when the cycle is open. Those are, to the cent,
+  the top-ups and repayments, result to date and cash to date that the same show gives once it's
+  marked closed. Cash to date less what's held is cash to date if settled now. src/closing.stet has
+  the comparison.
+- The investors' tell of rounding just when it comes to $1.00 a week or more. They give its total,
+  and name exactly those who have any, in the order of the terms.
 
 The proofs start from a `Show` and stop at those figures. They cover the calls that return, so they
 don't rule out an overflow.
@@ -146,4 +155,4 @@ don't rule out an overflow.
 ## What's checked as it runs
 - That each amount, name and consent is within its limits, as it's read or built.
 - That totals don't overflow. One that did would stop the program, and not print a wrong figure.
-  That's tested at the largest profit, loss and repayment over 9,999 years of weeks.
+  That's tested at the largest profit, loss, repayment and open cycle, over 9,999 years of weeks.
