@@ -23,6 +23,13 @@ None.
     show closed. My cash to date less what's held is my cash to date if settled now.
 11. Whenever rounding adds $1.00 a week or more to the minimums, the investors' statement says how
     much and for whom. What a clause itself is worth is never counted as rounding.
+12. The terms step up right after the first week in which the investors could be paid their whole
+    capitalization, with every creator paid in full and no deferral owed. It's never sooner, never
+    later, and only once.
+13. Entering another week of a running show never moves the week of recoupment, or changes a settled
+    cycle's statements. Cycles before the one that recoups pay just what they would with no
+    `recoupment`.
+14. Rules 1 to 11 hold before, at and after recoupment, each cycle under its own terms.
 
 ## Other rules
 - "The same rate per point" is exact. People whose promises form a loop need equal rates in whole
@@ -34,9 +41,9 @@ None.
   themselves and everyone they match, directly or through others, rounded up to the cent once. Their
   *rounding* is their matched minimum less their plain minimum, so it leaves out that first part of
   a cent.
-- When everyone's rounding comes to 1.00 or more, every investors' statement gives the total under
-  its "Cycle" line, and names each person with any, in the order of the terms. The show is still
-  accepted.
+- When everyone's rounding under a cycle's terms comes to 1.00 or more, its investors' statement
+  gives the total under its "Cycle" line, and names each person with any, in the order of the terms.
+  The show is still accepted.
 - A matching clause covers cash as well as what's earned. Someone who has consented to a deferral is
   still paid, per point, as much cash as the person they match.
 - The investors pay when a minimum or a clause is worth more than a share of the pool. Nobody else's
@@ -44,16 +51,24 @@ None.
 - Deferrals are repaid at the end of a cycle, from whatever its profit leaves after its own
   payments, and before the investors get any. There's no interest, and they never lapse.
 - Minimums are owed for a dark week. No week may be left out.
-- One set of terms covers the whole run, so editing them restates the past. So does a consent that's
-  entered late, which the file can't tell from any other.
+- The terms change only at recoupment, so editing them restates the past. So does a consent or a
+  `recoupment` that's entered late, which the file can't tell from any other.
+- The investors recoup in the first week after which their result to date, if the cycle were settled
+  then, would be at least the capitalization. That week ends its cycle, which settles at once under
+  the old terms, however short it is.
+- Every later cycle has the new percent and minimums, whatever is lost later. They may be higher,
+  lower or zero, and the minimums are matched afresh. Points, clauses and consents don't change.
+- From the cycle that recoups, the last line of everyone's heading gives the week of recoupment.
+- With a `recoupment`, every investors' statement ends with the capitalization, and what's still to
+  recoup or, from the cycle that recoups, the net profit. An open cycle's figure is if settled now.
 - The pool and each share are rounded down to the cent, and the odd cents stay with the investors.
 - A cycle's loss isn't carried into the next cycle's pool.
 - An open cycle pays only minimums. It has no pool, and repays nothing.
 - The investors' figures for an open cycle include what would go to top-ups and repayments. Their
-  statement then ends with that amount, and their result and cash to date if the show closed after
-  its last entered week, even when nothing is held. Nothing held is paid, or owed, until the cycle
+  statement then gives that amount, and their result and cash to date if the show closed after its
+  last entered week, even when nothing is held. Nothing held is paid, or owed, until the cycle
   settles.
-- Cycles are counted from the first week that's entered.
+- Cycles are counted from the first week that's entered, and afresh from the week after recoupment.
 - When a deferral or a repayment is divided, an odd cent goes to whoever lost most by rounding, or to
   the first listed of several. If that leaves a promise short, the investors make up the difference.
 - Repayments are matched on cash to date, and not cycle by cycle, since someone who deferred less
@@ -67,6 +82,9 @@ None.
 - A name, a title or a consent's record is blank, and is refused, if it has only spaces and the
   characters that Unicode calls invisible, such as a zero-width space.
 - A show is refused if it has an unknown or repeated field, a fraction of a cent, or matched
-  minimums that come to over $1,000,000,000 a week.
+  minimums that come to over $1,000,000,000 a week. That goes for the minimums after recoupment too,
+  even before the show recoups.
+- A `recouped_minimum` with no `recoupment` is refused, even one of 0, and the first person who has
+  one is named.
 - A participant's statement has no line for anyone else's pay, and its rate for each point is shown
   rounded down.
