@@ -18,6 +18,7 @@ import ./src/units
 // What goes in.
 pub type Show = show.Show
 pub type Terms = show.Terms
+pub type Recoupment = show.Recoupment
 pub type Participant = show.Participant
 pub type Consent = show.Consent
 pub type Week = show.Week
@@ -26,6 +27,7 @@ pub type CycleWeeks = show.CycleWeeks
 
 pub type Usd = units.Usd
 pub type Amount = units.Amount
+pub type Capitalization = units.Capitalization
 pub type Points = units.Points
 pub type PointTotal = units.PointTotal
 pub type Percent = units.Percent

@@ -4,11 +4,13 @@ import ./agreement { Agreement, are_affordable, are_well_named }
 import ./balances { Balance, are_matched }
 import ./cycle { Cycle, account_for }
 import ./problem { Problem }
+import ./recoupment { recouped_agreement_of }
 import ./show { Show, Week }
 
 pub type Accounts {
   pub readonly title: Text,
   pub readonly agreement: Agreement,
+  pub readonly recouped_agreement: Agreement?,  // There's one if the terms have a recoupment.
   pub readonly cycles: List<Cycle>,
 }
   claim every cycle in @cycles { cycle.reconciles() }
@@ -45,6 +47,7 @@ pub fn Accounts.of(show: Show) -> Accounts fails Problem {
   }
 
   agreement = Agreement.new(show.terms)
+  recouped_agreement = recouped_agreement_of(agreement)
   check_weeks(show.weeks)
 
   var cycles = List<Cycle>(), start: Size = 0
@@ -69,7 +72,7 @@ pub fn Accounts.of(show: Show) -> Accounts fails Problem {
     start += weeks.size
   }
 
-  Accounts { title: show.title, agreement, cycles }
+  Accounts { title: show.title, agreement, recouped_agreement, cycles }
 }
 
 // All that a show has to meet, beyond what its types say.

@@ -177,3 +177,51 @@ test "a name that's pasted again with a zero-width space is refused" with scenar
     )
   })
 }
+
+fn with_recoupment(fields: Str) -> Text {
+  tides.replace(`"cycle_weeks"`, `"recoupment": {` + fields + `}, "cycle_weeks"`)
+}
+
+fn expect_recoupment_refusal(fields: Str, message: Str) {
+  write_file("wrong.json", with_recoupment(fields))
+  expect run_command("wrong.json") == failure(1, message)
+}
+
+test "a recoupment needs both of its fields, within their limits" with scenarios {
+  with_tool(() => {
+    for capitalization in ["0", "1000000000.01"] {
+      expect_recoupment_refusal(
+        `"pool_percent": 40, "capitalization": ` + capitalization,
+        `"terms.recoupment.capitalization": must be 0.01 to 1000000000`,
+      )
+    }
+
+    expect_recoupment_refusal(
+      `"capitalization": 40000, "pool_percent": 101`,
+      `"terms.recoupment.pool_percent": must be 0 to 100`,
+    )
+    expect_recoupment_refusal(
+      `"capitalization": 40000`,
+      `"terms.recoupment.pool_percent": is needed`,
+    )
+    expect_recoupment_refusal(`"pool_percent": 40`, `"terms.recoupment.capitalization": is needed`)
+  })
+}
+
+test "a recouped minimum is refused with no recoupment, or if it's too large" with scenarios {
+  with_tool(() => {
+    expect_refusal(
+      ": 3000",
+      `: 3000, "recouped_minimum": 3600`,
+      "Ann Okafor has a recouped_minimum, but the terms have no recoupment",
+    )
+
+    // This show hasn't recouped yet.
+    show = with_recoupment(`"capitalization": 94000, "pool_percent": 40`)
+    write_file("wrong.json", show.replace(": 3000", `: 3000, "recouped_minimum": 1000000000`))
+    expect run_command("wrong.json") == failure(
+      1,
+      "once they're matched, the minimums after recoupment come to over $1,000,000,000 a week",
+    )
+  })
+}

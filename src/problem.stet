@@ -7,6 +7,8 @@ pub type Problem =
   | unknown_peer(holder: Text, peer: Text)
   | matches_self(Text)
   | minimums_too_large
+  | no_recoupment(holder: Text)
+  | recouped_minimums_too_large
   | week_out_of_step(ending: time.Date, previous: time.Date)
 
 pub Problem is Shown {
@@ -17,6 +19,9 @@ pub Problem is Shown {
       :unknown_peer(holder, peer) => "{holder} matches {peer}, who isn't a participant"
       :matches_self(name) => "{name} is promised their own terms"
       :minimums_too_large => "once they're matched, the minimums come to over $1,000,000,000 a week"
+      :no_recoupment(holder) => "{holder} has a recouped_minimum, but the terms have no recoupment"
+      :recouped_minimums_too_large =>
+        "once they're matched, the minimums after recoupment come to over $1,000,000,000 a week"
       :week_out_of_step(ending, previous) =>
         "the week ending {ending} isn't 7 days after the one ending {previous}"
     }

@@ -2,7 +2,7 @@
 import json { Json }
 import time
 import unicode
-import ./units { Amount, Percent, Points, Usd }
+import ./units { Amount, Capitalization, Percent, Points, Usd }
 
 // Names are printed on statements, where a line break could forge a line.
 pub type Name = Text
@@ -35,8 +35,9 @@ pub fn Show.from_json(source: [u8]) -> Show fails json.Error { json.decode_stric
 pub data Participant {
   name: Name,
   points: Points,
-  weekly_minimum: Amount = 0,  // This is for the person, and not for each point.
-  matches: List<Text> = [],    // The names of those whose rate per point they're promised.
+  weekly_minimum: Amount = 0,        // This is for the person, and not for each point.
+  recouped_minimum: Amount? = none,  // If there's one, it replaces that after recoupment.
+  matches: List<Text> = [],          // The names of those whose rate per point they're promised.
   consents: List<Consent> = [],
 }
 
@@ -82,7 +83,11 @@ pub data Terms {
   pool_percent: Percent,  // The part of a cycle's profit that goes into the pool.
   cycle_weeks: CycleWeeks,
   participants: List<Participant>,
+  recoupment: Recoupment? = none,
 }
+
+// Once the investors have their capitalization back, the pool is `pool_percent`.
+pub data Recoupment { capitalization: Capitalization, pool_percent: Percent }
 
 // Running costs are everything but the royalties that this pool pays.
 pub data Week { ending: time.Date, receipts: Amount, running_costs: Amount }

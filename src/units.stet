@@ -6,6 +6,9 @@ pub type Usd = Decimal(2)
 // that a date can name.
 pub type Amount = Usd where 0 <= it <= 1_000_000_000
 
+// What the investors put in.
+pub type Capitalization = Usd where 0.01 <= it <= 1_000_000_000
+
 // Only the ratios between points matter, so they needn't add up to any particular total.
 pub type PointTotal = Decimal(3)
 pub type Points = PointTotal where 0 < it <= 1000
