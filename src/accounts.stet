@@ -4,26 +4,28 @@ import ./agreement { Agreement, are_affordable, are_well_named }
 import ./balances { Balance, are_matched }
 import ./cycle { Cycle, account_for }
 import ./problem { Problem }
-import ./recoupment { recouped_agreement_of }
+import ./recoupment { recouped_agreement_of, weeks_to_reach }
 import ./show { Show, Week }
+import ./units { Usd }
 
 pub type Accounts {
   pub readonly title: Text,
-  pub readonly agreement: Agreement,
+  pub readonly agreement: Agreement,  // The terms as entered, which apply until recoupment.
   pub readonly recouped_agreement: Agreement?,  // There's one if the terms have a recoupment.
+  pub readonly recouping_cycle: Size?,  // The index of the cycle whose last week recoups.
   pub readonly cycles: List<Cycle>,
 }
   claim every cycle in @cycles { cycle.reconciles() }
-  claim every cycle in @cycles { cycle.shares_pool(@agreement) }
-  claim every cycle in @cycles { cycle.pays_what_is_earned(@agreement) }
-  claim every cycle in @cycles { cycle.defers_shortfalls(@agreement) }
-  claim every cycle in @cycles { cycle.pays_each_week_alone(@agreement) }
-  claim every cycle in @cycles { cycle.is_matched(@agreement) }
+  claim every i, cycle in @cycles { cycle.shares_pool(@agreement_for(i)) }
+  claim every i, cycle in @cycles { cycle.pays_what_is_earned(@agreement_for(i)) }
+  claim every i, cycle in @cycles { cycle.defers_shortfalls(@agreement_for(i)) }
+  claim every i, cycle in @cycles { cycle.pays_each_week_alone(@agreement_for(i)) }
+  claim every i, cycle in @cycles { cycle.is_matched(@agreement_for(i)) }
   claim every cycle in @cycles { cycle.carries_deferrals() and cycle.repays_first() }
-  claim every cycle in @cycles { cycle.repays_spare_cash(@agreement) }
+  claim every i, cycle in @cycles { cycle.repays_spare_cash(@agreement_for(i)) }
   claim are_chained(@cycles)
-  claim every cycle in @cycles {
-    cycle.comes_from(@agreement, cycle.opening, cycle.weeks(), cycle.is_settled)
+  claim every i, cycle in @cycles {
+    cycle.comes_from(@agreement_for(i), cycle.opening, cycle.weeks(), cycle.is_settled)
   }
 
 pub fn Accounts.of(show: Show) -> Accounts fails Problem {
@@ -52,6 +54,7 @@ pub fn Accounts.of(show: Show) -> Accounts fails Problem {
 
   var cycles = List<Cycle>(), start: Size = 0
   var balances = List.filled(agreement.minimums.size, Balance {})
+  var result_to_date: Usd = 0, recouping_cycle: Size? = none
   while start < show.weeks.size {
     // `balances` is what the cycles so far have left, and it keeps the promises.
     invariant are_matched(balances, agreement)
@@ -64,15 +67,44 @@ pub fn Accounts.of(show: Show) -> Accounts fails Problem {
     invariant are_cut_from(cycles, show)
       and start == min(cycles.size * show.terms.cycle_weeks, show.weeks.size)
 
-    weeks = show.weeks[start..].first_items(show.terms.cycle_weeks)
-    is_settled = weeks.size == show.terms.cycle_weeks or show.is_closed
-    cycle = account_for(agreement, balances, weeks, is_settled)
+    var weeks = show.weeks[start..].first_items(show.terms.cycle_weeks)
+    var is_settled = weeks.size == show.terms.cycle_weeks or show.is_closed
+    if recouping_cycle is none
+        and show.terms.recoupment is some(recoupment)
+        and weeks_to_reach(agreement, weeks, recoupment.capitalization - result_to_date)
+          is some(count) {
+      weeks = weeks[..count]
+      is_settled = true
+      recouping_cycle = cycles.size
+    }
+
+    current = in_force(agreement, recouped_agreement, recouping_cycle, cycles.size)
+    cycle = account_for(current, balances, weeks, is_settled)
     balances = cycle.closing
+    result_to_date += cycle.investors_result
     cycles.push(cycle)
     start += weeks.size
   }
 
-  Accounts { title: show.title, agreement, recouped_agreement, cycles }
+  Accounts { title: show.title, agreement, recouped_agreement, recouping_cycle, cycles }
+}
+
+// The agreement that a cycle is paid under. The cycle that recoups still has the old one.
+pub fn Accounts.agreement_for(self, cycle_index: Int) -> read Agreement {
+  in_force(@agreement, @recouped_agreement, @recouping_cycle, cycle_index)
+}
+
+fn in_force(
+  agreement: Agreement,
+  recouped_agreement: Agreement?,
+  recouping_cycle: Size?,
+  cycle_index: Int,
+) -> read Agreement {
+  if recouping_cycle is some(index) and index < cycle_index and recouped_agreement is some(later) {
+    return later
+  }
+
+  agreement
 }
 
 // All that a show has to meet, beyond what its types say.

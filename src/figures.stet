@@ -37,7 +37,7 @@ pub data PaidWeek { ending: time.Date, profit: Usd, payment: Payment }
 // It holds nobody else's pay, so a statement that's written from it can't show any.
 pub data ParticipantStatement {
   heading: Heading,
-  participant: Participant,
+  participant: Participant,  // Their `weekly_minimum` is the one for this cycle.
   total_points: PointTotal,
   matched_minimum: Usd,
   weeks: List<PaidWeek>,
@@ -57,7 +57,7 @@ pub fn ParticipantStatement.of(
   require 0 <= who < accounts.agreement.terms.participants.size
 
   claim result.heading.is_for(accounts, cycle_index)
-  claim result.has_terms_of(accounts, who)
+  claim result.has_terms_of(accounts.agreement_for(cycle_index), who)
   claim result.has_weeks_of(accounts.cycles[cycle_index], who)
   claim result.standing.belongs_to(accounts, cycle_index, who)
 
@@ -66,13 +66,14 @@ pub fn ParticipantStatement.of(
   claim result.weeks.sum(week => week.payment.paid) + result.standing.due_at_settlement
     == result.standing.line.earned + result.standing.owed_before - result.standing.still_owed
 
-  terms = accounts.agreement.terms
+  agreement = accounts.agreement_for(cycle_index)
+  terms = agreement.terms
   cycle = accounts.cycles[cycle_index]
   ParticipantStatement {
     heading: heading_for(accounts, cycle_index),
     participant: terms.participants[who],
     total_points: terms.participants.sum(participant => participant.points),
-    matched_minimum: accounts.agreement.minimums[who],
+    matched_minimum: agreement.minimums[who],
     weeks: cycle.payrolls.map(payroll => PaidWeek {
       ending: payroll.week.ending,
       profit: payroll.week.profit(),
@@ -85,11 +86,11 @@ pub fn ParticipantStatement.of(
   }
 }
 
-spec fn ParticipantStatement.has_terms_of(self, accounts: Accounts, who: Int) -> Bool {
-  terms = accounts.agreement.terms
+spec fn ParticipantStatement.has_terms_of(self, agreement: Agreement, who: Int) -> Bool {
+  terms = agreement.terms
   @participant == terms.participants[who]
     and @total_points.units == terms.participants.sum(participant => participant.points.units)
-    and @matched_minimum == accounts.agreement.minimums[who]
+    and @matched_minimum == agreement.minimums[who]
     and @pool_percent == terms.pool_percent
 }
 
@@ -141,7 +142,7 @@ pub fn InvestorsStatement.of(accounts: Accounts, cycle_index: Int) -> InvestorsS
   claim result.standings.size == accounts.agreement.terms.participants.size
   claim every who, standing in result.standings { standing.belongs_to(accounts, cycle_index, who) }
   claim result.reconciles()
-  claim tells_of_rounding(result.rounding, accounts.agreement)
+  claim tells_of_rounding(result.rounding, accounts.agreement_for(cycle_index))
   claim result.reconciles_to_date(accounts.cycles[..cycle_index + 1])
   claim result.result_to_date
       == accounts.cycles[..cycle_index + 1].sum(each => each.investors_result)
@@ -172,7 +173,7 @@ pub fn InvestorsStatement.of(accounts: Accounts, cycle_index: Int) -> InvestorsS
 
   InvestorsStatement {
     heading: heading_for(accounts, cycle_index),
-    rounding: rounding_notice(accounts.agreement),
+    rounding: rounding_notice(accounts.agreement_for(cycle_index)),
     weeks: cycle.payrolls.map(payroll => OperatingWeek {
       week: payroll.week,
       profit: payroll.week.profit(),
@@ -239,7 +240,7 @@ fn if_settled(accounts: Accounts, cycle_index: Int) -> IfSettled? {
 
   earlier = accounts.cycles[..cycle_index]
   weeks = open.payrolls.map(payroll => payroll.week)
-  settled = account_for(accounts.agreement, open.opening, weeks, true)
+  settled = account_for(accounts.agreement_for(cycle_index), open.opening, weeks, true)
 
   proof settling_costs_what_is_held(accounts, cycle_index, settled)
   prove accounts.cycles[..cycle_index + 1].sum(each => each.investors_cash)
@@ -260,7 +261,7 @@ pub spec fn looks_ahead(shown: IfSettled?, accounts: Accounts, cycle_index: Int)
   earlier = accounts.cycles[..cycle_index]
   figures = shown else return cycle.is_settled
   not cycle.is_settled and any settled: Cycle {
-    settled.comes_from(accounts.agreement, cycle.opening, cycle.weeks(), true)
+    settled.comes_from(accounts.agreement_for(cycle_index), cycle.opening, cycle.weeks(), true)
       and figures.are_of(earlier, settled)
   }
 }

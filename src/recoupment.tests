@@ -1,4 +1,5 @@
 import ./accounts { Accounts }
+import ./samples { sunday, weeks_with }
 import ./show { Show }
 import ./units { Amount, Capitalization }
 
@@ -40,4 +41,60 @@ test "a recouped minimum needs a recoupment, even if it's zero or changes nothin
   var show = Show.from_json(tides)
   show.terms.participants[2].recouped_minimum = Amount(each(0, 300))
   expect Accounts.of(show) fails :no_recoupment("Cy Marsh")
+}
+
+fn week_counts(accounts: Accounts) -> List<Int> {
+  accounts.cycles.map(cycle => cycle.payrolls.size)
+}
+
+test "the week that recoups ends its cycle, which settles under the old terms" {
+  accounts = Accounts.of(tides_with(40_000))
+  expect accounts.recouping_cycle == 1 and week_counts(accounts) == [4, 3, 2]
+
+  cycle = accounts.cycles[1]
+  expect cycle.is_settled and cycle.pool == 38_972.90
+  expect cycle.lines.map(line => line.earned) == [23_983.32, 9993.05, 2997.93, 1998.62]
+  expect cycle.repaid.sum() == 5962.25 and cycle.closing.all(balance => balance.owed() == 0)
+  expect not accounts.cycles[2].is_settled
+}
+
+test "the next cycle has the new percent" {
+  expect Accounts.of(Show { ..tides_with(40_000), is_closed: true }).cycles[2].pool == 26_520
+}
+
+test "exactly the capitalization is enough, and a cent more takes another week" {
+  expect week_counts(Accounts.of(tides_with(46_078.98))) == [4, 3, 2]
+
+  later = Accounts.of(tides_with(46_078.99))
+  expect later.recouping_cycle == 1 and week_counts(later) == [4, 4, 1]
+  expect later.cycles[..2] == Accounts.of(Show.from_json(tides)).cycles[..2]
+}
+
+test "an open cycle's result doesn't count what settling it would pay out" {
+  accounts = Accounts.of(tides_with(94_000))
+  expect accounts.cycles.sum(cycle => cycle.investors_result) == 94_511.50
+  expect accounts.recouping_cycle is none
+}
+
+// The pool is half of the profit, and then a quarter. The investors put in 1,000.
+fn solo(profits: [Usd], cycle_weeks: Int) -> Accounts {
+  terms = Terms {
+    pool_percent: 50,
+    cycle_weeks,
+    participants: [Participant { name: "Ann", points: 1 }],
+    recoupment: Recoupment { capitalization: 1000, pool_percent: 25 },
+  }
+
+  Accounts.of(Show { title: "Tides", terms, weeks: weeks_with(profits) })
+}
+
+test "a show recoups once, even if it loses it all in the next week and earns it again" {
+  accounts = solo([2000, -9000, 0, 0, 90_000, 0, 10_000, 0], 3)
+  expect accounts.recouping_cycle == 0 and week_counts(accounts) == [1, 3, 3, 1]
+  expect accounts.cycles.map(cycle => cycle.pool) == [1000, 0, 25_000, 0]
+}
+
+// Settling the cycle afresh for each week would be far past a test's usual limit on its steps.
+test "the week is found quickly in one cycle of twenty thousand" {
+  expect week_counts(solo(List.filled(20_001, Usd(0.10)), Int.max_value())) == [20_000, 1]
 }
