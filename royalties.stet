@@ -51,6 +51,8 @@ pub type PaidWeek = figures.PaidWeek
 pub type OperatingWeek = figures.OperatingWeek
 pub type IfSettled = figures.IfSettled
 pub type RoundingNotice = figures.RoundingNotice
+pub type Investment = figures.Investment
+pub type Progress = figures.Progress
 
 // A participant's statement for one cycle. `who` is their position in the terms.
 pub fn participant_text(books: Accounts, cycle_index: Int, who: Int) -> Text {

@@ -19,6 +19,7 @@ pub data Heading {
   week_count: Int,
   last_ending: time.Date,
   is_settled: Bool,
+  recouped: time.Date?,  // The week of recoupment's ending, from the cycle that recoups onward.
 }
 
 // Where one participant stands at the end of a cycle.
@@ -118,6 +119,13 @@ pub data IfSettled {
 // What exact matching adds to a week's minimums, and to whose, in the order of the participants.
 pub data RoundingNotice { total: Usd, names: List<Text> }
 
+// How the investors' result to date compares with what they put in. Later losses can make a net
+// profit negative.
+pub type Progress = still_to_recoup(Usd) | net_profit(Usd)
+
+// For an open cycle, `progress` goes by their result to date if settled now.
+pub data Investment { capitalization: Usd, progress: Progress }
+
 pub data InvestorsStatement {
   heading: Heading,
   rounding: RoundingNotice?,  // There's none under $1.00 a week.
@@ -131,7 +139,8 @@ pub data InvestorsStatement {
   investors_cash: Usd,
   result_to_date: Usd,
   cash_to_date: Usd,
-  if_settled: IfSettled?,  // Only an open cycle has this.
+  if_settled: IfSettled?,   // Only an open cycle has this.
+  investment: Investment?,  // There's one if the terms have a recoupment.
 }
 
 pub fn InvestorsStatement.of(accounts: Accounts, cycle_index: Int) -> InvestorsStatement {
@@ -171,8 +180,11 @@ pub fn InvestorsStatement.of(accounts: Accounts, cycle_index: Int) -> InvestorsS
   prove standings.sum(standing => standing.paid_to_date + standing.still_owed)
     == cycle.closing.sum(balance => balance.earned)
 
+  heading = heading_for(accounts, cycle_index)
+  result_to_date = so_far.sum(each => each.investors_result)
+  outlook = if_settled(accounts, cycle_index)
   InvestorsStatement {
-    heading: heading_for(accounts, cycle_index),
+    heading,
     rounding: rounding_notice(accounts.agreement_for(cycle_index)),
     weeks: cycle.payrolls.map(payroll => OperatingWeek {
       week: payroll.week,
@@ -187,9 +199,22 @@ pub fn InvestorsStatement.of(accounts: Accounts, cycle_index: Int) -> InvestorsS
     repaid: cycle.repaid.sum(),
     investors_result: cycle.investors_result,
     investors_cash: cycle.investors_cash,
-    result_to_date: so_far.sum(each => each.investors_result),
+    result_to_date,
     cash_to_date: so_far.sum(each => each.investors_cash),
-    if_settled: if_settled(accounts, cycle_index),
+    if_settled: outlook,
+    investment: investment(accounts, heading, outlook?.result_to_date else result_to_date),
+  }
+}
+
+fn investment(accounts: Accounts, heading: Heading, result_to_date: Usd) -> Investment? {
+  capitalization = try accounts.agreement.terms.recoupment?.capitalization
+  Investment {
+    capitalization,
+    progress: if heading.recouped is none {
+      :still_to_recoup(capitalization - result_to_date)
+    } else {
+      :net_profit(result_to_date - capitalization)
+    },
   }
 }
 
@@ -305,14 +330,22 @@ fn heading_for(accounts: Accounts, cycle_index: Int) -> Heading {
   claim result.is_for(accounts, cycle_index)
 
   cycle = accounts.cycles[cycle_index]
-  last = cycle.payrolls.last() else panic("a cycle has at least one week")
   Heading {
     title: accounts.title,
     cycle_number: cycle_index + 1,
     week_count: cycle.payrolls.size,
-    last_ending: last.week.ending,
+    last_ending: last_ending(cycle),
     is_settled: cycle.is_settled,
+    recouped: if accounts.recouping_cycle is some(index) and index <= cycle_index {
+      last_ending(accounts.cycles[index])
+    } else {
+      none
+    },
   }
+}
+
+fn last_ending(cycle: Cycle) -> time.Date {
+  cycle.payrolls.last()?.week.ending else panic("a cycle has at least one week")
 }
 
 spec fn Heading.is_for(self, accounts: Accounts, cycle_index: Int) -> Bool {

@@ -2,7 +2,7 @@
 import unicode
 import ./accounts { Accounts }
 import ./figures {
-  Heading, IfSettled, InvestorsStatement, OperatingWeek, PaidWeek, ParticipantStatement,
+  Heading, IfSettled, Investment, InvestorsStatement, OperatingWeek, PaidWeek, ParticipantStatement,
   RoundingNotice, Standing,
 }
 import ./units { Points, Usd }
@@ -17,7 +17,7 @@ pub fn for_participant(accounts: Accounts, cycle_index: Int, who: Int) -> Text {
 
 fn participant_text(statement: ParticipantStatement) -> Text {
   [
-    heading(statement.heading, statement.standing.name) + participant_terms(statement),
+    heading(statement.heading, statement.standing.name, participant_terms(statement)),
     participant_weeks(statement.weeks),
     participant_earnings(statement),
     participant_balance(statement.standing),
@@ -90,13 +90,17 @@ pub fn for_investors(accounts: Accounts, cycle_index: Int) -> Text {
 
   statement = InvestorsStatement.of(accounts, cycle_index)
   var sections: List<Text> = [
-    heading(statement.heading, "the investors") + rounding_line(statement.rounding),
+    heading(statement.heading, "the investors", rounding_line(statement.rounding)),
     operating_weeks(statement.weeks),
     royalties(statement.standings),
     reconciliation(statement),
     run_to_date(statement),
   ]
   if statement.if_settled is some(figures) { sections.push(if_settled_now(figures)) }
+  if statement.investment is some(investment) {
+    sections.push(investment_rows(investment, statement.heading.is_settled))
+  }
+
   sections.join("\n")
 }
 
@@ -161,10 +165,25 @@ fn if_settled_now(figures: IfSettled) -> Text {
   ])
 }
 
-fn heading(cycle: Heading, reader: Str) -> Text {
+fn investment_rows(investment: Investment, is_settled: Bool) -> Text {
+  condition = if is_settled { "" } else { " if settled now" }
+  table([
+    row("Capitalization", [investment.capitalization]),
+    match investment.progress {
+      :still_to_recoup(amount) => row("Still to recoup{condition}", [amount])
+      :net_profit(amount) => row("Net profit{condition}", [amount])
+    },
+  ])
+}
+
+// `details` is the lines that only this reader's heading has.
+fn heading(cycle: Heading, reader: Str, details: Str) -> Text {
   weeks = cycle.week_count.with_noun("week", "weeks")
   state = if cycle.is_settled { "settled" } else { "still open" }
-  "{cycle.title}: statement for {reader}\nCycle {cycle.cycle_number}: {weeks} to {cycle.last_ending}, {state}\n"
+  var text = "{cycle.title}: statement for {reader}\n"
+  text.add("Cycle {cycle.cycle_number}: {weeks} to {cycle.last_ending}, {state}\n{details}")
+  if cycle.recouped is some(ending) { text.add("Recouped in the week ending {ending}\n") }
+  text
 }
 
 data Figures { label: Text, amounts: List<Usd> }

@@ -1,0 +1,179 @@
+// Worked examples of what the statements say before, at and after recoupment.
+import ./accounts { Accounts }
+import ./recoupment { tides_with }
+import ./samples { sunday, weeks_with }
+import ./show { Participant, Recoupment, Show, Terms, Week }
+import ./statements { for_investors, for_participant }
+
+const recouped_line = "Recouped in the week ending 2027-02-14"
+
+// The participants' statements for a cycle, and then the investors'.
+fn everyones(show: Show, cycle_index: Int) -> List<Text> {
+  accounts = Accounts.of(show)
+  List.filled_by(show.terms.participants.size, who => for_participant(accounts, cycle_index, who))
+    + [for_investors(accounts, cycle_index)]
+}
+
+fn investors(show: Show, cycle_index: Int) -> Text { for_investors(Accounts.of(show), cycle_index) }
+
+fn heading_of(statement: Str) -> List<Text> {
+  statement.cut_text("\n\n").0.lines().map(line => Text(line))
+}
+
+// The figure in the row that has just this label.
+fn figure(statement: Str, label: Str) -> Text? {
+  row = try statement.lines().first_where(line => line.starts_with("{label}  "))
+  Text(row[label.size..].trim())
+}
+
+fn without_recoupment() -> Show {
+  var show = tides_with(1)
+  show.terms.recoupment = none
+  show
+}
+
+test "before recoupment, only the investors' statement changes, by two rows at its end" {
+  plain = everyones(without_recoupment(), 0)
+  expect everyones(tides_with(40_000), 0)
+    == plain[..4] + [plain[4] + "\nCapitalization   40,000.00\nStill to recoup  66,299.25\n"]
+}
+
+test "everyone's heading ends with the week, from the cycle that recoups" {
+  for statement in everyones(tides_with(40_000), 1) {
+    expect heading_of(statement)[1] == "Cycle 2: 3 weeks to 2027-02-14, settled"
+    expect heading_of(statement).last() == recouped_line
+  }
+
+  for statement in everyones(tides_with(40_000), 2) {
+    expect heading_of(statement)[1] == "Cycle 3: 2 weeks to 2027-02-28, still open"
+    expect heading_of(statement).last() == recouped_line
+  }
+}
+
+test "the cycle that recoups shows the old percent, and the net profit" {
+  statements = everyones(tides_with(40_000), 1)
+  expect figure(statements[0], "Pool at 35%") == "38,972.90"
+  expect statements[4].ends_with("""
+    Investors' result to date  46,078.98
+    Investors' cash to date    46,078.98
+
+    Capitalization  40,000.00
+    Net profit       6,078.98
+
+    """)
+}
+
+test "an open cycle's net profit is if settled now, and is that of closing the show" {
+  expect investors(tides_with(40_000), 2).ends_with("""
+    Held for top-ups and repayments           16,895.00
+    Investors' result to date if settled now  85,858.98
+    Investors' cash to date if settled now    85,858.98
+
+    Capitalization             40,000.00
+    Net profit if settled now  45,858.98
+
+    """)
+
+  closed = everyones(Show { ..tides_with(40_000), is_closed: true }, 2)
+  expect figure(closed[0], "Pool at 40%") == "26,520.00"
+  expect figure(closed[4], "Net profit") == "45,858.98"
+}
+
+test "a cycle is settled as soon as the week that recoups is entered" {
+  show = tides_with(40_000)
+  so_far = Show { ..show, weeks: show.weeks[..7] }
+  expect Accounts.of(so_far).cycles.size == 2
+  expect everyones(so_far, 1) == everyones(show, 1)
+  expect not investors(so_far, 1).contains("if settled now")
+}
+
+test "a cent of capitalization can move the week" {
+  exact = investors(tides_with(46_078.98), 1)
+  expect heading_of(exact).last() == recouped_line and figure(exact, "Net profit") == "0.00"
+
+  later = investors(tides_with(46_078.99), 1)
+  expect heading_of(later).last() == "Recouped in the week ending 2027-02-21"
+  expect figure(later, "Net profit") == "24,245.01"
+
+  open = investors(tides_with(46_078.99), 2)
+  expect figure(open, "Held for top-ups and repayments") == "6,787.52"
+  expect figure(open, "Net profit if settled now") == "41,644.99"
+}
+
+test "a result to date that includes what's held hasn't recouped" {
+  show = tides_with(94_000)
+  expect not everyones(show, each(0..3)).any(statement => statement.contains("Recouped"))
+  expect figure(investors(show, 0), "Still to recoup") == "120,299.25"
+  expect figure(investors(show, 1), "Still to recoup") == "23,676.00"
+  expect figure(investors(show, 2), "Investors' result to date") == "94,511.50"
+  expect figure(investors(show, 2), "Still to recoup if settled now") == "4,826.02"
+}
+
+test "each statement shows the minimums of its own cycle" {
+  var show = tides_with(40_000)
+  show.terms.participants[0].recouped_minimum = 3600
+  show.terms.participants[3].recouped_minimum = 300
+  for index in 0..2 {
+    expect everyones(show, index) == everyones(tides_with(40_000), index)
+  }
+
+  statements = everyones(show, 2)
+  for who, minimum in [
+    "3,600.00",
+    "1,500.00, raised by matching from 1,000.00",
+    "450.00, raised by matching from 300.00",
+    "300.00",
+  ] {
+    expect statements[who].contains("\nWeekly minimum: {minimum}\n{recouped_line}\n\n")
+  }
+
+  expect figure(statements[4], "Held for top-ups and repayments") == "14,820.00"
+}
+
+test "losses after recoupment defer the new minimums, and don't bring the old terms back" {
+  var show = tides_with(40_000)
+  show.terms.participants[0].recouped_minimum = 3600
+  show.weeks[7].receipts = 190_000
+  show.weeks[8].receipts = 200_000
+  for payroll in Accounts.of(show).cycles[2].payrolls {
+    expect payroll.payments.map(payment => payment.deferred) == [1500, 625, 0, 0]
+  }
+
+  expect heading_of(investors(show, 2)).last() == recouped_line
+  expect figure(investors(show, 2), "Net profit if settled now") == "-35,746.02"
+
+  for week in 9..11 {
+    show.weeks.push(Week { ending: sunday(week), receipts: 260_000, running_costs: 210_000 })
+  }
+
+  statements = everyones(show, 2)
+  expect heading_of(statements[0])[1] == "Cycle 3: 4 weeks to 2027-03-14, settled"
+  expect figure(statements[0], "Pool at 40%") == "27,800.00"
+  expect statements[..4].all(statement => figure(statement, "Still owed") == "0.00")
+  expect figure(statements[4], "Net profit") == "47,778.98"
+}
+
+test "the line on exact matching is for its own cycle's minimums" {
+  participants: List<Participant> = [
+    Participant {
+      name: "A",
+      points: 1,
+      weekly_minimum: 500,
+      recouped_minimum: 500.50,
+      matches: ["B"],
+    },
+    Participant { name: "B", points: 1.01, matches: ["A"] },
+  ]
+  recoupment = Recoupment { capitalization: 6000, pool_percent: 40 }
+  terms = Terms { pool_percent: 35, cycle_weeks: 4, participants, recoupment }
+  show = Show { title: "Tides", terms, weeks: weeks_with([10_000, 10_000]) }
+
+  expect heading_of(investors(show, 0))[1..]
+    == ["Cycle 1: 1 week to 2027-01-03, settled", "Recouped in the week ending 2027-01-03"]
+  expect heading_of(investors(show, 1))[1..] == [
+    "Cycle 2: 1 week to 2027-01-10, still open",
+    "Exact matching adds 1.00 a week to the minimums of: A, B",
+    "Recouped in the week ending 2027-01-03",
+  ]
+  expect Accounts.of(show).cycles[1].lines.map(line => line.paid()) == [501, 506.01]
+}
