@@ -3,13 +3,16 @@
 import sim
 import time
 import ./accounts { Accounts }
+import ./figures { InvestorsStatement }
 import ./samples { consent, weeks_with }
-import ./show { Consent, Participant, Show, Terms, Week }
-import ./units { Amount, Percent, Points, Usd }
-import ./varied { varied_show }
+import ./show { Consent, Participant, Recoupment, Show, Terms, Week }
+import ./units { Amount, Capitalization, Percent, Points, Usd }
+import ./varied { varied_show, varied_show_with_recoupment }
 
 // A cycle's figures in cents. The lists of Ints are by participant.
 pub data ModelCycle {
+  terms: Terms,
+  recouped: time.Date?,
   weeks: List<Week>,
   is_settled: Bool,
   profit: Int,
@@ -122,50 +125,72 @@ fn cash_in_week(people: [Participant], minimums: [Int], week: Week) -> List<Int>
 }
 
 pub fn model_of(show: Show) -> List<ModelCycle> {
-  people = show.terms.participants
-  minimums = matched_minimums(people)
-  total_points = people.sum(person => person.points.units)
+  var cycles = List<ModelCycle>(), weeks = List<Week>(), terms = show.terms
+  for week in show.weeks {
+    weeks.push(week)
+    var settled = next_cycle(terms, cycles, weeks, true)
+    result_to_date = cycles.sum(cycle => cycle.investors_result) + settled.investors_result
+    if settled.recouped is none
+        and show.terms.recoupment is some(recoupment)
+        and result_to_date >= recoupment.capitalization.units {
+      settled.recouped = week.ending
+      terms.pool_percent = recoupment.pool_percent
+      for edit person in terms.participants {
+        if person.recouped_minimum is some(minimum) { person.weekly_minimum = minimum }
+      }
+    } else if weeks.size < terms.cycle_weeks {
+      continue
+    }
 
-  var cycles = List<ModelCycle>(), received = people.map(_ => 0), owed = people.map(_ => 0)
-  for weeks in show.weeks.chunks(show.terms.cycle_weeks) {
-    is_settled = weeks.size == show.terms.cycle_weeks or show.is_closed
-    profit = weeks.sum(profit_in)
-    percent = if is_settled and profit > 0 { show.terms.pool_percent.units } else { 0 }
-    pool = Int(i128(profit) * percent / 1_000_000)
-    shares = people.map(person => Int(i128(pool) * person.points.units / total_points))
-    matched_shares = matched(people, shares)
+    cycles.push(settled)
+    weeks.clear()
+  }
 
-    weekly_cash = weeks.map(week => cash_in_week(people, minimums, week))
-    earned = greater(matched_shares, minimums.map(minimum => minimum * weeks.size))
-    paid =
-      greater(matched_shares, List.filled_by(people.size, i => weekly_cash.sum(cash => cash[i])))
-    received = plus(received, paid)
-    owed = plus(owed, minus(earned, paid))
-
-    surplus = if is_settled { profit - paid.sum() } else { 0 }
-    repaid = minus(matched(people, plus(received, pro_rata(surplus, owed))), received)
-    received = plus(received, repaid)
-    owed = minus(owed, repaid)
-
-    cycles.push(ModelCycle {
-      weeks,
-      is_settled,
-      profit,
-      pool,
-      weekly_cash,
-      shares,
-      matched_shares,
-      earned,
-      paid,
-      repaid,
-      owed,
-      received,
-      investors_result: profit - earned.sum(),
-      investors_cash: profit - paid.sum() - repaid.sum(),
-    })
+  if weeks.size > 0 {
+    cycles.push(next_cycle(terms, cycles, weeks, show.is_closed))
   }
 
   cycles
+}
+
+fn next_cycle(terms: Terms, earlier: [ModelCycle], weeks: [Week], is_settled: Bool) -> ModelCycle {
+  people = terms.participants
+  minimums = matched_minimums(people)
+  total_points = people.sum(person => person.points.units)
+
+  profit = weeks.sum(profit_in)
+  percent = if is_settled and profit > 0 { terms.pool_percent.units } else { 0 }
+  pool = Int(i128(profit) * percent / 1_000_000)
+  shares = people.map(person => Int(i128(pool) * person.points.units / total_points))
+  matched_shares = matched(people, shares)
+
+  weekly_cash = weeks.map(week => cash_in_week(people, minimums, week))
+  earned = greater(matched_shares, minimums.map(minimum => minimum * weeks.size))
+  paid = greater(matched_shares, List.filled_by(people.size, i => weekly_cash.sum(cash => cash[i])))
+  received = plus(earlier.last()?.received else people.map(_ => 0), paid)
+  owed = plus(earlier.last()?.owed else people.map(_ => 0), minus(earned, paid))
+
+  surplus = if is_settled { profit - paid.sum() } else { 0 }
+  repaid = minus(matched(people, plus(received, pro_rata(surplus, owed))), received)
+
+  ModelCycle {
+    terms,
+    recouped: earlier.last()?.recouped,
+    weeks,
+    is_settled,
+    profit,
+    pool,
+    weekly_cash,
+    shares,
+    matched_shares,
+    earned,
+    paid,
+    repaid,
+    owed: minus(owed, repaid),
+    received: plus(received, repaid),
+    investors_result: profit - earned.sum(),
+    investors_cash: profit - paid.sum() - repaid.sum(),
+  }
 }
 
 fn expect_to_agree(show: Show) {
@@ -173,21 +198,28 @@ fn expect_to_agree(show: Show) {
   expect accounts.agreement.plain_minimums.map(minimum => minimum.units)
     == plain_minimums(show.terms.participants)
 
-  actual = accounts.cycles.map(cycle => ModelCycle {
-    weeks: cycle.payrolls.map(payroll => payroll.week),
-    is_settled: cycle.is_settled,
-    profit: cycle.profit.units,
-    pool: cycle.pool.units,
-    weekly_cash: cycle.payrolls.map(payroll => payroll.payments.map(payment => payment.paid.units)),
-    shares: cycle.lines.map(line => line.share.units),
-    matched_shares: cycle.lines.map(line => line.matched_share.units),
-    earned: cycle.lines.map(line => line.earned.units),
-    paid: cycle.lines.map(line => line.paid().units),
-    repaid: cycle.repaid.map(amount => amount.units),
-    owed: cycle.closing.map(balance => balance.owed().units),
-    received: cycle.closing.map(balance => balance.received.units),
-    investors_result: cycle.investors_result.units,
-    investors_cash: cycle.investors_cash.units,
+  actual = List.filled_by(accounts.cycles.size, index => {
+    cycle = accounts.cycles[index]
+    ModelCycle {
+      terms: accounts.agreement_for(index).terms,
+      recouped: InvestorsStatement.of(accounts, index).heading.recouped,
+      weeks: cycle.payrolls.map(payroll => payroll.week),
+      is_settled: cycle.is_settled,
+      profit: cycle.profit.units,
+      pool: cycle.pool.units,
+      weekly_cash: cycle.payrolls.map(
+        payroll => payroll.payments.map(payment => payment.paid.units)
+      ),
+      shares: cycle.lines.map(line => line.share.units),
+      matched_shares: cycle.lines.map(line => line.matched_share.units),
+      earned: cycle.lines.map(line => line.earned.units),
+      paid: cycle.lines.map(line => line.paid().units),
+      repaid: cycle.repaid.map(amount => amount.units),
+      owed: cycle.closing.map(balance => balance.owed().units),
+      received: cycle.closing.map(balance => balance.received.units),
+      investors_result: cycle.investors_result.units,
+      investors_cash: cycle.investors_cash.units,
+    }
   })
 
   expect actual == model_of(show)
@@ -241,6 +273,22 @@ fn show_of(run: Run) -> Show {
 
 test "the accounts agree with the model" (run: Run) { expect_to_agree(show_of(run)) }
 
+data StepUp { extra_cents: Cents, percent: WholePercent, minimums: [Cents?; 4] }
+
+test "they agree with a recoupment too" (run: Run, step: StepUp) {
+  var show = show_of(run)
+  show.terms.recoupment = Recoupment {
+    capitalization: Capitalization.units(1 + step.extra_cents),
+    pool_percent: Percent(step.percent),
+  }
+
+  for who, minimum in step.minimums {
+    show.terms.participants[who].recouped_minimum = minimum.map(cents => Amount.units(cents))
+  }
+
+  expect_to_agree(show)
+}
+
 test "entering another week changes no week's payments and no settled cycle" (
   run: Run,
   next: Profit,
@@ -257,6 +305,10 @@ test "varied shows agree with the model" (seed: u64) { expect_to_agree(varied_sh
 
 test "a thousand varied shows agree with the model" {
   for seed in 0..1000 { expect_to_agree(varied_show(u64(seed))) }
+}
+
+test "so do a thousand with a recoupment" {
+  for seed in 0..1000 { expect_to_agree(varied_show_with_recoupment(u64(seed))) }
 }
 
 test "cutting a varied show short changes no week's payments and no settled cycle" (seed: u64) {
@@ -294,5 +346,28 @@ test "varied shows often reach the cases where money is divided" {
   }
 
   expect counts.size == 5
+  expect counts.filter((_, count) => count < 10).keys() == []
+}
+
+test "those with a recoupment often reach the cases around it" {
+  var counts = Map<Text, Int>()
+  for seed in 0..1000 {
+    show = varied_show_with_recoupment(u64(seed))
+    accounts = Accounts.of(show)
+    index = accounts.recouping_cycle else {
+      counts.increment("never recoups")
+      continue
+    }
+
+    cycle = accounts.cycles[index]
+    later = accounts.cycles[index + 1..]
+    is_short = cycle.payrolls.size < show.terms.cycle_weeks
+    counts.increment(if is_short { "ends a cycle early" } else { "ends a full cycle" })
+    if cycle.repaid.sum() > 0 { counts.increment("repays as it recoups") }
+    if later.any(each => each.repaid.sum() > 0) { counts.increment("repays afterward") }
+    if later.sum(each => each.investors_result) < 0 { counts.increment("loses afterward") }
+  }
+
+  expect counts.size == 6
   expect counts.filter((_, count) => count < 10).keys() == []
 }

@@ -6,7 +6,7 @@ import ./model {
 }
 import ./show { Participant, Show }
 import ./statements
-import ./varied { varied_show }
+import ./varied { varied_show, varied_show_with_recoupment }
 
 fn money(cents: Int) -> Text {
   sign = if cents < 0 { "-" } else { "" }
@@ -35,10 +35,14 @@ fn heading(cycles: [ModelCycle], reader: Str) -> List<Text> {
   ]
 }
 
-fn participant_lines(show: Show, cycles: [ModelCycle], who: Int) -> List<Text> {
-  people = show.terms.participants
-  person = people[who]
+fn recouped_lines(cycle: ModelCycle) -> List<Text> {
+  if cycle.recouped is some(ending) { ["Recouped in the week ending {ending}"] } else { [] }
+}
+
+fn participant_lines(cycles: [ModelCycle], who: Int) -> List<Text> {
   cycle = cycles[cycles.size - 1]
+  people = cycle.terms.participants
+  person = people[who]
   minimum = matched_minimums(people)[who]
   own_minimum = person.weekly_minimum.units
 
@@ -48,6 +52,7 @@ fn participant_lines(show: Show, cycles: [ModelCycle], who: Int) -> List<Text> {
   if person.matches.size > 0 { lines.push("Matches: {person.matches.join(", ")}") }
   raise = if minimum == own_minimum { "" } else { ", raised by matching from {money(own_minimum)}" }
   lines.push("Weekly minimum: {money(minimum)}{raise}")
+  lines.append(recouped_lines(cycle))
 
   lines.push("Week ending Profit Paid Deferred")
   for at, week in cycle.weeks {
@@ -63,7 +68,7 @@ fn participant_lines(show: Show, cycles: [ModelCycle], who: Int) -> List<Text> {
 
   lines.push(row("Profit or loss", [cycle.profit]))
   if cycle.is_settled {
-    lines.push(row("Pool at {number(show.terms.pool_percent.units, 4)}%", [cycle.pool]))
+    lines.push(row("Pool at {number(cycle.terms.pool_percent.units, 4)}%", [cycle.pool]))
     lines.push(row("Share by points", [cycle.shares[who]]))
     if cycle.matched_shares[who] != cycle.shares[who] {
       lines.push(row("Share after matching", [cycle.matched_shares[who]]))
@@ -95,8 +100,8 @@ fn with_totals(titles: Str, rows: [(Text, List<Int>)]) -> List<Text> {
 }
 
 fn investors_lines(show: Show, cycles: [ModelCycle]) -> List<Text> {
-  people = show.terms.participants
   cycle = cycles[cycles.size - 1]
+  people = cycle.terms.participants
   minimums = matched_minimums(people).sum()
 
   weeks: List<(Text, List<Int>)> = List.filled_by(cycle.weeks.size, at => {
@@ -130,6 +135,7 @@ fn investors_lines(show: Show, cycles: [ModelCycle]) -> List<Text> {
   cash_to_date = cycles.sum(each => each.profit) - cycle.received.sum()
   heading(cycles, "the investors")
     + rounding_lines(people)
+    + recouped_lines(cycle)
     + with_totals("Week ending Receipts Running costs Profit Minimums paid Deferred", weeks)
     + with_totals("Participant Earned Paid weekly Top-up Deferred Repaid Still owed", royalties)
     + [
@@ -143,7 +149,8 @@ fn investors_lines(show: Show, cycles: [ModelCycle]) -> List<Text> {
       row("Investors' result to date", [cash_to_date - cycle.owed.sum()]),
       row("Investors' cash to date", [cash_to_date]),
     ]
-    + if cycle.is_settled { [] } else { if_settled_lines(show) }
+    + (if cycle.is_settled { [] } else { if_settled_lines(show) })
+    + capitalization_lines(show, cycles)
 }
 
 fn rounding_lines(people: [Participant]) -> List<Text> {
@@ -170,6 +177,22 @@ fn if_settled_lines(show: Show) -> List<Text> {
   ]
 }
 
+fn capitalization_lines(show: Show, cycles: [ModelCycle]) -> List<Text> {
+  capitalization = show.terms.recoupment?.capitalization.units else return []
+  cycle = cycles[cycles.size - 1]
+  result_to_date =
+    model_of(Show { ..show, is_closed: true })[..cycles.size].sum(each => each.investors_result)
+  ending = if cycle.is_settled { "" } else { " if settled now" }
+  [
+    row("Capitalization", [capitalization]),
+    if cycle.recouped is none {
+      row("Still to recoup{ending}", [capitalization - result_to_date])
+    } else {
+      row("Net profit{ending}", [result_to_date - capitalization])
+    },
+  ]
+}
+
 fn without_spacing(statement: Str) -> List<Text> {
   statement.lines().filter(line => not line.is_empty()).map(line => line.words().list().join(" "))
 }
@@ -180,7 +203,7 @@ fn expect_statements_to_agree(show: Show) {
   for index in 0..cycles.size {
     for who in 0..show.terms.participants.size {
       expect without_spacing(statements.for_participant(accounts, index, who))
-        == participant_lines(show, cycles[..index + 1], who)
+        == participant_lines(cycles[..index + 1], who)
     }
 
     expect without_spacing(statements.for_investors(accounts, index))
@@ -195,6 +218,12 @@ test "every statement has the model's figures" (seed: u64) {
 // These are the shows that model.tests knows to have repayments.
 test "so do the statements of a thousand varied shows" {
   for seed in 0..1000 { expect_statements_to_agree(varied_show(u64(seed))) }
+}
+
+test "so do the statements of a thousand with a recoupment" {
+  for seed in 0..1000 {
+    expect_statements_to_agree(varied_show_with_recoupment(u64(seed)))
+  }
 }
 
 test "those shows often have rounding on each side of a dollar" {

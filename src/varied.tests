@@ -1,8 +1,8 @@
 // Makes valid shows of many shapes from a seed, for the tests of several modules.
 import random { Rng }
 import time
-import ./show { Consent, Participant, Show, Terms, Week }
-import ./units { Amount, Percent, Points }
+import ./show { Consent, Participant, Recoupment, Show, Terms, Week }
+import ./units { Amount, Capitalization, Percent, Points }
 
 const most_cents = 100_000_000_000
 const most_weeks = 16
@@ -27,6 +27,29 @@ pub fn varied_show(seed: u64) -> Show {
     week => varied_week(edit rng, day_after(opening, 7 * week), budget),
   )
   Show { title: "Tides", terms, weeks, is_closed: rng.chance(0.5) }
+}
+
+// The same show, with a capitalization that its good weeks often reach. The new terms may be
+// higher, lower or zero. Nobody's minimum passes the best old rate, which keeps the total
+// affordable.
+pub fn varied_show_with_recoupment(seed: u64) -> Show {
+  var show = varied_show(seed), rng = random.new(~seed)
+  gains = show.weeks.sum(week => max(week.profit().units, 0))
+  most = (gains / pick(edit rng, [3, 10, 100])).clamp(1, most_cents)
+  show.terms.recoupment = Recoupment {
+    capitalization: Capitalization.units(rng.between(1, most)),
+    pool_percent: Percent.units(pick(edit rng, [0, 1_000_000, 400_000, rng.below(1_000_001)])),
+  }
+
+  people = copy show.terms.participants
+  for edit person in show.terms.participants {
+    if rng.chance(0.3) { continue }
+    peer = people[rng.below(people.size)]
+    part = peer.weekly_minimum.units * person.points.units / peer.points.units
+    person.recouped_minimum = Amount.units(pick(edit rng, [0, part, part, rng.between(0, part)]))
+  }
+
+  show
 }
 
 // Nobody's minimum is over their points' part of `budget`, so matching can't take the total much
