@@ -1,0 +1,84 @@
+// Checks rules 12 and 13 of NOTES.md on varied shows, by comparing whole runs of the library.
+import time
+import ./accounts { Accounts }
+import ./figures { InvestorsStatement }
+import ./show { Show }
+import ./statements { for_investors, for_participant }
+import ./units { Capitalization, Usd }
+import ./varied { varied_show, varied_show_with_recoupment }
+
+fn cut_short(show: Show, week_count: Int, is_closed: Bool) -> Accounts {
+  Accounts.of(Show { ..show, weeks: show.weeks[..week_count], is_closed })
+}
+
+fn last_statement(accounts: Accounts) -> InvestorsStatement {
+  InvestorsStatement.of(accounts, accounts.cycles.size - 1)
+}
+
+fn week_of_recoupment(accounts: Accounts) -> time.Date? {
+  if accounts.cycles.is_empty() { return none }
+  last_statement(accounts).heading.recouped
+}
+
+// The investors' cash if the show closed after this many weeks, provided that nobody is still owed.
+fn free_cash(show: Show, week_count: Int) -> Usd? {
+  statement = last_statement(cut_short(show, week_count, true))
+  if statement.standings.any(standing => standing.still_owed > 0) { return none }
+  statement.cash_to_date
+}
+
+// This never looks at the investors' result, which is what the library goes by.
+test "a show recoups in the first week that could pay everyone, to the cent" {
+  var tried = 0
+  for seed in 0..300 {
+    plain = varied_show(u64(seed))
+    cash = List.filled_by(plain.weeks.size, at => free_cash(plain, at + 1))
+    var show = varied_show_with_recoupment(u64(seed))
+    for amount in cash.filter_map(each => each).flat_map(each => [each, each + 0.01]) {
+      capitalization = Capitalization.of(amount) else continue
+      if edit show.terms.recoupment is some(recoupment) {
+        recoupment.capitalization = capitalization
+      }
+
+      first = cash.find_where(each => each is some(free) and free >= capitalization)
+      expect week_of_recoupment(Accounts.of(show)) == first.map(at => show.weeks[at].ending)
+      tried += 1
+    }
+  }
+
+  expect tried >= 500
+}
+
+fn everyones(accounts: Accounts, index: Int) -> List<Text> {
+  count = accounts.agreement.terms.participants.size
+  List.filled_by(count, who => for_participant(accounts, index, who))
+    + [for_investors(accounts, index)]
+}
+
+test "entering more weeks moves no recoupment, and changes no settled cycle's statements" {
+  for seed in 0..200 {
+    show = varied_show_with_recoupment(u64(seed))
+    whole = Accounts.of(show)
+    for week_count in 1..=show.weeks.size {
+      so_far = cut_short(show, week_count, false)
+      if week_of_recoupment(whole) is some(ending) and ending <= show.weeks[week_count - 1].ending {
+        expect week_of_recoupment(so_far) == ending
+      } else {
+        expect week_of_recoupment(so_far) is none
+      }
+
+      for index, cycle in so_far.cycles {
+        expect whole.cycles[index].payrolls[..cycle.payrolls.size] == cycle.payrolls
+        if cycle.is_settled { expect everyones(so_far, index) == everyones(whole, index) }
+      }
+    }
+  }
+}
+
+test "cycles before the one that recoups are those of the show with no recoupment" {
+  for seed in 0..1000 {
+    accounts = Accounts.of(varied_show_with_recoupment(u64(seed)))
+    count = accounts.recouping_cycle else accounts.cycles.size
+    expect accounts.cycles[..count] == Accounts.of(varied_show(u64(seed))).cycles[..count]
+  }
+}
