@@ -16,11 +16,13 @@ def consents(limit):
              "weekly_limit": limit, "record": "letter"}]
 
 
-def statements(participants, profits, cycle_weeks, percent):
+def statements(participants, profits, cycle_weeks, percent, recoupment=None):
     weeks = [{"ending": (FIRST_SUNDAY + datetime.timedelta(weeks=i)).isoformat(),
               "receipts": max(profit, 0), "running_costs": max(-profit, 0)}
              for i, profit in enumerate(profits)]
     terms = {"pool_percent": percent, "cycle_weeks": cycle_weeks, "participants": participants}
+    if recoupment:
+        terms["recoupment"] = recoupment
     with open("show.json", "w") as file:
         json.dump({"title": "Long", "terms": terms, "weeks": weeks}, file)
     return subprocess.check_output([os.environ["PROGRAM"], "show.json"], text=True).splitlines()
@@ -64,6 +66,20 @@ assert figures(lines, "Investors' cash to date if") == [cash - held]
 lines = statements(extremes, [BILLION] * ALL_WEEKS, ALL_WEEKS + 1, 100)
 assert figures(lines, "Held for") == [(BILLION - 999_000_999) * ALL_WEEKS - Decimal("0.01")]
 assert figures(lines, "Investors' result to date if") == [Decimal("0.01")]
+
+# The longest search for the week of recoupment. Every week but the last just covers the minimums,
+# and the last one's $999,001 is exactly the capitalization.
+profits = [999_000_999] * (ALL_WEEKS - 1) + [BILLION]
+recoupment = {"capitalization": 999_001, "pool_percent": 100}
+lines = statements(extremes, profits, ALL_WEEKS + 1, 0, recoupment)
+assert lines.count("Recouped in the week ending 9999-12-26") == 3
+assert figures(lines, "Net profit  ") == [0]
+
+# The largest capitalization is recouped in a week, and then the largest minimum and loss follow.
+stepped = [{"name": "Only", "points": 1, "recouped_minimum": BILLION}]
+recoupment = {"capitalization": BILLION, "pool_percent": 100}
+lines = statements(stepped, [BILLION] + [-BILLION] * (ALL_WEEKS - 1), ALL_WEEKS, 0, recoupment)
+assert figures(lines, "Net profit") == [0, -2 * BILLION * (ALL_WEEKS - 1)]
 
 # Ten years of 100 people with odd points, who all match one another. This checks the printed
 # figures, which the proofs don't reach.
