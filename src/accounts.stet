@@ -4,7 +4,9 @@ import ./agreement { Agreement, are_affordable, are_well_named }
 import ./balances { Balance, are_matched }
 import ./cycle { Cycle, account_for }
 import ./problem { Problem }
-import ./recoupment { recouped_agreement_of, weeks_to_reach }
+import ./recoupment {
+  can_step_up, falls_short, promises_carry_on, recouped_agreement_of, steps_up, weeks_to_reach,
+}
 import ./show { Show, Week }
 import ./units { Usd }
 
@@ -16,16 +18,20 @@ pub type Accounts {
   pub readonly cycles: List<Cycle>,
 }
   claim every cycle in @cycles { cycle.reconciles() }
-  claim every i, cycle in @cycles { cycle.shares_pool(@agreement_for(i)) }
-  claim every i, cycle in @cycles { cycle.pays_what_is_earned(@agreement_for(i)) }
-  claim every i, cycle in @cycles { cycle.defers_shortfalls(@agreement_for(i)) }
-  claim every i, cycle in @cycles { cycle.pays_each_week_alone(@agreement_for(i)) }
-  claim every i, cycle in @cycles { cycle.is_matched(@agreement_for(i)) }
+  claim every i, cycle in @cycles { cycle.shares_pool(@governing(i)) }
+  claim every i, cycle in @cycles { cycle.pays_what_is_earned(@governing(i)) }
+  claim every i, cycle in @cycles { cycle.defers_shortfalls(@governing(i)) }
+  claim every i, cycle in @cycles { cycle.pays_each_week_alone(@governing(i)) }
+  claim every i, cycle in @cycles { cycle.is_matched(@governing(i)) }
+  claim every cycle in @cycles { cycle.is_matched(@agreement) }
   claim every cycle in @cycles { cycle.carries_deferrals() and cycle.repays_first() }
-  claim every i, cycle in @cycles { cycle.repays_spare_cash(@agreement_for(i)) }
+  claim every i, cycle in @cycles { cycle.repays_spare_cash(@governing(i)) }
   claim are_chained(@cycles)
+  claim every i, cycle in @cycles { cycle.is_settled or i == @cycles.size - 1 }
+  claim steps_up(@agreement, @recouped_agreement)
+  claim recoup_on_time(@cycles, @agreement, @recouping_cycle)
   claim every i, cycle in @cycles {
-    cycle.comes_from(@agreement_for(i), cycle.opening, cycle.weeks(), cycle.is_settled)
+    cycle.comes_from(@governing(i), cycle.opening, cycle.weeks(), cycle.is_settled)
   }
 
 pub fn Accounts.of(show: Show) -> Accounts fails Problem {
@@ -37,16 +43,14 @@ pub fn Accounts.of(show: Show) -> Accounts fails Problem {
 
   claim if succeeds { result.agreement == Agreement.new(show.terms) }
 
-  // Every week is in exactly one cycle, and only the last cycle can be short or open.
-  claim if succeeds { result.cycles.flat_map(cycle => cycle.weeks()) == show.weeks }
   claim if succeeds {
-    every i, cycle in result.cycles { is_in_step(cycle, show, i == result.cycles.size - 1) }
+    result.recouped_agreement == recouped_agreement_of(result.agreement)
   }
 
-  claim if succeeds {
-    are_cut_from(result.cycles, show)
-      and show.weeks.size <= result.cycles.size * show.terms.cycle_weeks
-  }
+  // Every week is in exactly one cycle. Only the last can be open, and only that one and the one
+  // that recoups can be short.
+  claim if succeeds { result.cycles.flat_map(cycle => cycle.weeks()) == show.weeks }
+  claim if succeeds { result.is_cut_from(show) }
 
   agreement = Agreement.new(show.terms)
   recouped_agreement = recouped_agreement_of(agreement)
@@ -60,13 +64,17 @@ pub fn Accounts.of(show: Show) -> Accounts fails Problem {
     invariant are_matched(balances, agreement)
       and are_chained(cycles)
       and comes_after(cycles, balances)
+    invariant are_in_step(cycles, show, recouping_cycle, start == show.weeks.size)
+    invariant are_cut_from(cycles, show) and start == week_count(cycles) <= show.weeks.size
+    invariant cycles.flat_map(done => done.weeks()) == show.weeks[..start]
+    invariant result_to_date == cycles.sum(done => done.investors_result)
+    invariant every done in cycles { done.is_matched(agreement) }
+    invariant recoup_on_time(cycles, agreement, recouping_cycle)
     invariant every i, done in cycles {
-      is_in_step(done, show, i == cycles.size - 1 and start == show.weeks.size)
+      keeps_rules(done, governing(agreement, recouped_agreement, recouping_cycle, i))
     }
 
-    invariant are_cut_from(cycles, show)
-      and start == min(cycles.size * show.terms.cycle_weeks, show.weeks.size)
-
+    spec recouped_before = recouping_cycle
     var weeks = show.weeks[start..].first_items(show.terms.cycle_weeks)
     var is_settled = weeks.size == show.terms.cycle_weeks or show.is_closed
     if recouping_cycle is none
@@ -79,7 +87,19 @@ pub fn Accounts.of(show: Show) -> Accounts fails Problem {
     }
 
     current = in_force(agreement, recouped_agreement, recouping_cycle, cycles.size)
+    proof promises_carry_on(agreement, recouped_agreement, current)
     cycle = account_for(current, balances, weeks, is_settled)
+    prove keeps_rules(cycle, current)
+    prove cycle.is_matched(agreement)
+    prove if recouped_before is none and show.terms.recoupment is some(recoupment) {
+      ends_on_time(
+        cycle,
+        agreement,
+        recoupment.capitalization - result_to_date,
+        recouping_cycle is not none,
+      )
+    }
+
     balances = cycle.closing
     result_to_date += cycle.investors_result
     cycles.push(cycle)
@@ -91,6 +111,8 @@ pub fn Accounts.of(show: Show) -> Accounts fails Problem {
 
 // The agreement that a cycle is paid under. The cycle that recoups still has the old one.
 pub fn Accounts.agreement_for(self, cycle_index: Int) -> read Agreement {
+  claim result == @governing(cycle_index)
+
   in_force(@agreement, @recouped_agreement, @recouping_cycle, cycle_index)
 }
 
@@ -100,6 +122,8 @@ fn in_force(
   recouping_cycle: Size?,
   cycle_index: Int,
 ) -> read Agreement {
+  claim result == governing(agreement, recouped_agreement, recouping_cycle, cycle_index)
+
   if recouping_cycle is some(index) and index < cycle_index and recouped_agreement is some(later) {
     return later
   }
@@ -110,7 +134,10 @@ fn in_force(
 // All that a show has to meet, beyond what its types say.
 spec fn is_valid(show: Show) -> Bool {
   participants = show.terms.participants
-  are_well_named(participants) and are_affordable(participants) and are_consecutive(show.weeks)
+  are_well_named(participants)
+    and are_affordable(participants)
+    and can_step_up(show.terms)
+    and are_consecutive(show.weeks)
 }
 
 spec fn are_consecutive(weeks: [Week]) -> Bool {
@@ -127,20 +154,83 @@ spec fn comes_after(cycles: [Cycle], balances: [Balance]) -> Bool {
   every balance in balances { balance.earned == 0 and balance.received == 0 }
 }
 
-// Each cycle's weeks follow from its number alone.
-pub spec fn are_cut_from(cycles: [Cycle], show: Show) -> Bool {
-  every i, cycle in cycles {
-    start = i * show.terms.cycle_weeks
-    start < show.weeks.size
-      and cycle.weeks() == show.weeks[start..].first_items(show.terms.cycle_weeks)
+// The new terms govern every cycle after the one that recoups, and no other.
+pub spec fn Accounts.governing(self, cycle_index: Int) -> Agreement {
+  governing(@agreement, @recouped_agreement, @recouping_cycle, cycle_index)
+}
+
+spec fn governing(first: Agreement, later: Agreement?, recouping: Size?, index: Int) -> Agreement {
+  if is_stepped_up(recouping, index) { later else first } else { first }
+}
+
+pub spec fn is_stepped_up(recouping_cycle: Size?, index: Int) -> Bool {
+  recouping_cycle is some(last) and index > last
+}
+
+// All that Accounts claims of one cycle.
+spec fn keeps_rules(cycle: Cycle, agreement: Agreement) -> Bool {
+  opaque
+  cycle.reconciles()
+    and cycle.shares_pool(agreement)
+    and cycle.pays_what_is_earned(agreement)
+    and cycle.defers_shortfalls(agreement)
+    and cycle.pays_each_week_alone(agreement)
+    and cycle.is_matched(agreement)
+    and cycle.carries_deferrals()
+    and cycle.repays_first()
+    and cycle.repays_spare_cash(agreement)
+    and cycle.comes_from(agreement, cycle.opening, cycle.weeks(), cycle.is_settled)
+}
+
+// Settling after the week that recoups takes the investors' result to date to the capitalization,
+// and settling after any earlier week wouldn't have.
+spec fn recoup_on_time(cycles: [Cycle], agreement: Agreement, recouping_cycle: Size?) -> Bool {
+  recoupment = agreement.terms.recoupment else return recouping_cycle is none
+  (recouping_cycle is none or (recouping_cycle else 0) < cycles.size) and every i, cycle in cycles {
+    if not is_stepped_up(recouping_cycle, i) {
+      target = recoupment.capitalization - cycles[..i].sum(each => each.investors_result)
+      ends_on_time(cycle, agreement, target, recouping_cycle == i)
+    }
   }
 }
 
-spec fn is_in_step(cycle: Cycle, show: Show, is_last: Bool) -> Bool {
-  if cycle.payrolls.size == show.terms.cycle_weeks { return cycle.is_settled }
-  is_last
-    and 0 < cycle.payrolls.size < show.terms.cycle_weeks
-    and cycle.is_settled == show.is_closed
+pub spec fn ends_on_time(cycle: Cycle, agreement: Agreement, target: Usd, recoups: Bool) -> Bool {
+  opaque
+  weeks = cycle.weeks()
+  (every count in 1..weeks.size { falls_short(agreement, weeks[..count], target) })
+    and if recoups {
+      cycle.is_settled and cycle.investors_result >= target
+    } else {
+      falls_short(agreement, weeks, target)
+    }
+}
+
+pub spec fn Accounts.is_cut_from(self, show: Show) -> Bool {
+  are_cut_from(@cycles, show)
+    and week_count(@cycles) == show.weeks.size
+    and are_in_step(@cycles, show, @recouping_cycle, true)
+}
+
+pub spec fn week_count(cycles: [Cycle]) -> Int { cycles.sum(cycle => cycle.payrolls.size) }
+
+// Each cycle starts where the earlier ones left off.
+spec fn are_cut_from(cycles: [Cycle], show: Show) -> Bool {
+  every i, cycle in cycles {
+    start = week_count(cycles[..i])
+    end = start + cycle.payrolls.size
+    0 <= start and end <= show.weeks.size and cycle.weeks() == show.weeks[start..end]
+  }
+}
+
+spec fn are_in_step(cycles: [Cycle], show: Show, recouping_cycle: Size?, are_all: Bool) -> Bool {
+  every i, cycle in cycles {
+    0 < cycle.payrolls.size <= show.terms.cycle_weeks
+      and if cycle.payrolls.size == show.terms.cycle_weeks or recouping_cycle == i {
+        cycle.is_settled
+      } else {
+        are_all and i == cycles.size - 1 and cycle.is_settled == show.is_closed
+      }
+  }
 }
 
 // A week that's missing, repeated or out of order would be averaged with the wrong weeks.

@@ -3,6 +3,7 @@ import ./accounts { Accounts }
 import ./agreement { Agreement, is_no_more, keeps_promises }
 import ./cycle { Cycle }
 import ./figures { IfSettled, InvestorsStatement, looks_ahead }
+import ./history { runs_agree }
 import ./show { Show }
 
 pub proof fn closing_gives_what_was_shown(
@@ -21,10 +22,9 @@ pub proof fn closing_gives_what_was_shown(
     }
 
   // Closing the show changes neither its terms nor its weeks, and settles only this cycle.
-  prove open.agreement == closed.agreement and index < closed.cycles.size
-  prove every i in 0..=index { open.cycles[i].weeks() == closed.cycles[i].weeks() }
+  runs_agree(show, Show { ..show, is_closed: true }, open, closed, index)
+  prove open.cycles[index].weeks() == closed.cycles[index].weeks()
 
-  earlier_cycles_agree(open, closed, index)
   cycle = closed.cycles[index]
   only_one_settlement(open, index, figures, cycle)
   if InvestorsStatement.of(closed, index) returns statement {
@@ -43,7 +43,7 @@ proof fn only_one_settlement(accounts: Accounts, index: Int, figures: IfSettled,
 
   spec open = accounts.cycles[index]
 
-  require settled.comes_from(accounts.agreement, open.opening, open.weeks(), true)
+  require settled.comes_from(accounts.governing(index), open.opening, open.weeks(), true)
 
   claim figures.are_of(accounts.cycles[..index], settled)
 }
@@ -64,19 +64,6 @@ proof fn statement_has_them(
   }
 }
 
-// The same terms and the same settled weeks make the same cycles, and leave the same balances.
-proof fn earlier_cycles_agree(a: Accounts, b: Accounts, index: Int) {
-  require a.agreement == b.agreement, 0 <= index < a.cycles.size, index < b.cycles.size
-  require every i in 0..index {
-    a.cycles[i].weeks() == b.cycles[i].weeks() and a.cycles[i].is_settled and b.cycles[i].is_settled
-  }
-
-  claim a.cycles[..index] == b.cycles[..index]
-  claim a.cycles[index].opening == b.cycles[index].opening
-
-  if index > 0 { earlier_cycles_agree(a, b, index - 1) }
-}
-
 // Settling changes no week's payments, so it takes just the top-ups and repayments from the
 // investors.
 pub proof fn settling_costs_what_is_held(accounts: Accounts, index: Int, settled: Cycle) {
@@ -86,14 +73,14 @@ pub proof fn settling_costs_what_is_held(accounts: Accounts, index: Int, settled
   spec held = settled.lines.sum(line => line.top_up) + settled.repaid.sum()
 
   require not open.is_settled, settled.weeks() == open.weeks(), settled.reconciles()
-  require settled.pays_each_week_alone(accounts.agreement), settled.carries_deferrals()
-  require settled.pays_what_is_earned(accounts.agreement)
+  require settled.pays_each_week_alone(accounts.governing(index)), settled.carries_deferrals()
+  require settled.pays_what_is_earned(accounts.governing(index))
 
   claim held >= 0 and open.investors_cash - held == settled.investors_cash
 
   prove every i, payroll in settled.payrolls { payroll.week == open.payrolls[i].week }
   prove settled.payrolls == open.payrolls
-  open_cycle_has_no_top_ups(accounts.agreement, open)
+  open_cycle_has_no_top_ups(accounts.governing(index), open)
   prove open.repaid.sum() == 0
   prove every i, line in settled.lines { line.paid_weekly == open.lines[i].paid_weekly }
   prove settled.lines.sum(line => line.top_up) >= 0

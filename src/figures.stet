@@ -58,7 +58,7 @@ pub fn ParticipantStatement.of(
   require 0 <= who < accounts.agreement.terms.participants.size
 
   claim result.heading.is_for(accounts, cycle_index)
-  claim result.has_terms_of(accounts.agreement_for(cycle_index), who)
+  claim result.has_terms_of(accounts.governing(cycle_index), who)
   claim result.has_weeks_of(accounts.cycles[cycle_index], who)
   claim result.standing.belongs_to(accounts, cycle_index, who)
 
@@ -151,7 +151,7 @@ pub fn InvestorsStatement.of(accounts: Accounts, cycle_index: Int) -> InvestorsS
   claim result.standings.size == accounts.agreement.terms.participants.size
   claim every who, standing in result.standings { standing.belongs_to(accounts, cycle_index, who) }
   claim result.reconciles()
-  claim tells_of_rounding(result.rounding, accounts.agreement_for(cycle_index))
+  claim tells_of_rounding(result.rounding, accounts.governing(cycle_index))
   claim result.reconciles_to_date(accounts.cycles[..cycle_index + 1])
   claim result.result_to_date
       == accounts.cycles[..cycle_index + 1].sum(each => each.investors_result)
@@ -161,6 +161,8 @@ pub fn InvestorsStatement.of(accounts: Accounts, cycle_index: Int) -> InvestorsS
     figures.held >= 0 and result.cash_to_date - figures.held == figures.cash_to_date
   }
 
+  claim result.tells_of_investment(accounts.agreement)
+
   cycle = accounts.cycles[cycle_index]
   so_far = accounts.cycles[..cycle_index + 1]
   standings = List.filled_by(cycle.lines.size, who => standing_of(accounts, cycle_index, who))
@@ -168,6 +170,15 @@ pub fn InvestorsStatement.of(accounts: Accounts, cycle_index: Int) -> InvestorsS
   proof run_adds_up(accounts, cycle_index)
   prove standings.map(standing => standing.line) == cycle.lines
   prove standings.sum(standing => standing.repaid) == cycle.repaid.sum()
+
+  // These three keep the proof of `reconciles` short.
+  prove standings.sum(standing => standing.line.paid_weekly + standing.line.top_up)
+    == cycle.lines.sum(line => line.paid_weekly + line.top_up)
+  prove standings.sum(standing => standing.line.deferred) == cycle.lines.sum(line => line.deferred)
+  prove cycle.lines.sum(line => line.paid_weekly + line.top_up + line.deferred)
+    == cycle.lines.sum(line => line.paid_weekly + line.top_up)
+      + cycle.lines.sum(line => line.deferred)
+
   prove every who, standing in standings {
     standing.paid_to_date == cycle.closing[who].received
       and standing.still_owed == cycle.closing[who].earned - cycle.closing[who].received
@@ -215,6 +226,26 @@ fn investment(accounts: Accounts, heading: Heading, result_to_date: Usd) -> Inve
     } else {
       :net_profit(result_to_date - capitalization)
     },
+  }
+}
+
+// With a recoupment, the statement accounts for the whole gap between the capitalization and the
+// result that it shows. It calls that a net profit just when its heading says the show has
+// recouped.
+spec fn InvestorsStatement.tells_of_investment(self, agreement: Agreement) -> Bool {
+  recoupment = agreement.terms.recoupment else return @investment is none
+  shown = @investment else return false
+  result_to_date = if @if_settled is some(figures) {
+    figures.result_to_date
+  } else {
+    @result_to_date
+  }
+
+  shown.capitalization == recoupment.capitalization and match shown.progress {
+    :still_to_recoup(rest) =>
+      @heading.recouped is none and result_to_date + rest == shown.capitalization
+    :net_profit(profit) =>
+      @heading.recouped is not none and shown.capitalization + profit == result_to_date
   }
 }
 
@@ -286,7 +317,7 @@ pub spec fn looks_ahead(shown: IfSettled?, accounts: Accounts, cycle_index: Int)
   earlier = accounts.cycles[..cycle_index]
   figures = shown else return cycle.is_settled
   not cycle.is_settled and any settled: Cycle {
-    settled.comes_from(accounts.agreement_for(cycle_index), cycle.opening, cycle.weeks(), true)
+    settled.comes_from(accounts.governing(cycle_index), cycle.opening, cycle.weeks(), true)
       and figures.are_of(earlier, settled)
   }
 }
@@ -355,6 +386,11 @@ spec fn Heading.is_for(self, accounts: Accounts, cycle_index: Int) -> Bool {
     and @week_count == cycle.payrolls.size
     and cycle.payrolls.last()?.week.ending == @last_ending
     and @is_settled == cycle.is_settled
+    and if accounts.recouping_cycle is some(index) and cycle_index >= index {
+      @recouped is not none and @recouped == accounts.cycles[index].payrolls.last()?.week.ending
+    } else {
+      @recouped is none
+    }
 }
 
 fn standing_of(accounts: Accounts, cycle_index: Int, who: Int) -> Standing {
@@ -411,7 +447,7 @@ proof fn opening_adds_up(accounts: Accounts, cycle_index: Int, who: Int) {
   if cycle_index > 0 { opening_adds_up(accounts, cycle_index - 1, who) }
 }
 
-proof fn run_adds_up(accounts: Accounts, cycle_index: Int) {
+pub proof fn run_adds_up(accounts: Accounts, cycle_index: Int) {
   require 0 <= cycle_index < accounts.cycles.size
 
   spec so_far = accounts.cycles[..cycle_index + 1]

@@ -8,6 +8,7 @@ import ./cycle { Cycle }
 import ./matching { covers }
 import ./payroll { Payroll, are_greatest_deferrals, shortfall_in }
 import ./pool { are_shares, is_spread }
+import ./recoupment { promises_carry_on }
 import ./rounding {
   Fractions, are_payable, are_rounded, is_step, raise_is_small, spread_is_raised_little,
   total_allowance,
@@ -17,16 +18,18 @@ import ./units { Usd, minus, plus }
 
 // A cycle repays no more than its profit leaves after its own payments.
 pub proof fn repayments_come_from_profit(accounts: Accounts, index: Int, step: Int) {
-  require 0 <= index < accounts.cycles.size, is_step(step, accounts.agreement.terms.participants)
+  require 0 <= index < accounts.cycles.size,
+    is_step(step, accounts.governing(index).terms.participants)
 
   spec cycle = accounts.cycles[index]
-  spec participants = accounts.agreement.terms.participants
+  spec participants = accounts.governing(index).terms.participants
   spec left = cycle.profit - cycle.lines.sum(line => line.paid_weekly + line.top_up)
   claim cycle.repaid.sum().units <= max(left.units, 0) + total_allowance(participants, step)
 
   earned = all_earned(cycle.closing)
   after = all_received(cycle.closing)
   before = minus(after, cycle.repaid)
+  promises_carry_on(accounts.agreement, accounts.recouped_agreement, accounts.governing(index))
   if index > 0 { prove cycle.opening == accounts.cycles[index - 1].closing }
   prove keeps_promises(participants, all_received(cycle.opening))
   sum_keeps_promises(
@@ -35,7 +38,7 @@ pub proof fn repayments_come_from_profit(accounts: Accounts, index: Int, step: I
     cycle.lines.map(line => line.paid_weekly + line.top_up),
     before,
   )
-  repayment_is_small(accounts.agreement, earned, before, after, cycle.spare_cash(), step)
+  repayment_is_small(accounts.governing(index), earned, before, after, cycle.spare_cash(), step)
   prove after.sum() == before.sum() + cycle.repaid.sum()
 }
 
@@ -82,15 +85,15 @@ pub proof fn poor_weeks_cost_the_least(
   require 0 <= index < accounts.cycles.size, 0 <= week < accounts.cycles[index].payrolls.size
 
   spec payroll = accounts.cycles[index].payrolls[week]
-  spec participants = accounts.agreement.terms.participants
+  spec participants = accounts.governing(index).terms.participants
 
-  require is_step(step, participants), is_allowed(other, payroll.week, accounts.agreement)
+  require is_step(step, participants), is_allowed(other, payroll.week, accounts.governing(index))
 
   claim payroll.payments.sum(payment => payment.paid).units
     <= max(payroll.week.receipts - payroll.week.running_costs, other.sum()).units
       + total_allowance(participants, step)
 
-  payroll_costs_the_least(accounts.agreement, payroll, other, step)
+  payroll_costs_the_least(accounts.governing(index), payroll, other, step)
 }
 
 // This cash keeps every promise, and leaves nobody more to defer than they've consented to.
@@ -144,10 +147,11 @@ proof fn payroll_costs_the_least(agreement: Agreement, payroll: Payroll, other: 
 
 // Shares are already at one rate, so matching adds only rounding to them.
 pub proof fn shares_stay_within_the_pool(accounts: Accounts, index: Int, step: Int) {
-  require 0 <= index < accounts.cycles.size, is_step(step, accounts.agreement.terms.participants)
+  require 0 <= index < accounts.cycles.size,
+    is_step(step, accounts.governing(index).terms.participants)
 
   spec cycle = accounts.cycles[index]
-  spec participants = accounts.agreement.terms.participants
+  spec participants = accounts.governing(index).terms.participants
   claim cycle.lines.sum(line => line.matched_share).units
     <= cycle.pool.units + total_allowance(participants, step)
 

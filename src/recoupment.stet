@@ -1,5 +1,7 @@
 // Finds when the investors have their capitalization back, and the terms that apply from then on.
-import ./agreement { Agreement, are_affordable, are_well_named, is_least_match, is_no_more }
+import ./agreement {
+  Agreement, are_affordable, are_well_named, is_least_match, is_no_more, keeps_promises,
+}
 import ./cycle { Cycle }
 import ./pool { are_shares, is_part, pool_of, shares_of }
 import ./problem { Problem }
@@ -42,6 +44,16 @@ pub spec fn steps_up(agreement: Agreement, later: Agreement?) -> Bool {
     and next.terms.pool_percent == recoupment.pool_percent
     and next.terms.cycle_weeks == terms.cycle_weeks
     and next.terms.participants == terms.participants.map(with_new_minimum)
+}
+
+// Points and clauses don't change, so neither does what it takes to keep the promises.
+pub proof fn promises_carry_on(agreement: Agreement, later: Agreement?, current: Agreement) {
+  require steps_up(agreement, later), current == agreement or later == current
+  claim current.terms.participants.size == agreement.terms.participants.size
+  claim every amounts: [Usd] {
+    keeps_promises(current.terms.participants, amounts)
+      == keeps_promises(agreement.terms.participants, amounts)
+  }
 }
 
 spec fn with_new_minimum(participant: Participant) -> Participant {
