@@ -66,10 +66,10 @@ pub fn Accounts.of(show: Show) -> Accounts fails Problem {
       and comes_after(cycles, balances)
     invariant are_in_step(cycles, show, recouping_cycle, start == show.weeks.size)
     invariant are_cut_from(cycles, show) and start == week_count(cycles) <= show.weeks.size
-    invariant cycles.flat_map(done => done.weeks()) == show.weeks[..start]
     invariant result_to_date == cycles.sum(done => done.investors_result)
-    invariant every done in cycles { done.is_matched(agreement) }
     invariant recoup_on_time(cycles, agreement, recouping_cycle)
+
+    // Recouping later on doesn't change which terms governed a cycle that's done.
     invariant every i, done in cycles {
       keeps_rules(done, governing(agreement, recouped_agreement, recouping_cycle, i))
     }

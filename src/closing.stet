@@ -23,7 +23,6 @@ pub proof fn closing_gives_what_was_shown(
 
   // Closing the show changes neither its terms nor its weeks, and settles only this cycle.
   runs_agree(show, Show { ..show, is_closed: true }, open, closed, index)
-  prove open.cycles[index].weeks() == closed.cycles[index].weeks()
 
   cycle = closed.cycles[index]
   only_one_settlement(open, index, figures, cycle)

@@ -44,15 +44,10 @@ pub proof fn runs_agree(show: Show, later: Show, a: Accounts, b: Accounts, index
 
   if index > 0 {
     runs_agree(show, later, a, b, index - 1)
-    prove is_complete(a, index - 1, show)
-    prove a.cycles[index - 1].is_settled and b.cycles[index - 1].is_settled
     same_cycle(a, b, index - 1)
-    prove a.cycles[..index] == b.cycles[..index]
   }
 
   prove week_count(a.cycles[..index]) < later.weeks.size
-  prove index < b.cycles.size
-  prove start_alike(a, b, index)
   cycle_ends_alike(show, later, a, b, index)
 }
 
@@ -90,7 +85,6 @@ proof fn cycle_ends_alike(show: Show, later: Show, a: Accounts, b: Accounts, ind
   start = week_count(a.cycles[..index])
   prove ours.weeks() == later.weeks[start..start + ours.payrolls.size]
   prove theirs.weeks() == later.weeks[start..start + theirs.payrolls.size]
-  prove is_complete(a, index, show) or start + ours.payrolls.size == show.weeks.size
   prove is_complete(b, index, later) or start + theirs.payrolls.size == later.weeks.size
 
   if a.agreement.terms.recoupment is some(recoupment)
@@ -121,6 +115,4 @@ proof fn stops_there_too(
   require 0 < first.payrolls.size <= other.payrolls.size
   require is_settlement(first, agreement, other.weeks()[..first.payrolls.size])
   claim recoups and other.payrolls.size == first.payrolls.size
-
-  prove not falls_short(agreement, other.weeks()[..first.payrolls.size], target)
 }

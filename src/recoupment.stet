@@ -108,9 +108,6 @@ pub fn weeks_to_reach(agreement: Agreement, weeks: [Week], target: Usd) -> Size?
 
   var profit: Usd = 0
   for at, week in weeks {
-    invariant profit == weeks[..at].sum(each => each.receipts - each.running_costs)
-    invariant every count in 1..=at { falls_short(agreement, weeks[..count], target) }
-
     profit += week.profit()
     outcome = settled_result(agreement, profit, at + 1)
     proof outcome_decides(agreement, weeks[..at + 1], profit, outcome, target)
@@ -202,9 +199,10 @@ proof fn earnings_are_unique(
   prove cycle.pool == pool
   prove every i, line in cycle.lines { line.share == shares[i] }
   prove cycle.lines.map(line => line.share) == shares
+
+  // Each is the least match of the same shares, so neither is more than the other.
   theirs = cycle.lines.map(line => line.matched_share)
   is_no_more(participants, matched, shares, theirs)
   is_no_more(participants, theirs, shares, matched)
   prove every i, line in cycle.lines { line.paid_weekly + line.top_up + line.deferred == earned[i] }
-  prove cycle.lines.sum(line => line.paid_weekly + line.top_up + line.deferred) == earned.sum()
 }

@@ -25,12 +25,10 @@ pub proof fn never_too_soon(accounts: Accounts, index: Size) {
     cycle = accounts.cycles[index]
     target = recoupment.capitalization - accounts.cycles[..index].sum(each => each.investors_result)
     prove ends_on_time(cycle, accounts.agreement, target, true)
-    prove cycle.is_settled and cycle.investors_result >= target
-
-    // So this cycle gives the investors cash, which it does only once every deferral is repaid.
     cash_is_short(accounts, index, recoupment.capitalization)
     cash_leads_by_what_is_owed(accounts, index, cycle)
-    prove cycle.investors_cash > 0
+
+    // So this cycle gives the investors cash, which it does only once every deferral is repaid.
     cash_means_nothing_is_owed(cycle)
   }
 }
@@ -54,9 +52,7 @@ pub proof fn never_too_late(accounts: Accounts, index: Size, count: Int, settled
 
   if accounts.agreement.terms.recoupment is some(recoupment) {
     target = recoupment.capitalization - accounts.cycles[..index].sum(each => each.investors_result)
-    prove ends_on_time(cycle, accounts.agreement, target, accounts.recouping_cycle == index)
     prove falls_short(accounts.agreement, cycle.weeks()[..count], target)
-    prove settled.investors_result < target
     cash_leads_by_what_is_owed(accounts, index, settled)
   }
 }
@@ -84,8 +80,6 @@ proof fn cash_means_nothing_is_owed(cycle: Cycle) {
   require cycle.is_settled, cycle.investors_cash > 0
   require cycle.reconciles(), cycle.carries_deferrals(), cycle.repays_first()
   claim every balance in cycle.closing { balance.received == balance.earned }
-
-  prove cycle.repaid.sum() >= 0
 }
 
 // `cycle` is the one at `index`, or any other that could have taken its place.
