@@ -2,7 +2,8 @@
 
 A library, and a small command, that share a stage show's profit among its creators by points. It
 pays weekly minimums, honors matching clauses, averages good and bad weeks over each cycle, records
-deferrals, and writes statements for every participant and the investors.
+deferrals, steps the terms up once the investors recoup, and writes statements for every participant
+and the investors.
 
 ## Running it
 Build it with `stet build`, which writes tmp/main. Then give it a show's file:
@@ -21,31 +22,80 @@ from 0 to 1,000,000,000. Fields in brackets can be left out.
 | In | Fields |
 |-|-|
 | The show | `title`, `terms`, [`weeks`], [`is_closed`] |
-| `terms` | `pool_percent`, `cycle_weeks`, `participants` |
-| A participant | `name`, `points` (0.001 to 1,000), [`weekly_minimum`] for the person and not each point, [`matches`] with the names of those whose rate they're promised, [`consents`] |
+| `terms` | `pool_percent`, `cycle_weeks`, `participants`, [`recoupment`] |
+| `recoupment` | `capitalization` (at least 0.01), `pool_percent` after recoupment |
+| A participant | `name`, `points` (0.001 to 1,000), [`weekly_minimum`] for the person and not each point, [`recouped_minimum`] to replace it after recoupment, [`matches`] with the names of those whose rate they're promised, [`consents`] |
 | A consent | `from` and `through`, which cover the weeks that end on those dates or between them, `weekly_limit`, `signed`, and `record`, which says where it's written down |
 | A week | `ending`, 7 days after the last one's, `receipts`, `running_costs` without these royalties |
 
-**Take care with a late consent.** Every run works out all the weeks afresh, under one set of terms,
-and the file can't tell when a consent was entered. One that covers a week that you've already paid
-can show that week as deferred, and make it fall due again. So a new consent's `from` should be
-later than the last week already paid.
+**Take care with a late consent.** Every run works out all the weeks afresh, and the file can't tell
+when a consent was entered. One that covers a week that you've already paid can show that week as
+deferred, and make it fall due again. So a new consent's `from` should be later than the last week
+already paid.
 
 ## How it pays
 1. **Each week** everyone is due their minimum, raised to the rate per point of anyone they match.
    If the week's profit can't cover the minimums, the shortfall is deferred among those who
    consented, in proportion to what each may defer. The investors bear the rest.
-2. **When a cycle is complete,** or the show closes, the pool is `pool_percent` of the cycle's net
-   profit. It's shared by points, and then the shares are matched. Anyone whose share is more than
-   their weekly payments gets a top-up, which also makes good what they deferred in that cycle.
+2. **When a cycle is complete,** or the show recoups or closes, the pool is `pool_percent` of the
+   cycle's net profit. It's shared by points, and then the shares are matched. Anyone whose share is
+   more than their weekly payments gets a top-up, which also makes good what they deferred in that
+   cycle.
 3. **Profit that's left** repays deferrals, in proportion to what's owed, and then goes to the
    investors. Their *result* counts a deferral when it's made, and their *cash* when it's repaid.
 
 [NOTES.md](NOTES.md) has the finer rules.
 
+## Recoupment
+Contracts often raise the pool and the minimums once the investors have their money back, which is
+called *recouping*. Don't edit `pool_percent` when that happens, since it would restate every cycle
+that you've paid. Add this to the terms from the start, and the program finds the week:
+
+    "recoupment": { "capitalization": 40000, "pool_percent": 40 }
+
+The capitalization is what the investors put in, and the percent is the pool's after recoupment. If
+someone's weekly minimum changes too, give them a `recouped_minimum`. The new percent and minimums
+may be higher, lower or zero. A `recouped_minimum` with no `recoupment` is refused, and so are new
+minimums that come to over $1,000,000,000 a week once they're matched, even before the show recoups.
+
+1. **The investors recoup** in the first week after which their result to date, if the cycle were
+   settled then, would be at least the capitalization. So the creators' top-ups and deferrals come
+   first.
+2. **That week ends its cycle,** which settles at once under the old terms, however short it is.
+3. **Full cycles are counted afresh** from the next week. They all have the new percent and
+   minimums, whatever is lost later. Points, clauses and consents carry on, and the new minimums are
+   matched afresh.
+
+[examples/tides-recouped.json](examples/tides-recouped.json) is the Tides example with the line
+above, and a `recouped_minimum` of 3,600 for Ann:
+
+    tmp/main examples/tides-recouped.json --cycle 2 --investors
+
+Its second cycle ends a week early, and still has a pool of 35%. From that cycle on, the last line
+of everyone's heading gives the week, and the investors' statement ends with their net profit:
+
+    Cycle 2: 3 weeks to 2027-02-14, settled
+    Recouped in the week ending 2027-02-14
+    ...
+    Capitalization  40,000.00
+    Net profit       6,078.98
+
+"Net profit" is their result to date less the capitalization, and later losses can make it negative.
+Before that cycle the row is "Still to recoup", the capitalization less their result to date, which
+is 66,299.25 after cycle 1's loss. For an open cycle, either row goes by their result to date if
+settled now, and says so. Cycle 3 has the new terms, so Ann's minimum is 3,600.00, and Bo's is
+raised to 1,500.00 to match.
+
+**Enter it before the show recoups.** Entering it afterward restates the cycle that recouped and all
+the later ones, even if you've paid them. Earlier cycles pay what they did.
+
+In the library, the week is `recouped` in either statement's `heading`, and the two rows are
+`InvestorsStatement.investment`. `accounts.recouping_cycle` is the index of the cycle that recoups,
+and `accounts.agreement_for(cycle_index)` has any cycle's percent and matched minimums.
+
 ## Reading the investors' statement
 **While a cycle is open,** the investors' result and cash include money that may go to the creators,
-so don't distribute their cash to date. The statement ends with what the cycle would come to if the
+so don't distribute their cash to date. The statement adds what the cycle would come to if the
 show closed after its last entered week:
 
     Held for top-ups and repayments           32,622.67
@@ -57,7 +107,7 @@ library has these figures in `InvestorsStatement.if_settled`.
 
 **Matched rates are exact,** and everyone is paid in whole cents, so a minimum may be raised past
 what its clause is worth. If three people with 33.333, 33.333 and 33.334 points match one another,
-minimums of $500 become $666.66 or $666.68, and every investors' statement says so:
+minimums of $500 become $666.66 or $666.68, and the investors' statement says so:
 
     Exact matching adds 499.98 a week to the minimums of: A, B, C
 
@@ -66,7 +116,8 @@ and everyone they match, directly or through others, rounded up to the cent once
 matched minimum adds to that is *rounding*. The line gives the total, and names everyone who has
 any. Under 1.00 a week there's no line. **Simpler points avoid the cost:** with 1 point each, those
 three are paid $500. The library has the line's figures in `InvestorsStatement.rounding`, and each
-person's, however small, in the `plain_minimums` and `roundings()` of `accounts.agreement`.
+person's, however small, in the `plain_minimums` and `roundings()` of
+`accounts.agreement_for(cycle_index)`. Each cycle's line is for its own minimums.
 
 ## As a library
 Add it to your own project with `stet add DIR theater/royalties`, where DIR is this folder.
@@ -97,10 +148,11 @@ fn main() {
 
 ## What's proved
 A show is accepted if it has participants with different names, each promise names another of them,
-its weeks are 7 days apart, and its minimums can be matched for at most $1,000,000,000 a week. Any
-other show is refused. Working out the accounts always comes to an end.
+its weeks are 7 days apart, and its minimums can be matched for at most $1,000,000,000 a week. With
+a recoupment, the new minimums have to meet that limit too, and without one, nobody may have a new
+minimum. Any other show is refused. Working out the accounts always comes to an end.
 
-For any accounts that the library returns:
+For any accounts that the library returns, with each cycle under its own terms:
 - Every week is in exactly one cycle. A cycle's payments, deferrals and investors' result add up to
   its profit or loss, to the cent. So do its payments, repayments and investors' cash.
 - Anyone promised another's terms gets at least that person's rate per point, loops included. That
@@ -125,6 +177,18 @@ For any accounts that the library returns:
   everyone they match, directly or through others, and their own. So what a clause is worth is never
   counted as rounding, and nobody's rounding is below zero.
 
+Of recoupment:
+- A show recoups in the first week after which settling would take the investors' result to date to
+  the capitalization. That week ends its cycle, which is settled. Every other cycle but the last is
+  of full length.
+- At that settlement their cash to date is at least the capitalization, and no deferral is owed.
+  Settling after any earlier week would have left them short, or someone owed. src/timing.stet has
+  these two claims.
+- Cycles up to and including that one have the old percent and minimums, and all later ones have the
+  new.
+- Entering more weeks of a running show, or closing it, changes nothing in a settled cycle's
+  accounts, its terms, or whether it's the one that recoups. src/history.stet has the comparison.
+
 For the figures that a statement is written from, in src/figures.stet:
 - A participant's are their own or the whole cycle's, and never another person's. What's owed and
   what's been paid to date agree with their whole history, and what's due at settlement is their
@@ -137,6 +201,11 @@ For the figures that a statement is written from, in src/figures.stet:
   the comparison.
 - The investors' tell of rounding just when it comes to $1.00 a week or more. They give its total,
   and name exactly those who have any, in the order of the terms.
+- The percent, the minimum and the rounding are those of the cycle's own terms. A heading has the
+  week of recoupment just from the cycle that recoups.
+- The investors' have the capitalization just when the terms have a recoupment. What's still to
+  recoup, or the net profit once the show has recouped, is its exact difference from their result to
+  date, which for an open cycle is the one if settled now.
 
 The proofs start from a `Show` and stop at those figures. They cover the calls that return, so they
 don't rule out an overflow.
@@ -147,12 +216,17 @@ don't rule out an overflow.
   thousand generated shows. Those have 1 to 7 people, odd points, any percent, amounts from cents to
   the limit, and consents that start and end on any day.
 - Who gets an odd cent, which of two equal consents is cited, and that a new week changes no earlier
-  payment. The same shows check these.
+  payment of an open cycle. The same shows check these.
+- That cycles before the one that recoups pay just what they would with no `recoupment`, and that a
+  new week leaves the text of a settled cycle's statements as it was. The same shows check these,
+  each with a recoupment added.
 - Reading the file, which spellings count as blank or as the same name, the reason that's given for
   a refusal, and that the command prints the statements that were asked for.
-- That loops are settled quickly, whatever their points.
+- That loops are settled quickly, whatever their points, and that the week of recoupment is found
+  quickly, even in one cycle of 9,999 years.
 
 ## What's checked as it runs
 - That each amount, name and consent is within its limits, as it's read or built.
 - That totals don't overflow. One that did would stop the program, and not print a wrong figure.
-  That's tested at the largest profit, loss, repayment and open cycle, over 9,999 years of weeks.
+  That's tested at the largest profit, loss, repayment, open cycle and step up in terms, over 9,999
+  years of weeks.

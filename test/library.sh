@@ -36,6 +36,26 @@ stet run > out
   echo
 } | diff - out
 
+# A caller can enter a recoupment, and read the week and the figures.
+cat > src/main.stet <<'END'
+import theater/royalties { Accounts, InvestorsStatement, Progress, Recoupment, Show }
+
+const tides: [u8] = embed "tides.json"
+
+fn main() {
+  var show = Show.from_json(tides)
+  show.terms.recoupment = Recoupment { capitalization: 40_000, pool_percent: 40 }
+  show.terms.participants[0].recouped_minimum = 3600
+  accounts = Accounts.of(show)
+  statement = InvestorsStatement.of(accounts, accounts.recouping_cycle else panic("it recoups"))
+  Console.print("{statement.heading.recouped else panic("it has recouped")}")
+  Console.print("{statement.investment?.progress == Progress.net_profit(6078.98)}")
+  Console.print("{accounts.agreement_for(1).minimums[1]} {accounts.agreement_for(2).minimums[1]}")
+}
+END
+stet run > out
+printf '2027-02-14\ntrue\n1250.00 1500.00\n' | diff - out
+
 # The README's example builds a show in code.
 sed -n '/^```stet$/,/^```$/p' "$project/README.md" | grep -v '^```' > src/main.stet
 stet run > out

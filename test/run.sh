@@ -8,6 +8,15 @@ cp "$(dirname "$0")/../examples/tides.json" .
 grep -qx "Investors' result           96,623.25" out
 grep -qx "Investors' cash             90,661.00" out
 
+# The README's example of recoupment.
+recouped="$(dirname "$0")/../examples/tides-recouped.json"
+"$PROGRAM" "$recouped" --cycle 2 --investors > out
+grep -qx "Cycle 2: 3 weeks to 2027-02-14, settled" out
+grep -qx "Recouped in the week ending 2027-02-14" out
+grep -qx "Net profit       6,078.98" out
+"$PROGRAM" "$recouped" --cycle 3 --participant "Bo Lindqvist" > out
+grep -qx "Weekly minimum: 1,500.00, raised by matching from 1,000.00" out
+
 # Statements that couldn't be written must not look like a success.
 code=0
 "$PROGRAM" tides.json > /dev/full 2> err || code=$?
