@@ -1,7 +1,12 @@
 # Notes
 
 ## Open questions
-None.
+- **Should a cap limit what a matching clause gives its holder?** The ticket on caps says that a
+  capped person earns no more than their cap or their minimums, and rule 2 says that they get the
+  rate of anyone they match. Both can't always hold. Give Bo a cap of 2,000 in the Tides example: it
+  allows him 8,000.00 in cycle 2, but Ann's rate comes to 13,340.49. The ticket doesn't mention
+  clauses, so rule 2 stands, and he earns 13,340.49. If the contracts mean the cap to win, rule 2 and
+  SPEC.md need an exception.
 
 ## Rules that must always hold
 1. In every cycle, what we were paid, what was deferred and the investors' result add up to the
@@ -11,8 +16,9 @@ None.
 3. A promise raises no minimum or share by a cent more than it has to.
 4. Every week, my whole minimum is paid or recorded as deferred. It's deferred only in a poor week,
    with my recorded consent, and within that consent's limit.
-5. For each settled cycle I earn my points' share of the pool on its weeks taken together, or my
-   minimums if they're more.
+5. For each settled cycle I earn my points' share of the pool on its weeks taken together, cut to
+   any weekly cap of mine times those weeks, or my minimums if they're more. Only a promise of mine
+   under rule 2 takes me past that.
 6. What I deferred stays owed until it's repaid, it's never repaid twice, and the investors get no
    cash from a settled cycle while any of it is owed.
 7. As an investor, I put in no cash for a minimum that could have been deferred, or for a repayment,
@@ -30,6 +36,9 @@ None.
     cycle's statements. Cycles before the one that recoups pay just what they would with no
     `recoupment`.
 14. Rules 1 to 11 hold before, at and after recoupment, each cycle under its own terms.
+15. A cap takes nothing from anyone's minimums, or from a deferral that they're owed. All the rules
+    above hold with caps, so every cycle still reconciles to the cent.
+16. A show with no cap prints nothing about caps, and no figure of its statements depends on them.
 
 ## Other rules
 - "The same rate per point" is exact. People whose promises form a loop need equal rates in whole
@@ -48,16 +57,26 @@ None.
   still paid, per point, as much cash as the person they match.
 - The investors pay when a minimum or a clause is worth more than a share of the pool. Nobody else's
   share shrinks.
+- Shares are cut to their caps first, and matched afterward. So whoever matches a capped person is
+  promised the rate that's left after the cap, and still keeps their own share by points.
+- A cap may be lower than the minimum, or zero. Unused cap isn't carried forward, and repaid
+  deferrals don't count against it. A short cycle has the cap for just its own weeks.
+- What a cap cuts is never owed, and goes to no other share. It stays in the cycle's profit.
+- The week of recoupment and the "if settled now" figures go by what's earned after caps.
+- A capped person's statements all have "Weekly cap" right after "Weekly minimum". "Share after cap"
+  follows "Share by points" only when it's less. "Share after matching" comes next, whenever a clause
+  raises the row above it. The investors' statement has no line or row for caps.
 - Deferrals are repaid at the end of a cycle, from whatever its profit leaves after its own
   payments, and before the investors get any. There's no interest, and they never lapse.
 - Minimums are owed for a dark week. No week may be left out.
-- The terms change only at recoupment, so editing them restates the past. So does a consent or a
-  `recoupment` that's entered late, which the file can't tell from any other.
+- The terms change only at recoupment, so editing them restates the past. So does a consent, a
+  cap or a `recoupment` that's entered late, which the file can't tell from any other.
 - The investors recoup in the first week after which their result to date, if the cycle were settled
   then, would be at least the capitalization. That week ends its cycle, which settles at once under
   the old terms, however short it is.
 - Every later cycle has the new percent and minimums, whatever is lost later. They may be higher,
-  lower or zero, and the minimums are matched afresh. Points, clauses and consents don't change.
+  lower or zero, and the minimums are matched afresh. Points, caps, clauses and consents don't
+  change.
 - From the cycle that recoups, the last line of everyone's heading gives the week of recoupment.
 - With a `recoupment`, every investors' statement ends with the capitalization, and what's still to
   recoup or, from the cycle that recoups, the net profit. An open cycle's figure is if settled now.
