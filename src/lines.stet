@@ -4,13 +4,14 @@ import ./agreement {
   sum_keeps_promises,
 }
 import ./payroll { Payroll }
-import ./pool { are_shares, shares_of }
+import ./pool { are_capped, are_shares, cut_to_caps, shares_of }
 import ./units { Usd }
 
 // One participant's part of a cycle.
 pub data Line {
   share: Usd,          // Their part of the pool, by points alone.
-  matched_share: Usd,  // That share, raised where a promise requires it.
+  capped_share: Usd,   // That share, cut to their cap for all the weeks if that's less.
+  matched_share: Usd,  // The capped share, raised where a promise requires it, even past the cap.
   minimums: Usd,       // Their matched weekly minimum, for all the weeks.
   earned: Usd,         // The greater of the matched share and the minimums.
   paid_weekly: Usd,
@@ -21,12 +22,15 @@ pub data Line {
 // The cash that they get for this cycle's own weeks.
 pub fn Line.paid(self) -> Usd { @paid_weekly + @top_up }
 
-// Each participant earns the greater of their share of the pool and their minimums.
+// Each participant earns the greater of their share of the pool, capped and then matched, and their
+// minimums.
 pub spec fn share_pool(lines: [Line], agreement: Agreement, pool: Usd, week_count: Int) -> Bool {
   participants = agreement.terms.participants
   shares = lines.map(line => line.share)
+  capped_shares = lines.map(line => line.capped_share)
   are_shares(shares, pool, participants)
-    and is_least_match(participants, lines.map(line => line.matched_share), shares)
+    and are_capped(capped_shares, shares, participants, week_count)
+    and is_least_match(participants, lines.map(line => line.matched_share), capped_shares)
     and every i, line in lines {
       line.minimums.units == agreement.minimums[i].units * week_count
         and line.earned == max(line.matched_share, line.minimums)
@@ -62,7 +66,10 @@ pub fn lines_for(agreement: Agreement, payrolls: [Payroll], pool: Usd) -> List<L
 
   paid_weekly = total_paid(agreement, payrolls)
   shares = shares_of(pool, agreement.terms.participants)
-  matched_shares = agreement.raise(shares)
+
+  // Matching comes last, since a cap that came after it could break a promise.
+  capped_shares = cut_to_caps(shares, agreement.terms.participants, payrolls.size)
+  matched_shares = agreement.raise(capped_shares)
 
   lines = List.filled_by(shares.size, i => {
     minimums = agreement.minimums[i] * payrolls.size
@@ -70,6 +77,7 @@ pub fn lines_for(agreement: Agreement, payrolls: [Payroll], pool: Usd) -> List<L
     paid = max(matched_shares[i], paid_weekly[i])
     Line {
       share: shares[i],
+      capped_share: capped_shares[i],
       matched_share: matched_shares[i],
       minimums,
       earned,

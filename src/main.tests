@@ -178,6 +178,22 @@ test "a name that's pasted again with a zero-width space is refused" with scenar
   })
 }
 
+test "a cap that's negative, too large or has a fraction of a cent is refused" with scenarios {
+  with_tool(() => {
+    for cap, reason in Map.of_pairs([
+      ("-1", "must be 0 to 1000000000"),
+      ("4000.001", "must have at most 2 digits after the point"),
+      ("1000000000.01", "must be 0 to 1000000000"),
+    ]) {
+      expect_refusal(
+        ": 3000",
+        `: 3000, "weekly_cap": ` + cap,
+        `"terms.participants[0].weekly_cap": ` + reason,
+      )
+    }
+  })
+}
+
 fn with_recoupment(fields: Str) -> Text {
   tides.replace(`"cycle_weeks"`, `"recoupment": {` + fields + `}, "cycle_weeks"`)
 }

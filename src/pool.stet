@@ -28,6 +28,34 @@ pub spec fn are_shares(shares: [Usd], pool: Usd, participants: [Participant]) ->
   }
 }
 
+// Cuts each share to that person's cap for this many weeks. What's cut goes to no other share.
+pub fn cut_to_caps(shares: [Usd], participants: [Participant], week_count: Size) -> List<Usd> {
+  require shares.size == participants.size
+  claim are_capped(result, shares, participants, week_count)
+
+  List.filled_by(shares.size, i => {
+    cap = participants[i].weekly_cap else return shares[i]
+    min(shares[i], cap * week_count)
+  })
+}
+
+pub spec fn are_capped(
+  capped: [Usd],
+  shares: [Usd],
+  participants: [Participant],
+  week_count: Int,
+) -> Bool {
+  capped.size == participants.size
+    and shares.size == participants.size
+    and every i, participant in participants {
+      if participant.weekly_cap is some(cap) and cap.units * week_count < shares[i].units {
+        capped[i].units == cap.units * week_count
+      } else {
+        capped[i] == shares[i]
+      }
+    }
+}
+
 // Spreads as much of `amount` as will fit over `limits`, in proportion to them and to the cent.
 pub fn spread(amount: Usd, limits: [Usd]) -> List<Usd> {
   require amount >= 0, every limit in limits { limit >= 0 }

@@ -3,7 +3,7 @@ import ./agreement {
   Agreement, are_affordable, are_well_named, is_least_match, is_no_more, keeps_promises,
 }
 import ./cycle { Cycle }
-import ./pool { are_shares, is_part, pool_of, shares_of }
+import ./pool { are_shares, cut_to_caps, is_part, pool_of, shares_of }
 import ./problem { Problem }
 import ./show { Participant, Recoupment, Terms, Week }
 import ./units { Usd }
@@ -124,7 +124,8 @@ fn settled_result(agreement: Agreement, profit: Usd, week_count: Size) -> Usd {
 
   pool = pool_of(profit, agreement.terms.pool_percent)
   shares = shares_of(pool, agreement.terms.participants)
-  matched_shares = agreement.raise(shares)
+  capped_shares = cut_to_caps(shares, agreement.terms.participants, week_count)
+  matched_shares = agreement.raise(capped_shares)
   earned = List.filled_by(
     matched_shares.size,
     i => max(matched_shares[i], agreement.minimums[i] * week_count),

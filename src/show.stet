@@ -37,6 +37,7 @@ pub data Participant {
   points: Points,
   weekly_minimum: Amount = 0,        // This is for the person, and not for each point.
   recouped_minimum: Amount? = none,  // If there's one, it replaces that after recoupment.
+  weekly_cap: Amount? = none,        // It limits their share, on average over a cycle.
   matches: List<Text> = [],          // The names of those whose rate per point they're promised.
   consents: List<Consent> = [],
 }
