@@ -8,7 +8,7 @@ import ./statements { for_investors, for_participant }
 const recouped_line = "Recouped in the week ending 2027-02-14"
 
 // The participants' statements for a cycle, and then the investors'.
-fn everyones(show: Show, cycle_index: Int) -> List<Text> {
+pub fn everyones(show: Show, cycle_index: Int) -> List<Text> {
   accounts = Accounts.of(show)
   List.filled_by(show.terms.participants.size, who => for_participant(accounts, cycle_index, who))
     + [for_investors(accounts, cycle_index)]
@@ -16,12 +16,12 @@ fn everyones(show: Show, cycle_index: Int) -> List<Text> {
 
 fn investors(show: Show, cycle_index: Int) -> Text { for_investors(Accounts.of(show), cycle_index) }
 
-fn heading_of(statement: Str) -> List<Text> {
+pub fn heading_of(statement: Str) -> List<Text> {
   statement.cut_text("\n\n").0.lines().map(line => Text(line))
 }
 
 // The figure in the row that has just this label.
-fn figure(statement: Str, label: Str) -> Text? {
+pub fn figure(statement: Str, label: Str) -> Text? {
   row = try statement.lines().first_where(line => line.starts_with("{label}  "))
   Text(row[label.size..].trim())
 }

@@ -33,6 +33,7 @@ fn participant_terms(statement: ParticipantStatement) -> Text {
     text.add(", raised by matching from {dollars(participant.weekly_minimum)}")
   }
 
+  if participant.weekly_cap is some(cap) { text.add("\nWeekly cap: {dollars(cap)}") }
   text + "\n"
 }
 
@@ -57,7 +58,8 @@ fn participant_earnings(statement: ParticipantStatement) -> Text {
   if statement.heading.is_settled {
     rows.push(row("Pool at {short(statement.pool_percent)}%", [statement.pool]))
     rows.push(row("Share by points", [line.share]))
-    if line.matched_share > line.share {
+    if line.capped_share < line.share { rows.push(row("Share after cap", [line.capped_share])) }
+    if line.matched_share > line.capped_share {
       rows.push(row("Share after matching", [line.matched_share]))
     }
   }
