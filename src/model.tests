@@ -7,7 +7,7 @@ import ./figures { InvestorsStatement }
 import ./samples { consent, weeks_with }
 import ./show { Consent, Participant, Recoupment, Show, Terms, Week }
 import ./units { Amount, Capitalization, Percent, Points, Usd }
-import ./varied { varied_show, varied_show_with_recoupment }
+import ./varied { varied_show, varied_show_with_caps, varied_show_with_recoupment }
 
 // A cycle's figures in cents. The lists of Ints are by participant.
 pub data ModelCycle {
@@ -19,6 +19,7 @@ pub data ModelCycle {
   pool: Int,
   weekly_cash: List<List<Int>>,
   shares: List<Int>,
+  capped_shares: List<Int>,
   matched_shares: List<Int>,
   earned: List<Int>,
   paid: List<Int>,
@@ -162,7 +163,9 @@ fn next_cycle(terms: Terms, earlier: [ModelCycle], weeks: [Week], is_settled: Bo
   percent = if is_settled and profit > 0 { terms.pool_percent.units } else { 0 }
   pool = Int(i128(profit) * percent / 1_000_000)
   shares = people.map(person => Int(i128(pool) * person.points.units / total_points))
-  matched_shares = matched(people, shares)
+  ceilings = people.map(person => person.weekly_cap.map(cap => weeks.sum(_ => cap.units)))
+  capped_shares = List.filled_by(people.size, i => min(shares[i], ceilings[i] else shares[i]))
+  matched_shares = matched(people, capped_shares)
 
   weekly_cash = weeks.map(week => cash_in_week(people, minimums, week))
   earned = greater(matched_shares, minimums.map(minimum => minimum * weeks.size))
@@ -182,6 +185,7 @@ fn next_cycle(terms: Terms, earlier: [ModelCycle], weeks: [Week], is_settled: Bo
     pool,
     weekly_cash,
     shares,
+    capped_shares,
     matched_shares,
     earned,
     paid,
@@ -211,6 +215,7 @@ fn expect_to_agree(show: Show) {
         payroll => payroll.payments.map(payment => payment.paid.units)
       ),
       shares: cycle.lines.map(line => line.share.units),
+      capped_shares: cycle.lines.map(line => line.capped_share.units),
       matched_shares: cycle.lines.map(line => line.matched_share.units),
       earned: cycle.lines.map(line => line.earned.units),
       paid: cycle.lines.map(line => line.paid().units),
@@ -289,6 +294,15 @@ test "they agree with a recoupment too" (run: Run, step: StepUp) {
   expect_to_agree(show)
 }
 
+test "they agree with caps too" (run: Run, caps: [Cents?; 4]) {
+  var show = show_of(run)
+  for who, cap in caps {
+    show.terms.participants[who].weekly_cap = cap.map(cents => Amount.units(cents))
+  }
+
+  expect_to_agree(show)
+}
+
 test "entering another week changes no week's payments and no settled cycle" (
   run: Run,
   next: Profit,
@@ -309,6 +323,10 @@ test "a thousand varied shows agree with the model" {
 
 test "so do a thousand with a recoupment" {
   for seed in 0..1000 { expect_to_agree(varied_show_with_recoupment(u64(seed))) }
+}
+
+test "so do a thousand with caps" {
+  for seed in 0..1000 { expect_to_agree(varied_show_with_caps(u64(seed))) }
 }
 
 test "cutting a varied show short changes no week's payments and no settled cycle" (seed: u64) {
@@ -369,5 +387,31 @@ test "those with a recoupment often reach the cases around it" {
   }
 
   expect counts.size == 6
+  expect counts.filter((_, count) => count < 10).keys() == []
+}
+
+test "those with caps often reach the cases where a cap meets another rule" {
+  var counts = Map<Text, Int>()
+  for seed in 0..1000 {
+    accounts = Accounts.of(varied_show_with_caps(u64(seed)))
+    for index, cycle in accounts.cycles {
+      for who, line in cycle.lines {
+        if line.capped_share == line.share { continue }
+        if line.earned == line.capped_share { counts.increment("earns the cap") }
+        if line.minimums > line.matched_share { counts.increment("earns the minimums") }
+        if max(line.capped_share, line.minimums) < line.earned < line.share {
+          counts.increment("a promise restores a part")
+        }
+
+        if line.deferred > 0 { counts.increment("defers") }
+        if cycle.repaid[who] > 0 { counts.increment("is repaid") }
+        if accounts.recouping_cycle is some(last) and index >= last {
+          counts.increment(if index == last { "recoups" } else { "has recouped" })
+        }
+      }
+    }
+  }
+
+  expect counts.size == 7
   expect counts.filter((_, count) => count < 10).keys() == []
 }

@@ -6,7 +6,7 @@ import ./model {
 }
 import ./show { Participant, Show }
 import ./statements
-import ./varied { varied_show, varied_show_with_recoupment }
+import ./varied { varied_show, varied_show_with_caps, varied_show_with_recoupment }
 
 fn money(cents: Int) -> Text {
   sign = if cents < 0 { "-" } else { "" }
@@ -52,6 +52,7 @@ fn participant_lines(cycles: [ModelCycle], who: Int) -> List<Text> {
   if person.matches.size > 0 { lines.push("Matches: {person.matches.join(", ")}") }
   raise = if minimum == own_minimum { "" } else { ", raised by matching from {money(own_minimum)}" }
   lines.push("Weekly minimum: {money(minimum)}{raise}")
+  if person.weekly_cap is some(cap) { lines.push("Weekly cap: {money(cap.units)}") }
   lines.append(recouped_lines(cycle))
 
   lines.push("Week ending Profit Paid Deferred")
@@ -70,7 +71,11 @@ fn participant_lines(cycles: [ModelCycle], who: Int) -> List<Text> {
   if cycle.is_settled {
     lines.push(row("Pool at {number(cycle.terms.pool_percent.units, 4)}%", [cycle.pool]))
     lines.push(row("Share by points", [cycle.shares[who]]))
-    if cycle.matched_shares[who] != cycle.shares[who] {
+    if person.weekly_cap is some(cap) and cap.units * cycle.weeks.size < cycle.shares[who] {
+      lines.push(row("Share after cap", [cap.units * cycle.weeks.size]))
+    }
+
+    if cycle.matched_shares[who] != cycle.capped_shares[who] {
       lines.push(row("Share after matching", [cycle.matched_shares[who]]))
     }
   }
@@ -224,6 +229,10 @@ test "so do the statements of a thousand with a recoupment" {
   for seed in 0..1000 {
     expect_statements_to_agree(varied_show_with_recoupment(u64(seed)))
   }
+}
+
+test "so do the statements of a thousand with caps" {
+  for seed in 0..1000 { expect_statements_to_agree(varied_show_with_caps(u64(seed))) }
 }
 
 test "those shows often have rounding on each side of a dollar" {

@@ -52,6 +52,30 @@ pub fn varied_show_with_recoupment(seed: u64) -> Show {
   show
 }
 
+// The same show, with a cap for some or all of its people. A cap is zero, the limit, around their
+// minimum, or around their part of a week's pool, so that it cuts some cycles and not others.
+pub fn varied_show_with_caps(seed: u64) -> Show {
+  var rng = random.new(seed +% 1_000_000)
+  var show = if rng.chance(0.5) { varied_show(seed) } else { varied_show_with_recoupment(seed) }
+  profit = show.weeks.sum(week => week.profit().units) / max(show.weeks.size, 1)
+  pool = max(profit, 0) * show.terms.pool_percent.units / 1_000_000
+  points = show.terms.participants.sum(person => person.points.units)
+
+  // A promise restores only a part of a cut if both people's caps are above their minimums.
+  are_all_between = rng.chance(0.4)
+  cap_chance = if are_all_between { 1.0 } else { pick(edit rng, [0.3, 0.7, 1.0]) }
+  for edit person in show.terms.participants {
+    if not rng.chance(cap_chance) { continue }
+    part = pool * person.points.units / points
+    minimum = person.weekly_minimum.units
+    between = rng.between(min(minimum, part), max(minimum, part))
+    caps = [0, most_cents, minimum, rng.between(0, minimum), part, rng.between(0, part)]
+    person.weekly_cap = Amount.units(if are_all_between { between } else { pick(edit rng, caps) })
+  }
+
+  show
+}
+
 // Nobody's minimum is over their points' part of `budget`, so matching can't take the total much
 // past it.
 fn varied_participants(edit rng: Rng, opening: time.Date, budget: Int) -> List<Participant> {
