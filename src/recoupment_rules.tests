@@ -5,7 +5,7 @@ import ./figures { InvestorsStatement }
 import ./show { Show }
 import ./statements { for_investors, for_participant }
 import ./units { Capitalization, Usd }
-import ./varied { varied_show, varied_show_with_recoupment }
+import ./varied { varied_show, varied_show_with_caps, varied_show_with_recoupment }
 
 fn cut_short(show: Show, week_count: Int, is_closed: Bool) -> Accounts {
   Accounts.of(Show { ..show, weeks: show.weeks[..week_count], is_closed })
@@ -27,13 +27,24 @@ fn free_cash(show: Show, week_count: Int) -> Usd? {
   statement.cash_to_date
 }
 
+// Each test runs once without caps, and once with those that this seed gives the same people.
+fn capped_if(has_caps: Bool, take show: Show, seed: Int) -> Show {
+  if not has_caps { return show }
+  for who, person in varied_show_with_caps(u64(seed)).terms.participants {
+    show.terms.participants[who].weekly_cap = person.weekly_cap
+  }
+
+  show
+}
+
 // This never looks at the investors' result, which is what the library goes by.
 test "a show recoups in the first week that could pay everyone, to the cent" {
+  has_caps = each(false, true)
   var tried = 0
   for seed in 0..300 {
-    plain = varied_show(u64(seed))
+    plain = capped_if(has_caps, varied_show(u64(seed)), seed)
     cash = List.filled_by(plain.weeks.size, at => free_cash(plain, at + 1))
-    var show = varied_show_with_recoupment(u64(seed))
+    var show = capped_if(has_caps, varied_show_with_recoupment(u64(seed)), seed)
     for amount in cash.filter_map(each => each).flat_map(each => [each, each + 0.01]) {
       capitalization = Capitalization.of(amount) else continue
       if edit show.terms.recoupment is some(recoupment) {
@@ -56,8 +67,9 @@ fn everyones(accounts: Accounts, index: Int) -> List<Text> {
 }
 
 test "entering more weeks moves no recoupment, and changes no settled cycle's statements" {
+  has_caps = each(false, true)
   for seed in 0..200 {
-    show = varied_show_with_recoupment(u64(seed))
+    show = capped_if(has_caps, varied_show_with_recoupment(u64(seed)), seed)
     whole = Accounts.of(show)
     for week_count in 1..=show.weeks.size {
       so_far = cut_short(show, week_count, false)
@@ -76,9 +88,11 @@ test "entering more weeks moves no recoupment, and changes no settled cycle's st
 }
 
 test "cycles before the one that recoups are those of the show with no recoupment" {
+  has_caps = each(false, true)
   for seed in 0..1000 {
-    accounts = Accounts.of(varied_show_with_recoupment(u64(seed)))
+    accounts = Accounts.of(capped_if(has_caps, varied_show_with_recoupment(u64(seed)), seed))
     count = accounts.recouping_cycle else accounts.cycles.size
-    expect accounts.cycles[..count] == Accounts.of(varied_show(u64(seed))).cycles[..count]
+    plain = Accounts.of(capped_if(has_caps, varied_show(u64(seed)), seed))
+    expect accounts.cycles[..count] == plain.cycles[..count]
   }
 }
