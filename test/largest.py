@@ -81,6 +81,28 @@ recoupment = {"capitalization": BILLION, "pool_percent": 100}
 lines = statements(stepped, [BILLION] + [-BILLION] * (ALL_WEEKS - 1), ALL_WEEKS, 0, recoupment)
 assert figures(lines, "Net profit") == [0, -2 * BILLION * (ALL_WEEKS - 1)]
 
+# The longest search with caps. The largest cap cuts nothing, and Small's holds them to their
+# minimums. That leaves the investors nothing until the last week, and then just the capitalization.
+capped = [{"name": "Small", "points": 1, "weekly_minimum": 2, "weekly_cap": 1},
+          {"name": "Large", "points": 1, "weekly_cap": BILLION}]
+profits = [4] * (ALL_WEEKS - 1) + [BILLION]
+recoupment = {"capitalization": BILLION // 2 - 2, "pool_percent": 100}
+lines = statements(capped, profits, ALL_WEEKS + 1, 100, recoupment)
+assert lines.count("Recouped in the week ending 9999-12-26") == 3
+assert figures(lines, "Share after cap") == [ALL_WEEKS]
+assert figures(lines, "Earned") == [2 * ALL_WEEKS, sum(profits) // 2]
+assert figures(lines, "Net profit") == [0]
+
+# The largest cut, and then the largest share that a promise restores.
+lines = statements([dict(each, weekly_cap=0) for each in extremes], [BILLION] * ALL_WEEKS,
+                   ALL_WEEKS, 100)
+assert figures(lines, "Share after cap") == [0, 0]
+assert figures(lines, "Investors' result to date") == [(BILLION - 999_000_999) * ALL_WEEKS]
+
+lines = statements([extremes[0], dict(extremes[1], weekly_cap=0)], [BILLION] * ALL_WEEKS,
+                   ALL_WEEKS, 100)
+assert figures(lines, "Share after matching") == [figures(lines, "Share by points")[0] * 1_000_000]
+
 # Ten years of 100 people with odd points, who all match one another. This checks the printed
 # figures, which the proofs don't reach.
 names = [f"P{i}" for i in range(100)]

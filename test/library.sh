@@ -56,6 +56,23 @@ END
 stet run > out
 printf '2027-02-14\ntrue\n1250.00 1500.00\n' | diff - out
 
+# A caller can enter a cap, and read it back with the share that it leaves.
+cat > src/main.stet <<'END'
+import theater/royalties { Accounts, ParticipantStatement, Show }
+
+const tides: [u8] = embed "tides.json"
+
+fn main() {
+  var show = Show.from_json(tides)
+  show.terms.participants[0].weekly_cap = 4000
+  statement = ParticipantStatement.of(Accounts.of(show), 1, 0)
+  Console.print("{statement.participant.weekly_cap else panic("she has a cap")}")
+  Console.print("{statement.standing.line.share} {statement.standing.line.capped_share}")
+}
+END
+stet run > out
+printf '4000.00\n32017.16 16000.00\n' | diff - out
+
 # The README's example builds a show in code.
 sed -n '/^```stet$/,/^```$/p' "$project/README.md" | grep -v '^```' > src/main.stet
 stet run > out
