@@ -92,8 +92,10 @@ proof fn open_cycle_has_no_top_ups(agreement: Agreement, cycle: Cycle) {
 
   // With no pool every share is nothing, and paying nothing keeps every promise.
   participants = agreement.terms.participants
-  shares = cycle.lines.map(line => line.share)
+  shares = cycle.lines.map(line => line.capped_share)
   prove cycle.pool == 0
+  prove every line in cycle.lines { line.share == 0 }
+  prove every line in cycle.lines { line.capped_share == 0 }
   is_no_more(participants, cycle.lines.map(line => line.matched_share), shares, shares)
   prove every i, line in cycle.lines { line.paid_weekly >= 0 } by {
     prove every payroll in cycle.payrolls { payroll.payments[i].paid >= 0 }

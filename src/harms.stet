@@ -38,6 +38,14 @@ pub proof fn repayments_come_from_profit(accounts: Accounts, index: Int, step: I
     cycle.lines.map(line => line.paid_weekly + line.top_up),
     before,
   )
+
+  // Cash to date starts at zero or more, and a cycle's own payments only add to it.
+  prove every i, line in cycle.lines { line.paid_weekly >= 0 } by {
+    prove every payroll in cycle.payrolls { payroll.payments[i].paid >= 0 }
+  }
+
+  prove every i in 0..before.size { 0 <= before[i] <= after[i] }
+  prove are_payable(before)
   repayment_is_small(accounts.governing(index), earned, before, after, cycle.spare_cash(), step)
   prove after.sum() == before.sum() + cycle.repaid.sum()
 }
@@ -145,7 +153,7 @@ proof fn payroll_costs_the_least(agreement: Agreement, payroll: Payroll, other: 
   }
 }
 
-// Shares are already at one rate, so matching adds only rounding to them.
+// Shares are already at one rate, so matching takes them past the pool only by rounding.
 pub proof fn shares_stay_within_the_pool(accounts: Accounts, index: Int, step: Int) {
   require 0 <= index < accounts.cycles.size,
     is_step(step, accounts.governing(index).terms.participants)
@@ -166,7 +174,14 @@ pub proof fn shares_stay_within_the_pool(accounts: Accounts, index: Int, step: I
   prove total > 0
   prove are_shares(shares, cycle.pool, participants)
   prove are_rounded(participants, shares, fractions)
-  raise_is_small(participants, matched, shares, fractions, step)
+  raise_is_small(
+    participants,
+    matched,
+    cycle.lines.map(line => line.capped_share),
+    shares,
+    fractions,
+    step,
+  )
   prove matched.sum().units <= shares.sum().units + total_allowance(participants, step)
   shares_fit(shares, cycle.pool, participants, total)
 }

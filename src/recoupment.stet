@@ -3,7 +3,7 @@ import ./agreement {
   Agreement, are_affordable, are_well_named, is_least_match, is_no_more, keeps_promises,
 }
 import ./cycle { Cycle }
-import ./pool { are_shares, cut_to_caps, is_part, pool_of, shares_of }
+import ./pool { are_capped, are_shares, cut_to_caps, is_part, pool_of, shares_of }
 import ./problem { Problem }
 import ./show { Participant, Recoupment, Terms, Week }
 import ./units { Usd }
@@ -138,7 +138,7 @@ fn settled_result(agreement: Agreement, profit: Usd, week_count: Size) -> Usd {
       cycle.investors_result == profit - earned.sum()
     }
   } by {
-    earnings_are_unique(cycle, agreement, pool, shares, matched_shares, earned)
+    earnings_are_unique(cycle, agreement, pool, shares, capped_shares, matched_shares, earned)
   }
 
   profit - earned.sum()
@@ -176,12 +176,13 @@ proof fn outcome_decides(
   }
 }
 
-// The rules leave no choice of pool, shares or matched shares.
+// The rules leave no choice of pool, or of shares at any stage.
 proof fn earnings_are_unique(
   cycle: Cycle,
   agreement: Agreement,
   pool: Usd,
   shares: [Usd],
+  capped: [Usd],
   matched: [Usd],
   earned: [Usd],
 ) {
@@ -189,7 +190,8 @@ proof fn earnings_are_unique(
 
   require is_settlement(cycle, agreement, cycle.weeks())
   require is_part(pool, max(cycle.profit, 0), agreement.terms.pool_percent.units, 1_000_000)
-  require are_shares(shares, pool, participants), is_least_match(participants, matched, shares)
+  require are_shares(shares, pool, participants), is_least_match(participants, matched, capped)
+  require are_capped(capped, shares, participants, cycle.payrolls.size)
   require earned.size == matched.size,
     every i, amount in earned {
       amount.units == max(matched[i].units, agreement.minimums[i].units * cycle.payrolls.size)
@@ -199,11 +201,12 @@ proof fn earnings_are_unique(
 
   prove cycle.pool == pool
   prove every i, line in cycle.lines { line.share == shares[i] }
-  prove cycle.lines.map(line => line.share) == shares
+  prove every i, line in cycle.lines { line.capped_share == capped[i] }
+  prove cycle.lines.map(line => line.capped_share) == capped
 
   // Each is the least match of the same shares, so neither is more than the other.
   theirs = cycle.lines.map(line => line.matched_share)
-  is_no_more(participants, matched, shares, theirs)
-  is_no_more(participants, theirs, shares, matched)
+  is_no_more(participants, matched, capped, theirs)
+  is_no_more(participants, theirs, capped, matched)
   prove every i, line in cycle.lines { line.paid_weekly + line.top_up + line.deferred == earned[i] }
 }

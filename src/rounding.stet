@@ -51,6 +51,13 @@ spec fn rounded_up(exact: Int, scale: Int, steps: Int) -> Int {
   steps * ceiling(exact, scale * steps)
 }
 
+// Rates compare the same way for each step as for each point.
+proof fn steps_keep_order(a: Int, a_points: Points, b: Int, b_points: Points, step: Int) {
+  require step > 0, a_points.units % step == 0, b_points.units % step == 0
+  require a * b_points.units >= b * a_points.units
+  claim a * (b_points.units / step) >= b * (a_points.units / step)
+}
+
 proof fn rounding_up_keeps_order(a: Int, a_steps: Int, b: Int, b_steps: Int, scale: Int) {
   require scale > 0, a_steps > 0, b_steps > 0, a * b_steps >= b * a_steps
   claim rounded_up(a, scale, a_steps) * b_steps >= rounded_up(b, scale, b_steps) * a_steps
@@ -62,15 +69,16 @@ proof fn rounding_up_keeps_order(a: Int, a_steps: Int, b: Int, b_steps: Int, sca
 }
 
 // Raising everyone with a promise to a whole number of cents for each step keeps the promises, and
-// is within the allowance. The least match can be no more than that.
+// is within the allowance. The least match can be no more than that, even if caps cut the floors.
 pub proof fn raise_is_small(
   participants: [Participant],
   least: [Usd],
+  cut: [Usd],
   floors: [Usd],
   fractions: Fractions,
   step: Int,
 ) {
-  require is_least_match(participants, least, floors)
+  require is_least_match(participants, least, cut), covers(floors, cut)
   require are_rounded(participants, floors, fractions), is_step(step, participants)
   claim every i, participant in participants {
     least[i].units <= floors[i].units + allowance(participant, step)
@@ -93,12 +101,12 @@ pub proof fn raise_is_small(
       }
     }
   } by {
-    prove exact[i] * steps[j] >= exact[j] * steps[i]
+    steps_keep_order(exact[i], participants[i].points, exact[j], participants[j].points, step)
     rounding_up_keeps_order(exact[i], steps[i], exact[j], steps[j], scale)
   }
 
   other = range_list(0, participants.size).map(i => if participants[i].matches.size == 0 {
-    floors[i]
+    cut[i]
   } else if least[i].units <= up[i] {
     least[i]
   } else {
@@ -106,7 +114,7 @@ pub proof fn raise_is_small(
   })
 
   prove keeps_promises(participants, other)
-  is_no_more(participants, least, floors, other)
+  is_no_more(participants, least, cut, other)
 }
 
 pub spec fn total_allowance(participants: [Participant], step: Int) -> Int {
@@ -207,7 +215,7 @@ proof fn mix_is_raised_little(
   }
 
   fractions = Fractions { numerators, scale: mix.whole }
-  raise_is_small(participants, least, floors, fractions, step)
+  raise_is_small(participants, least, floors, floors, fractions, step)
 }
 
 proof fn mix_keeps_order(mix: Mix, i: Int, points: Points, j: Int, peer_points: Points) {
