@@ -75,7 +75,6 @@ proof fn repayment_is_small(
     }
   } by {
     floors = plus(before, parts)
-    prove are_payable(floors)
     spread_is_raised_little(participants, after, floors, before, earned, parts, cash, step)
     prove plus(before, parts).sum() == before.sum() + parts.sum()
   }

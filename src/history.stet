@@ -85,6 +85,8 @@ proof fn cycle_ends_alike(show: Show, later: Show, a: Accounts, b: Accounts, ind
   start = week_count(a.cycles[..index])
   prove ours.weeks() == later.weeks[start..start + ours.payrolls.size]
   prove theirs.weeks() == later.weeks[start..start + theirs.payrolls.size]
+
+  // The later run stops short only at the last week that it has.
   prove is_complete(b, index, later) or start + theirs.payrolls.size == later.weeks.size
 
   if a.agreement.terms.recoupment is some(recoupment)

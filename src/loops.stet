@@ -94,6 +94,8 @@ proof fn gcd_divides(divisor: Int, n: Int, a: Int, b: Int) {
 
   if b > 0 {
     gcd_divides(divisor, n, b, a % b)
+
+    // What divides `b` and the remainder divides `a` too.
     sum_divides(b.gcd(a % b), a % b, b, a / b)
   }
 }
