@@ -5,8 +5,8 @@
   capped person earns no more than their cap or their minimums, and rule 2 says that they get the
   rate of anyone they match. Both can't always hold. Give Bo a cap of 2,000 in the Tides example: it
   allows him 8,000.00 in cycle 2, but Ann's rate comes to 13,340.49. The ticket doesn't mention
-  clauses, so rule 2 stands, and he earns 13,340.49. If the contracts mean the cap to win, rule 2 and
-  SPEC.md need an exception.
+  clauses, so rule 2 stands, and he earns 13,340.49. If the contracts mean the cap to win, rule 2
+  and SPEC.md need an exception.
 
 ## Rules that must always hold
 1. In every cycle, what we were paid, what was deferred and the investors' result add up to the
@@ -64,8 +64,8 @@
 - What a cap cuts is never owed, and goes to no other share. It stays in the cycle's profit.
 - The week of recoupment and the "if settled now" figures go by what's earned after caps.
 - A capped person's statements all have "Weekly cap" right after "Weekly minimum". "Share after cap"
-  follows "Share by points" only when it's less. "Share after matching" comes next, whenever a clause
-  raises the row above it. The investors' statement has no line or row for caps.
+  follows "Share by points" only when it's less. "Share after matching" comes next, whenever a
+  clause raises the row above it. The investors' statement has no line or row for caps.
 - Deferrals are repaid at the end of a cycle, from whatever its profit leaves after its own
   payments, and before the investors get any. There's no interest, and they never lapse.
 - Minimums are owed for a dark week. No week may be left out.

@@ -1,9 +1,9 @@
 # Theater weekly royalty pool
 
 A library, and a small command, that share a stage show's profit among its creators by points. It
-pays weekly minimums, honors matching clauses, averages good and bad weeks over each cycle, records
-deferrals, steps the terms up once the investors recoup, and writes statements for every participant
-and the investors.
+pays weekly minimums, honors matching clauses and caps, averages good and bad weeks over each cycle,
+records deferrals, steps the terms up once the investors recoup, and writes statements for every
+participant and the investors.
 
 ## Running it
 Build it with `stet build`, which writes tmp/main. Then give it a show's file:
@@ -24,7 +24,7 @@ from 0 to 1,000,000,000. Fields in brackets can be left out.
 | The show | `title`, `terms`, [`weeks`], [`is_closed`] |
 | `terms` | `pool_percent`, `cycle_weeks`, `participants`, [`recoupment`] |
 | `recoupment` | `capitalization` (at least 0.01), `pool_percent` after recoupment |
-| A participant | `name`, `points` (0.001 to 1,000), [`weekly_minimum`] for the person and not each point, [`recouped_minimum`] to replace it after recoupment, [`matches`] with the names of those whose rate they're promised, [`consents`] |
+| A participant | `name`, `points` (0.001 to 1,000), [`weekly_minimum`] for the person and not each point, [`recouped_minimum`] to replace it after recoupment, [`weekly_cap`] to limit their share, [`matches`] with the names of those whose rate they're promised, [`consents`] |
 | A consent | `from` and `through`, which cover the weeks that end on those dates or between them, `weekly_limit`, `signed`, and `record`, which says where it's written down |
 | A week | `ending`, 7 days after the last one's, `receipts`, `running_costs` without these royalties |
 
@@ -38,13 +38,61 @@ already paid.
    If the week's profit can't cover the minimums, the shortfall is deferred among those who
    consented, in proportion to what each may defer. The investors bear the rest.
 2. **When a cycle is complete,** or the show recoups or closes, the pool is `pool_percent` of the
-   cycle's net profit. It's shared by points, and then the shares are matched. Anyone whose share is
-   more than their weekly payments gets a top-up, which also makes good what they deferred in that
-   cycle.
+   cycle's net profit. It's shared by points, each share is cut to any cap, and then the shares are
+   matched. Anyone whose share is more than their weekly payments gets a top-up, which also makes
+   good what they deferred in that cycle.
 3. **Profit that's left** repays deferrals, in proportion to what's owed, and then goes to the
    investors. Their *result* counts a deferral when it's made, and their *cash* when it's repaid.
 
 [NOTES.md](NOTES.md) has the finer rules.
+
+## Caps
+Some contracts put a ceiling on a creator's royalty, however well the show does. Don't take the
+excess off their top-up by hand, since the investors' statement would then be wrong. Give that
+participant a cap, which is for the person and not each point:
+
+    "weekly_cap": 4000
+
+- **It's averaged over the cycle.** When a cycle settles, their share is cut to the cap times that
+  cycle's weeks. Unused cap isn't carried forward.
+- **It takes nothing from minimums or deferrals.** They still earn their minimums if those are more,
+  so a cap may be under the minimum, or 0. Repaid deferrals don't count against it.
+- **What's cut stays in the cycle's profit,** where it repays deferrals and then goes to the
+  investors. It's never owed later, and the pool and everyone's share by points stay as they are.
+- **It's the same before and after recoupment.** The week of recoupment and the "if settled now"
+  figures go by what's earned after caps, so a cap can bring that week forward.
+
+[examples/tides-capped.json](examples/tides-capped.json) is the Tides example with that cap for Ann:
+
+    tmp/main examples/tides-capped.json --cycle 2 --participant "Ann Okafor"
+
+Each of her statements gives the cap. "Share after cap" appears only when it cuts her share, as it
+does in this cycle of four weeks:
+
+    Weekly minimum: 3,000.00
+    Weekly cap: 4,000.00
+    ...
+    Share by points    32,017.16
+    Share after cap    16,000.00
+    Minimums           12,000.00
+    Earned             16,000.00
+
+The investors' statement has no line for caps. Their result for the cycle is 112,640.42, where it
+would have been 96,623.25.
+
+**A matching clause outranks its holder's cap.** Shares are matched after they're cut, so a capped
+person still gets the rate of anyone they match, even past their cap. Bo matches Ann. With a cap of
+2,000 for him and none for her, his "Share after cap" in cycle 2 is 8,000.00, but his "Share after
+matching" is 13,340.49, and he earns that. The rounding that keeps a loop's rates exact can pass a
+cap too. The other way around, capping Ann takes nothing from Bo's share by points, but his clause
+then promises him only her capped rate.
+
+**Enter a cap before the first cycle that it would cut is paid.** A cap has no start date, so
+entering, changing or removing one later restates every cycle, even those that you've paid, and can
+move the week of recoupment. The statements won't show that anyone was overpaid.
+
+In the library, a `ParticipantStatement` has the cap in `participant.weekly_cap`. Every `Line` has
+a `capped_share`, which is its `share` if nothing was cut.
 
 ## Recoupment
 Contracts often raise the pool and the minimums once the investors have their money back, which is
@@ -63,8 +111,8 @@ minimums that come to over $1,000,000,000 a week once they're matched, even befo
    first.
 2. **That week ends its cycle,** which settles at once under the old terms, however short it is.
 3. **Full cycles are counted afresh** from the next week. They all have the new percent and
-   minimums, whatever is lost later. Points, clauses and consents carry on, and the new minimums are
-   matched afresh.
+   minimums, whatever is lost later. Points, caps, clauses and consents carry on, and the new
+   minimums are matched afresh.
 
 [examples/tides-recouped.json](examples/tides-recouped.json) is the Tides example with the line
 above, and a `recouped_minimum` of 3,600 for Ann:
@@ -163,7 +211,8 @@ For any accounts that the library returns, with each cycle under its own terms:
   person's consents for the week, and is within its limit.
 - A week defers no more than its profit falls short. It defers all of that shortfall that consents
   and promises allow, in proportion to what each person may defer, less what rounding adds.
-- In a settled cycle, each person earns the greater of their matched share and their minimums.
+- In a settled cycle, each person earns the greater of their minimums and their share, which is cut
+  to any cap and then matched.
 - A deferral stays owed until it's made good, and nobody is paid more than they've earned. The
   investors get no cash from a settled cycle while any deferral is owed.
 - Only a settled cycle repays. It repays from the profit that's left after its own payments, in
@@ -171,11 +220,20 @@ For any accounts that the library returns, with each cycle under its own terms:
 - Rounding a share, a deferral or a repayment to the cent can leave a promise short, and the
   investors make that up. Each time, it costs them at most 4 cents for each point of those who have
   a matching clause, if everyone's points are in quarters. It's $1 in hundredths, and $10 in
-  thousandths. With no clauses it costs nothing. src/harms.stet has these claims. Matched minimums
-  are rounded up too, every week. No limit on that is proved, but it's reported, as below.
+  thousandths. With no clauses it costs nothing. For shares, that limit is on what they come to
+  beyond the pool, so it doesn't say how much of a cap's cut rounding may give back. src/harms.stet
+  has these claims. Matched minimums are rounded up too, every week. No limit on that is proved, but
+  it's reported, as below.
 - Each plain minimum is the least whole number of cents that gives that person the entered rate of
   everyone they match, directly or through others, and their own. So what a clause is worth is never
   counted as rounding, and nobody's rounding is below zero.
+
+Of caps, before and after recoupment, in src/ceilings.stet:
+- Someone with no matching clause earns exactly their share by points, cut to their cap times the
+  cycle's weeks, or their minimums if those are more.
+- Someone with a clause earns at least that, and no more than it takes to keep the promises.
+- Everyone's minimums, and all that they were owed, are paid or are still owed. What's owed grows by
+  no more than the weeks deferred, so a cut is never owed.
 
 Of recoupment:
 - A show recoups in the first week after which settling would take the investors' result to date to
@@ -220,6 +278,9 @@ don't rule out an overflow.
 - That cycles before the one that recoups pay just what they would with no `recoupment`, and that a
   new week leaves the text of a settled cycle's statements as it was. The same shows check these,
   each with a recoupment added.
+- That a cap changes no week's payments, that one that's never reached changes no figure, and that
+  caps raise nobody's earnings. The same shows check these, with caps added, and the model checks
+  their statements too.
 - Reading the file, which spellings count as blank or as the same name, the reason that's given for
   a refusal, and that the command prints the statements that were asked for.
 - That loops are settled quickly, whatever their points, and that the week of recoupment is found
@@ -228,5 +289,5 @@ don't rule out an overflow.
 ## What's checked as it runs
 - That each amount, name and consent is within its limits, as it's read or built.
 - That totals don't overflow. One that did would stop the program, and not print a wrong figure.
-  That's tested at the largest profit, loss, repayment, open cycle and step up in terms, over 9,999
-  years of weeks.
+  That's tested at the largest profit, loss, repayment, open cycle, cap and step up in terms, over
+  9,999 years of weeks.

@@ -17,6 +17,14 @@ grep -qx "Net profit       6,078.98" out
 "$PROGRAM" "$recouped" --cycle 3 --participant "Bo Lindqvist" > out
 grep -qx "Weekly minimum: 1,500.00, raised by matching from 1,000.00" out
 
+# The README's example of a cap.
+capped="$(dirname "$0")/../examples/tides-capped.json"
+"$PROGRAM" "$capped" --cycle 2 --participant "Ann Okafor" > out
+grep -qx "Weekly cap: 4,000.00" out
+grep -qx "Share after cap    16,000.00" out
+"$PROGRAM" "$capped" --cycle 2 --investors > out
+grep -qx "Investors' result          112,640.42" out
+
 # Statements that couldn't be written must not look like a success.
 code=0
 "$PROGRAM" tides.json > /dev/full 2> err || code=$?
