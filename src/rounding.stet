@@ -54,8 +54,8 @@ spec fn rounded_up(exact: Int, scale: Int, steps: Int) -> Int {
 // Rates compare the same way for each step as for each point.
 proof fn steps_keep_order(a: Int, a_points: Points, b: Int, b_points: Points, step: Int) {
   require step > 0, a_points.units % step == 0, b_points.units % step == 0
-  require a * b_points.units >= b * a_points.units
-  claim a * (b_points.units / step) >= b * (a_points.units / step)
+  claim (a * b_points.units >= b * a_points.units)
+    == (a * (b_points.units / step) >= b * (a_points.units / step))
 }
 
 proof fn rounding_up_keeps_order(a: Int, a_steps: Int, b: Int, b_steps: Int, scale: Int) {
@@ -103,6 +103,9 @@ pub proof fn raise_is_small(
   } by {
     steps_keep_order(exact[i], participants[i].points, exact[j], participants[j].points, step)
     rounding_up_keeps_order(exact[i], steps[i], exact[j], steps[j], scale)
+
+    // That compares the rates by steps, and a promise goes by points.
+    steps_keep_order(up[i], participants[i].points, up[j], participants[j].points, step)
   }
 
   other = range_list(0, participants.size).map(i => if participants[i].matches.size == 0 {
