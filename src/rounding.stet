@@ -87,6 +87,8 @@ pub proof fn raise_is_small(
   exact = fractions.numerators
   scale = fractions.scale
   steps = participants.map(participant => participant.points.units / step)
+
+  // Everyone has a whole number of steps, and at least one.
   prove every i, participant in participants {
     steps[i] > 0 and steps[i] * step == participant.points.units
   }
