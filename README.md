@@ -204,36 +204,42 @@ For any accounts that the library returns, with each cycle under its own terms:
 - Every week is in exactly one cycle. A cycle's payments, deferrals and investors' result add up to
   its profit or loss, to the cent. So do its payments, repayments and investors' cash.
 - Anyone promised another's terms gets at least that person's rate per point, loops included. That
-  holds for each week's cash, each cycle's earnings, the cash for a cycle's own weeks, and the
-  earnings and cash to date with repayments.
+  holds for each week's cash, for what's earned and paid for each cycle's own weeks, and for what's
+  earned and paid to date. A top-up or a repayment, taken alone, may be at a lower rate.
 - Matching raises a weekly minimum, a share, a week's cash or a repayment by no more than it must.
 - Every weekly minimum is paid or recorded as deferred. Each deferral cites the highest of that
   person's consents for the week, and is within its limit.
-- A week defers no more than its profit falls short. It defers all of that shortfall that consents
-  and promises allow, in proportion to what each person may defer, less what rounding adds.
+- A week defers no more than the amount by which its profit falls short of the minimums. It defers
+  as much of that as consents and promises allow, in proportion to what each person may defer, apart
+  from rounding.
 - In a settled cycle, each person earns the greater of their minimums and their share, which is cut
   to any cap and then matched.
 - A deferral stays owed until it's made good, and nobody is paid more than they've earned. The
   investors get no cash from a settled cycle while any deferral is owed.
 - Only a settled cycle repays. It repays from the profit that's left after its own payments, in
-  proportion to what's owed, plus what rounding adds.
-- Rounding a share, a deferral or a repayment to the cent can leave a promise short, and the
-  investors make that up. Each time, it costs them at most 4 cents for each point of those who have
-  a matching clause, if everyone's points are in quarters. It's $1 in hundredths, and $10 in
-  thousandths. With no clauses it costs nothing. For shares, that limit is on what they come to
-  beyond the pool, so it doesn't say how much of a cap's cut rounding may give back. src/harms.stet
-  has these claims. Matched minimums are rounded up too, every week. No limit on that is proved, but
-  it's reported, as below.
-- Each plain minimum is the least whole number of cents that gives that person the entered rate of
-  everyone they match, directly or through others, and their own. So what a clause is worth is never
-  counted as rounding, and nobody's rounding is below zero.
+  proportion to what's owed, apart from rounding.
+
+Of rounding, which the investors pay for, since matched rates are exact and cents are whole:
+- It adds only so much to a cycle's shares, a poor week's cash or a cycle's repayments. Each time,
+  that's at most 4 cents for each point of those who have a matching clause, if everyone's points
+  are in quarters. It's $1 a point in hundredths, and $10 in thousandths. With no clauses it adds
+  nothing. src/harms.stet has these claims.
+- That limit leaves out three costs of rounding: what it adds to the weekly minimums, what it gives
+  back of a cap's cut, and the part of a consent that it leaves unusable. The investors' statement
+  reports only the first.
+- What a clause itself is worth is never reported as rounding, and nobody's rounding is below zero.
+  Each plain minimum is the least whole number of cents that gives that person their own entered
+  rate, and that of everyone they match, directly or through others.
 
 Of caps, before and after recoupment, in src/ceilings.stet:
 - Someone with no matching clause earns exactly their share by points, cut to their cap times the
   cycle's weeks, or their minimums if those are more.
-- Someone with a clause earns at least that, and no more than it takes to keep the promises.
-- Everyone's minimums, and all that they were owed, are paid or are still owed. What's owed grows by
-  no more than the weeks deferred, so a cut is never owed.
+- Someone with a clause earns at least that, and no more than it takes to keep the promises. That
+  can be more than their cap, and can undo the whole cut.
+- Everyone's minimums, and all that they were owed, are paid or are still owed. A cap can leave more
+  of a minimum owed, since a smaller top-up makes good less of that cycle's deferrals.
+- What's cut is never owed. A cycle adds no more to what someone is owed than was deferred from
+  their weekly minimums.
 
 Of recoupment:
 - A show recoups in the first week after which settling would take the investors' result to date to
@@ -247,23 +253,23 @@ Of recoupment:
 - Entering more weeks of a running show, or closing it, changes nothing in a settled cycle's
   accounts, its terms, or whether it's the one that recoups. src/history.stet has the comparison.
 
-For the figures that a statement is written from, in src/figures.stet:
-- A participant's are their own or the whole cycle's, and never another person's. What's owed and
-  what's been paid to date agree with their whole history, and what's due at settlement is their
-  top-up and their repayment.
-- The investors' have the same figures for each participant. They reconcile with the cycle's profit,
-  and with the run's profit to date.
-- The investors' have "if settled now" figures just when the cycle is open. Those are, to the cent,
-  the top-ups and repayments, result to date and cash to date that the same show gives once it's
-  marked closed. Cash to date less what's held is cash to date if settled now. src/closing.stet has
-  the comparison.
-- The investors' tell of rounding just when it comes to $1.00 a week or more. They give its total,
-  and name exactly those who have any, in the order of the terms.
-- The percent, the minimum and the rounding are those of the cycle's own terms. A heading has the
-  week of recoupment just from the cycle that recoups.
-- The investors' have the capitalization just when the terms have a recoupment. What's still to
-  recoup, or the net profit once the show has recouped, is its exact difference from their result to
-  date, which for an open cycle is the one if settled now.
+Of the figures that a statement is written from, in src/figures.stet:
+- A participant's statement has their own figures and the whole cycle's, and never another person's.
+  What's owed and what's been paid to date agree with their whole history, and what's due at
+  settlement is their top-up and their repayment.
+- The investors' statement has the same figures for each participant. It reconciles with the cycle's
+  profit, and with the run's profit to date.
+- It has "if settled now" figures when the cycle is open, and only then. Those are, to the cent, the
+  top-ups and repayments, result to date and cash to date that the same show gives once it's marked
+  closed. Cash to date less what's held is cash to date if settled now. src/closing.stet has the
+  comparison.
+- It reports the rounding of minimums when that comes to $1.00 a week or more, and only then. It
+  gives the total, and names exactly those who have any, in the order of the terms.
+- It has the capitalization when the terms have a recoupment, and only then. What's still to recoup,
+  or the net profit, is the exact difference between that and the investors' result to date. An open
+  cycle uses the result if settled now.
+- On every statement, the percent, the minimum and the rounding are those of the cycle's own terms.
+  The heading has the week of recoupment from the cycle that recoups onward, and never before.
 
 The proofs start from a `Show` and stop at those figures. They cover the calls that return, so they
 don't rule out an overflow.
@@ -278,9 +284,10 @@ don't rule out an overflow.
 - That cycles before the one that recoups pay just what they would with no `recoupment`, and that a
   new week leaves the text of a settled cycle's statements as it was. The same shows check these,
   each with a recoupment added.
-- That a cap changes no week's payments, that one that's never reached changes no figure, and that
-  caps raise nobody's earnings. The same shows check these, with caps added, and the model checks
-  their statements too.
+- That a cap that's never reached changes no figure, and that in a show with no `recoupment`, caps
+  change no week's payments and raise nobody's earnings. With one they can do both, by bringing the
+  new terms in sooner. The same shows check these, with caps added, and the model checks their
+  statements too.
 - Reading the file, which spellings count as blank or as the same name, the reason that's given for
   a refusal, and that the command prints the statements that were asked for.
 - That loops are settled quickly, whatever their points, and that the week of recoupment is found
