@@ -37,3 +37,51 @@ Each of these follows the rules as they're written, and could still cost someone
    date? In Tides, give Ann a cap of 4,000 after cycle 2 is paid. Her "Paid to date" for it drops
    from 44,017.16 to 28,000.00, and nothing shows that she was overpaid. README.md warns of this,
    and of the same with a late consent or recoupment.
+
+## 2027-01-09, a second look
+**No bug found.** This review looked where the one above didn't, and its questions are all new.
+
+### What was tried
+- 3,000 random shows, entered a week at a time, with a ledger of what each run said to pay. The
+  ledger always matched "Paid to date" and the investors' cash, and kept every promise. No settled
+  statement changed, and each participant's agreed with the investors'.
+- The same shows with the same terms written another way. Scaling the points, repeating a clause,
+  adding an implied one, and splitting or shuffling consents changed no payment. Reordering the
+  people changed no earnings, and moved a cent of cash in two shows.
+- 60,000 randomly damaged copies of a show's file, checked against another JSON reader. None caused
+  a panic, no invalid JSON was accepted, and the 2,509 that were accepted were read correctly.
+- Names in other scripts, names that resemble a row or an option, repeated options, the longest
+  cycle that can be entered, and a full disk.
+- A caller of the library who edits the accounts, or edits a valid show to have a backdated consent,
+  a line break in a name or negative receipts. Each is stopped.
+- Chains where each person matches everyone after them. 200 people over 10 years took 4.3 s.
+- Rounding that leaves a consent deferring nothing, or turns a spare cent into $100 of repayments.
+  Both happen as NOTES.md says, and the owner has already accepted them.
+
+### For the owner to decide
+5. **A top-up can make the investors fund a deferred minimum.** Does rule 7 of NOTES.md allow that?
+   A has 9 points and a minimum of 1,000, and consents to defer all of it. B has 1 point and a
+   minimum of 5,000. The pool is 50%, and each of a cycle's four weeks makes 2,000. A defers
+   4,000.00, but settlement pays 3,600.00 of that as a top-up, which takes the investors' cash from
+   -12,000.00 to -15,600.00. README.md prescribes the top-up, since 3,600.00 is A's share. Rule 7
+   says that investors put in no cash for a minimum that could have been deferred.
+6. **A cap that cuts no full cycle can still cut pay, by way of recoupment.** Is that meant? A is
+   the only participant, the pool is 50%, and the capitalization is 6,000. A cycle's four weeks make
+   10,000, 0, 0 and 0. A earns 5,000.00, well within a cap of 2,000 a week. But with that cap the
+   show recoups in the first week, so the cap isn't averaged, and A earns 2,000.00. That follows the
+   ticket, but it undercuts README.md's advice to enter a cap "before the first cycle that it would
+   cut is paid". A manager who checks the paid cycles finds none over the cap, and restates one.
+7. **A week that's added after closing erases top-ups that were paid.** Should README.md warn of it,
+   as it does for other late entries? Close Tides, and pay Ann her last top-up of 3,246.15. Then the
+   run is extended by a week, with receipts of 180,000 and costs of 210,000. Her top-up becomes 0.00
+   and "Paid to date" is 50,017.16, though she's had 53,263.31. Nothing shows the overpayment.
+8. **A show can close owing deferrals, after the investors have had their cash.** Should the last
+   cycle call on them? A is the only participant, with a minimum of 1,000 and a consent to defer it
+   all. The pool is 35%, and cycles are four weeks. Four weeks make 100,000 each, four make 0, and
+   the show closes. The investors' cash to date is 260,000.00, and A is still owed 4,000.00.
+   NOTES.md says that the debt stays on the last statements, but not who pays it.
+9. **A name that's written right to left reverses its row on the investors' statement.** Does the
+   table need to guard against that? In Tides, rename Ann to "שרה לוי". The text is in the right
+   order, but a viewer that follows Unicode's rules of direction (tried with FriBidi) shows her row
+   backward. In cycle 2, the 4,208.65 that she's repaid appears under "Earned", and the 32,017.16
+   that she earns appears under "Repaid". A name with a direction mark to prevent it is refused.
