@@ -1,12 +1,7 @@
 # Notes
 
 ## Open questions
-- **Should a cap limit what a matching clause gives its holder?** The ticket on caps says that a
-  capped person earns no more than their cap or their minimums, and rule 2 says that they get the
-  rate of anyone they match. Both can't always hold. Give Bo a cap of 2,000 in the Tides example: it
-  allows him 8,000.00 in cycle 2, but Ann's rate comes to 13,340.49. The ticket doesn't mention
-  clauses, so rule 2 stands, and he earns 13,340.49. If the contracts mean the cap to win, rule 2
-  and SPEC.md need an exception.
+None.
 
 ## Rules that must always hold
 1. In every cycle, what we were paid, what was deferred and the investors' result add up to the
@@ -21,8 +16,10 @@
    under rule 2 takes me past that.
 6. What I deferred stays owed until it's repaid, it's never repaid twice, and the investors get no
    cash from a settled cycle while any of it is owed.
-7. As an investor, I put in no cash for a minimum that could have been deferred, or for a repayment,
-   beyond what it takes to keep rates exact in whole cents.
+7. As an investor, I put in no cash for a week's payment of a minimum that could have been deferred,
+   or for a repayment, beyond what it takes to keep rates exact in whole cents. But a share of the
+   pool is never deferred, whatever the consent. So I may have to fund a top-up, even one that makes
+   good a deferred minimum.
 8. My statement shows my own figures, and the investors' statement agrees with it.
 9. A valid show is never refused.
 10. As an investor, my "if settled now" figures are, to the cent, those that I get by marking the
@@ -59,6 +56,10 @@
   share shrinks.
 - Shares are cut to their caps first, and matched afterward. So whoever matches a capped person is
   promised the rate that's left after the cap, and still keeps their own share by points.
+- A matching clause outranks its holder's cap.
+- A cap limits the whole top-up, including the part that would make good a deferral. The rest stays
+  owed.
+- A cap has no start date. It applies to every cycle, from the first.
 - A cap may be lower than the minimum, or zero. Unused cap isn't carried forward, and repaid
   deferrals don't count against it. A short cycle has the cap for just its own weeks.
 - What a cap cuts is never owed, and goes to no other share. It stays in the cycle's profit.
@@ -92,7 +93,9 @@
   the first listed of several. If that leaves a promise short, the investors make up the difference.
 - Repayments are matched on cash to date, and not cycle by cycle, since someone who deferred less
   has less to be repaid.
-- Deferrals that are still owed when the show closes stay on its last statements.
+- Deferrals that are still owed when the show closes stay on its last statements. They remain the
+  production's debt, to be settled outside this program. No cash is called back from the investors,
+  whose result to date already counts that debt.
 - A consent can't start before the day that it's signed. Consents that overlap don't add up, and the
   highest limit applies. Of two with that limit, the first listed is cited.
 - Two participants' names have to differ by more than case, the kind or number of spaces, invisible
