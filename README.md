@@ -33,6 +33,13 @@ when a consent was entered. One that covers a week that you've already paid can 
 deferred, and make it fall due again. So a new consent's `from` should be later than the last week
 already paid.
 
+**Mark a show closed only once its last week is certain.** Closing settles the last cycle, however
+short it is. If you then add a week, that cycle is worked out afresh, and the file can't tell that
+you've paid it. Its top-ups and repayments can shrink or vanish from the statements, and nothing
+shows that anyone was overpaid. Close Tides, pay Ann her top-up of 3,246.15, and add a week that
+loses 30,000. Her "Paid to date" then says 50,017.16, though with that week's minimum she's had
+53,263.31.
+
 ## How it pays
 1. **Each week** everyone is due their minimum, raised to the rate per point of anyone they match.
    If the week's profit can't cover the minimums, the shortfall is deferred among those who
@@ -40,9 +47,13 @@ already paid.
 2. **When a cycle is complete,** or the show recoups or closes, the pool is `pool_percent` of the
    cycle's net profit. It's shared by points, each share is cut to any cap, and then the shares are
    matched. Anyone whose share is more than their weekly payments gets a top-up, which also makes
-   good what they deferred in that cycle.
+   good what they deferred in that cycle. A share is never deferred, whatever the consent, so the
+   investors fund any top-up that the profit doesn't cover.
 3. **Profit that's left** repays deferrals, in proportion to what's owed, and then goes to the
    investors. Their *result* counts a deferral when it's made, and their *cash* when it's repaid.
+4. **Deferrals still owed at closing** remain the production's debt, to be settled outside this
+   program. No cash is called back from the investors, whose result to date already counts that
+   debt.
 
 [NOTES.md](NOTES.md) has the finer rules.
 
@@ -56,7 +67,8 @@ participant a cap, which is for the person and not each point:
 - **It's averaged over the cycle.** When a cycle settles, their share is cut to the cap times that
   cycle's weeks. Unused cap isn't carried forward.
 - **It takes nothing from minimums or deferrals.** They still earn their minimums if those are more,
-  so a cap may be under the minimum, or 0. Repaid deferrals don't count against it.
+  so a cap may be under the minimum, or 0. Repaid deferrals don't count against it. But it limits
+  the whole top-up, including the part that would make good a deferral, and the rest stays owed.
 - **What's cut stays in the cycle's profit,** where it repays deferrals and then goes to the
   investors. It's never owed later, and the pool and everyone's share by points stay as they are.
 - **It's the same before and after recoupment.** The week of recoupment and the "if settled now"
@@ -87,9 +99,14 @@ matching" is 13,340.49, and he earns that. The rounding that keeps a loop's rate
 cap too. The other way around, capping Ann takes nothing from Bo's share by points, but his clause
 then promises him only her capped rate.
 
-**Enter a cap before the first cycle that it would cut is paid.** A cap has no start date, so
-entering, changing or removing one later restates every cycle, even those that you've paid, and can
-move the week of recoupment. The statements won't show that anyone was overpaid.
+**Enter caps before anything is paid, or else compare the paid cycles' statements before and
+after.** A cap has no start date, so entering, changing or removing one later restates every cycle,
+even those that you've paid. The statements won't show that anyone was overpaid.
+
+It isn't enough to check that no paid cycle is over the cap, since a cap can move the week of
+recoupment. Say that A is the only participant, the pool is 50%, the capitalization is 6,000, and a
+cycle's four weeks make 10,000, 0, 0 and 0. A earns 5,000.00, well within a cap of 2,000 a week. But
+with that cap the show recoups in the first week, which ends the cycle, and A earns 2,000.00.
 
 In the library, a `ParticipantStatement` has the cap in `participant.weekly_cap`. Every `Line` has
 a `capped_share`, which is its `share` if nothing was cut.
