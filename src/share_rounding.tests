@@ -1,0 +1,104 @@
+// Worked examples of what the investors are told about rounding on shares.
+import ./accounts { Accounts }
+import ./caps { tides_capped }
+import ./samples { weeks_with }
+import ./show { Participant, Recoupment, Show, Terms }
+import ./statements
+import ./units { Amount, Usd }
+
+// A, B and C all match one another, so their rates are exact only at multiples of 1,000.00 in all.
+fn thirds(profits: [Usd], weekly_minimum: Amount = 0, weekly_cap: Amount? = none) -> Show {
+  participants: List<Participant> = [
+    Participant { name: "A", points: 33.333, weekly_minimum, weekly_cap, matches: ["B", "C"] },
+    Participant { name: "B", points: 33.333, weekly_minimum, weekly_cap, matches: ["A", "C"] },
+    Participant { name: "C", points: 33.334, weekly_minimum, weekly_cap, matches: ["A", "B"] },
+  ]
+  terms = Terms { pool_percent: 35, cycle_weeks: 4, participants }
+  Show { title: "Tides", terms, weeks: weeks_with(profits) }
+}
+
+fn four_weeks(profit: Usd) -> List<Usd> { List.filled(4, profit) }
+
+// The lines of the investors' first heading that come after "Cycle".
+fn under_cycle(show: Show) -> List<Text> {
+  statement = statements.for_investors(Accounts.of(show), 0)
+  statement.cut_text("\n\n").0.lines()[2..].map(line => Text(line))
+}
+
+fn earnings(show: Show) -> List<Usd> { Accounts.of(show).cycles[0].lines.map(line => line.earned) }
+
+test "the investors are told of rounding that passes the caps" {
+  show = thirds(four_weeks(50_000), weekly_cap: 1000)
+  expect earnings(show) == [4333.29, 4333.29, 4333.42]
+  expect under_cycle(show) == ["Exact matching adds 999.87 in this cycle to the shares of: A, B, C"]
+}
+
+fn thirds_and_two_more() -> Show {
+  var show = thirds(four_weeks(50_000), weekly_cap: 1000)
+  show.terms.participants.push(Participant { name: "D", points: 10, weekly_cap: 0, matches: ["A"] })
+  show.terms.participants.push(Participant { name: "E", points: 10 })
+  show
+}
+
+test "the line names someone who matches the loop, and leaves out what their clause is worth" {
+  show = thirds_and_two_more()
+  expect earnings(show)[3] == 1300
+  expect under_cycle(show)
+    == ["Exact matching adds 1,099.85 in this cycle to the shares of: A, B, C, D"]
+}
+
+test "the investors are told of rounding that passes the pool" {
+  expect under_cycle(thirds(four_weeks(25)))
+    == ["Exact matching adds 965.01 in this cycle to the shares of: A, B, C"]
+}
+
+test "an open cycle has no line until the show is closed" {
+  show = thirds([25, 25, 25])
+  expect under_cycle(show) == []
+  expect under_cycle(Show { ..show, is_closed: true })
+    == ["Exact matching adds 973.75 in this cycle to the shares of: A, B, C"]
+}
+
+test "shares that are under the minimums, or that come out exact, have no rounding" {
+  expect under_cycle(thirds(four_weeks(each(25, 50_000)), weekly_minimum: 500))
+    == ["Exact matching adds 499.98 a week to the minimums of: A, B, C"]
+}
+
+test "the line comes between those about minimums and recoupment" {
+  var show = thirds(four_weeks(50_001), weekly_minimum: 500)
+  show.terms.recoupment = Recoupment { capitalization: 120_000, pool_percent: 40 }
+  expect statements.for_investors(Accounts.of(show), 0).starts_with("""
+    Tides: statement for the investors
+    Cycle 1: 4 weeks to 2027-01-24, settled
+    Exact matching adds 499.98 a week to the minimums of: A, B, C
+    Exact matching adds 998.61 in this cycle to the shares of: A, B, C
+    Recouped in the week ending 2027-01-24
+
+
+    """)
+}
+
+fn one_week_shared_whole(profit: Usd) -> Show {
+  var show = thirds([profit])
+  show.terms.pool_percent = 100
+  show.terms.cycle_weeks = 1
+  show
+}
+
+test "rounding of 1.00 on shares has a line, and 0.99 has none" {
+  expect under_cycle(one_week_shared_whole(999))
+    == ["Exact matching adds 1.00 in this cycle to the shares of: A, B, C"]
+  expect under_cycle(one_week_shared_whole(999.01)) == []
+}
+
+test "what a clause gives back of a cap's cut isn't called rounding" {
+  accounts = Accounts.of(tides_capped([none, none, 400]))
+  cy = accounts.cycles[1].lines[2]
+  expect (cy.capped_share, cy.earned) == (1600, 4002.15)
+  expect not statements.for_investors(accounts, each(0..3)).contains("Exact matching")
+}
+
+test "no participant's statement has the line" {
+  accounts = Accounts.of(thirds_and_two_more())
+  expect not statements.for_participant(accounts, 0, each(0..5)).contains("Exact matching")
+}
