@@ -36,6 +36,9 @@ None.
 15. A cap takes nothing from anyone's minimums, or from a deferral that they're owed. All the rules
     above hold with caps, so every cycle still reconciles to the cent.
 16. A show with no cap prints nothing about caps, and no figure of its statements depends on them.
+17. Whenever rounding adds $1.00 or more to a settled cycle's shares, the investors' statement says
+    how much and for whom. What a clause itself is worth, and rounding on minimums, are never
+    counted in it.
 
 ## Other rules
 - "The same rate per point" is exact. People whose promises form a loop need equal rates in whole

@@ -91,18 +91,34 @@ fn circle_of(people: [Participant], person: Participant) -> List<Participant> {
   }
 }
 
-pub fn plain_minimums(people: [Participant]) -> List<Int> {
+// Each person's points at the best rate in their circle, rounded up once.
+fn at_best_rates(people: [Participant], amounts: [Int]) -> List<Int> {
   people.map(person => {
+    circle = circle_of(people, person)
     var cents = 0, points = 1  // The best rate so far.
-    for other in circle_of(people, person) {
-      if other.weekly_minimum.units * points > cents * other.points.units {
-        cents = other.weekly_minimum.units
+    for j, other in people {
+      if circle.has(other) and amounts[j] * points > cents * other.points.units {
+        cents = amounts[j]
         points = other.points.units
       }
     }
 
     (person.points.units * cents).ceil_div(points)
   })
+}
+
+pub fn plain_minimums(people: [Participant]) -> List<Int> {
+  at_best_rates(people, people.map(person => person.weekly_minimum.units))
+}
+
+fn plain_shares(cycle: ModelCycle) -> List<Int> {
+  at_best_rates(cycle.terms.participants, cycle.capped_shares)
+}
+
+// What each person earns beyond the greater of their plain share and their matched minimums.
+pub fn share_roundings(cycle: ModelCycle) -> List<Int> {
+  minimums = matched_minimums(cycle.terms.participants).map(cents => cents * cycle.weeks.size)
+  minus(cycle.earned, greater(plain_shares(cycle), minimums))
 }
 
 // The consent with the highest limit for this week, or the first listed of several.

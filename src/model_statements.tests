@@ -3,10 +3,13 @@
 import ./accounts { Accounts }
 import ./model {
   ModelCycle, consent_in_force, matched_minimums, model_of, plain_minimums, profit_in,
+  share_roundings,
 }
 import ./show { Participant, Show }
 import ./statements
-import ./varied { varied_show, varied_show_with_caps, varied_show_with_recoupment }
+import ./varied {
+  varied_show, varied_show_with_a_loop, varied_show_with_caps, varied_show_with_recoupment,
+}
 
 fn money(cents: Int) -> Text {
   sign = if cents < 0 { "-" } else { "" }
@@ -140,6 +143,7 @@ fn investors_lines(show: Show, cycles: [ModelCycle]) -> List<Text> {
   cash_to_date = cycles.sum(each => each.profit) - cycle.received.sum()
   heading(cycles, "the investors")
     + rounding_lines(people)
+    + share_rounding_lines(cycle)
     + recouped_lines(cycle)
     + with_totals("Week ending Receipts Running costs Profit Minimums paid Deferred", weeks)
     + with_totals("Participant Earned Paid weekly Top-up Deferred Repaid Still owed", royalties)
@@ -167,6 +171,16 @@ fn rounding_lines(people: [Participant]) -> List<Text> {
     .filter(who => paid[who] != plain[who])
     .map(who => Text(people[who].name))
   ["Exact matching adds {money(cents)} a week to the minimums of: {names.join(", ")}"]
+}
+
+fn share_rounding_lines(cycle: ModelCycle) -> List<Text> {
+  cents = share_roundings(cycle)
+  if not cycle.is_settled or cents.sum() < 100 { return [] }
+  names = List
+    .filled_by(cents.size, who => who)
+    .filter(who => cents[who] != 0)
+    .map(who => Text(cycle.terms.participants[who].name))
+  ["Exact matching adds {money(cents.sum())} in this cycle to the shares of: {names.join(", ")}"]
 }
 
 // Only the last cycle can be open, so these come from the whole run, with the show marked closed.
@@ -235,6 +249,12 @@ test "so do the statements of a thousand with caps" {
   for seed in 0..1000 { expect_statements_to_agree(varied_show_with_caps(u64(seed))) }
 }
 
+test "so do the statements of a thousand with a loop" {
+  for seed in 0..1000 {
+    expect_statements_to_agree(varied_show_with_a_loop(u64(seed)))
+  }
+}
+
 test "those shows often have rounding on each side of a dollar" {
   totals = List.filled_by(1000, seed => {
     people = varied_show(u64(seed)).terms.participants
@@ -243,4 +263,26 @@ test "those shows often have rounding on each side of a dollar" {
 
   expect totals.count(cents => 0 < cents < 100) >= 10
   expect totals.count(cents => cents >= 100) >= 10
+}
+
+test "those with a loop often have rounding on shares, and things that could be mistaken for it" {
+  var counts = Map<Text, Int>()
+  for seed in 0..1000 {
+    for cycle in model_of(varied_show_with_a_loop(u64(seed))) {
+      cents = share_roundings(cycle)
+      if 0 < cents.sum() < 100 { counts.increment("under a dollar") }
+      if cents.sum() < 100 { continue }
+
+      if cycle.recouped is not none { counts.increment("from recoupment on") }
+      if rounding_lines(cycle.terms.participants).size > 0 { counts.increment("on minimums too") }
+      for who, rounding in cents {
+        raise = cycle.matched_shares[who] - cycle.capped_shares[who]
+        if 0 < rounding < raise - 100 { counts.increment("a part of a raise") }
+        if rounding == 0 and raise > 0 { counts.increment("none of a raise") }
+      }
+    }
+  }
+
+  expect counts.size == 5
+  expect counts.filter((_, count) => count < 10).keys() == []
 }

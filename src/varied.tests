@@ -76,6 +76,20 @@ pub fn varied_show_with_caps(seed: u64) -> Show {
   show
 }
 
+// The same show, where rounding on shares is common. The first few people match one another in a
+// ring, and most minimums are low enough for a share to pass them.
+pub fn varied_show_with_a_loop(seed: u64) -> Show {
+  var show = varied_show_with_caps(seed), rng = random.new(seed +% 2_000_000)
+  ring_size = min(rng.between(2, 4), show.terms.participants.size)
+  for who in 0..show.terms.participants.size {
+    edit person = show.terms.participants[who]
+    if ring_size > 1 and who < ring_size { person.matches.push_unique("P{(who + 1) % ring_size}") }
+    if rng.chance(0.9) { person.weekly_minimum = Amount.units(person.weekly_minimum.units / 20) }
+  }
+
+  show
+}
+
 // Nobody's minimum is over their points' part of `budget`, so matching can't take the total much
 // past it.
 fn varied_participants(edit rng: Rng, opening: time.Date, budget: Int) -> List<Participant> {
