@@ -53,6 +53,13 @@ None.
 - When everyone's rounding under a cycle's terms comes to 1.00 or more, its investors' statement
   gives the total under its "Cycle" line, and names each person with any, in the order of the terms.
   The show is still accepted.
+- A person's *plain share* is their points times the best share per point, after caps, among
+  themselves and everyone they match, directly or through others, rounded up to the cent once. Their
+  rounding on shares is what they earn beyond the greater of that and their matched minimums for the
+  cycle.
+- When that rounding comes to 1.00 or more in a settled cycle, its investors' statement gives the
+  total after any line about minimums, and names each person with any, in the order of the terms. An
+  open cycle has no such line, though its "if settled now" figures count the cost.
 - A matching clause covers cash as well as what's earned. Someone who has consented to a deferral is
   still paid, per point, as much cash as the person they match.
 - The investors pay when a minimum or a clause is worth more than a share of the pool. Nobody else's

@@ -184,6 +184,20 @@ three are paid $500. The library has the line's figures in `InvestorsStatement.r
 person's, however small, in the `plain_minimums` and `roundings()` of
 `accounts.agreement_for(cycle_index)`. Each cycle's line is for its own minimums.
 
+**Shares are rounded up in the same way,** even past a cap or the whole pool. Give those three no
+minimums and a cap of 1,000 each, with a pool of 35% and four weeks that make 50,000 each. They earn
+13,000.00 on caps of 12,000.00, and the investors' statement says:
+
+    Exact matching adds 999.87 in this cycle to the shares of: A, B, C
+
+A person's *plain share* is their points times the best share per point, after caps, among
+themselves and everyone they match, directly or through others, rounded up to the cent once. Their
+rounding is what they earn beyond the greater of that and their matched minimums for the cycle. So
+it counts neither what a clause itself is worth nor the rounding on minimums. The line appears when
+a settled cycle's total is 1.00 or more, and names everyone who has any. The library has its figures
+in `InvestorsStatement.share_rounding`, and each person's, however small, in
+`accounts.plain_shares(cycle_index)` and `accounts.share_roundings(cycle_index)`.
+
 ## As a library
 Add it to your own project with `stet add DIR theater/royalties`, where DIR is this folder.
 [royalties.stet](royalties.stet) lists what you can use. `Accounts.of(show)` returns the accounts as

@@ -1,8 +1,9 @@
 // The library's entry point, which turns all that's been entered about a show into its accounts.
 import time
-import ./agreement { Agreement, are_affordable, are_well_named }
+import ./agreement { Agreement, are_affordable, are_plain, are_well_named }
 import ./balances { Balance, are_matched }
 import ./cycle { Cycle, account_for }
+import ./matching { covers }
 import ./problem { Problem }
 import ./recoupment {
   can_step_up, falls_short, promises_carry_on, recouped_agreement_of, steps_up, weeks_to_reach,
@@ -114,6 +115,34 @@ pub fn Accounts.agreement_for(self, cycle_index: Int) -> read Agreement {
   claim result == @governing(cycle_index)
 
   in_force(@agreement, @recouped_agreement, @recouping_cycle, cycle_index)
+}
+
+// What the clauses themselves make each participant's share worth, after caps. Nobody is paid by
+// it. An open cycle has no pool, so there it's 0.
+pub fn Accounts.plain_shares(self, cycle_index: Int) -> List<Usd> {
+  require 0 <= cycle_index < @cycles.size
+
+  spec lines = @cycles[cycle_index].lines
+  spec participants = @governing(cycle_index).terms.participants
+  claim are_plain(participants, result, lines.map(line => line.capped_share))
+  claim covers(lines.map(line => line.matched_share), result)
+
+  capped_shares = @cycles[cycle_index].lines.map(line => line.capped_share)
+  @agreement_for(cycle_index).plain_amounts(capped_shares)
+}
+
+// What it adds to each participant's earnings to keep the rates of shares exact in whole cents.
+pub fn Accounts.share_roundings(self, cycle_index: Int) -> List<Usd> {
+  require 0 <= cycle_index < @cycles.size
+  claim result.size == @cycles[cycle_index].lines.size
+  claim every who, line in @cycles[cycle_index].lines {
+    result[who] >= 0
+      and result[who] == line.earned - max(@plain_shares(cycle_index)[who], line.minimums)
+  }
+
+  lines = @cycles[cycle_index].lines
+  plain_shares = @plain_shares(cycle_index)
+  List.filled_by(lines.size, who => lines[who].earned - max(plain_shares[who], lines[who].minimums))
 }
 
 fn in_force(

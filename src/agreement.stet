@@ -15,7 +15,7 @@ pub type Agreement {
   claim are_clauses_of(@matcher.clauses, @terms.participants)
   claim is_least_match(@terms.participants, @minimums, own_minimums(@terms.participants))
   claim @minimums.sum() <= 1_000_000_000
-  claim every who, plain in @plain_minimums { is_plain_minimum(@terms.participants, who, plain) }
+  claim are_plain(@terms.participants, @plain_minimums, own_minimums(@terms.participants))
   claim covers(@minimums, @plain_minimums)
   claim covers(@plain_minimums, own_minimums(@terms.participants))
 
@@ -72,18 +72,24 @@ pub spec fn own_minimums(participants: [Participant]) -> [Usd] {
   participants.map(participant => participant.weekly_minimum)
 }
 
-// `plain` gives `who` the entered rate of everyone that they lead to, and a cent less wouldn't.
-pub spec fn is_plain_minimum(participants: [Participant], who: Int, plain: Usd) -> Bool {
+// The amounts are what the clauses themselves make the floors worth.
+pub spec fn are_plain(participants: [Participant], amounts: [Usd], floors: [Usd]) -> Bool {
+  amounts.size == participants.size
+    and every who, plain in amounts { is_plain(participants, floors, who, plain) }
+}
+
+// `plain` gives `who` the rate of every floor that they lead to, and a cent less wouldn't.
+pub spec fn is_plain(participants: [Participant], floors: [Usd], who: Int, plain: Usd) -> Bool {
   0 <= who < participants.size
+    and floors.size == participants.size
     and (every j, peer in participants {
       if leads_to(participants, who, j) {
-        is_as_good(plain, participants[who].points, peer.weekly_minimum, peer.points)
+        is_as_good(plain, participants[who].points, floors[j], peer.points)
       }
     })
     and any j, peer in participants {
       leads_to(participants, who, j)
-        and (plain.units - 1) * peer.points.units
-          < peer.weekly_minimum.units * participants[who].points.units
+        and (plain.units - 1) * peer.points.units < floors[j].units * participants[who].points.units
     }
 }
 
@@ -156,7 +162,7 @@ internal fn Agreement.new(terms: Terms) -> Agreement fails Problem {
   }
 
   plain_minimums =
-    List.filled_by(floors.size, who => plain_minimum(matcher, terms.participants, floors, who))
+    List.filled_by(floors.size, who => plain_amount(matcher, terms.participants, floors, who))
   Agreement { terms, minimums, plain_minimums, matcher }
 }
 
@@ -175,6 +181,19 @@ internal fn Agreement.raise(self, floors: [Usd]) -> List<Usd> {
   match_floors(@matcher, @terms.participants, floors)
 }
 
+// Returns what the clauses themselves make `floors` worth, before exact rates force any more.
+internal fn Agreement.plain_amounts(self, floors: [Usd]) -> List<Usd> {
+  require floors.size == @terms.participants.size
+  claim are_plain(@terms.participants, result, floors) and covers(result, floors)
+  claim every amounts: [Usd] {
+    if covers(amounts, floors) and keeps_promises(@terms.participants, amounts) {
+      covers(amounts, result)
+    }
+  }
+
+  List.filled_by(floors.size, who => plain_amount(@matcher, @terms.participants, floors, who))
+}
+
 fn match_floors(matcher: Matcher, participants: [Participant], floors: [Usd]) -> List<Usd> {
   proved require are_clauses_of(matcher.clauses, participants) and floors.size == participants.size
   claim is_least_match(participants, result, floors)
@@ -182,10 +201,10 @@ fn match_floors(matcher: Matcher, participants: [Participant], floors: [Usd]) ->
   matcher.raise(floors)
 }
 
-fn plain_minimum(matcher: Matcher, participants: [Participant], floors: [Usd], who: Int) -> Usd {
+fn plain_amount(matcher: Matcher, participants: [Participant], floors: [Usd], who: Int) -> Usd {
   proved require are_clauses_of(matcher.clauses, participants)
-  proved require floors == own_minimums(participants) and 0 <= who < participants.size
-  claim is_plain_minimum(participants, who, result) and result >= floors[who]
+  proved require floors.size == participants.size and 0 <= who < participants.size
+  claim is_plain(participants, floors, who, result) and result >= floors[who]
   claim every amounts: [Usd] {
     if covers(amounts, floors) and keeps_promises(participants, amounts) { result <= amounts[who] }
   }

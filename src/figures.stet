@@ -8,9 +8,10 @@ import ./cycle { Cycle, account_for }
 import ./lines { Line }
 import ./payroll { Payment }
 import ./show { Participant, Week }
-import ./units { Percent, PointTotal, Usd }
+import ./units { Percent, PointTotal, Usd, minus }
 
-// The investors are told of rounding once it adds this much to a week's minimums.
+// The investors are told of rounding once it adds this much to a week's minimums, or to a cycle's
+// shares.
 const notable_rounding: Usd = 1
 
 pub data Heading {
@@ -116,7 +117,7 @@ pub data IfSettled {
   cash_to_date: Usd,
 }
 
-// What exact matching adds to a week's minimums, and to whose, in the order of the participants.
+// What exact matching adds, and for whom, in the order of the participants.
 pub data RoundingNotice { total: Usd, names: List<Text> }
 
 // How the investors' result to date compares with what they put in. Later losses can make a net
@@ -128,7 +129,8 @@ pub data Investment { capitalization: Usd, progress: Progress }
 
 pub data InvestorsStatement {
   heading: Heading,
-  rounding: RoundingNotice?,  // There's none under $1.00 a week.
+  rounding: RoundingNotice?,        // On a week's minimums. There's none under $1.00.
+  share_rounding: RoundingNotice?,  // On a settled cycle's shares. There's none under $1.00.
   weeks: List<OperatingWeek>,
   standings: List<Standing>,  // These are in the order of the participants.
   profit: Usd,
@@ -151,7 +153,8 @@ pub fn InvestorsStatement.of(accounts: Accounts, cycle_index: Int) -> InvestorsS
   claim result.standings.size == accounts.agreement.terms.participants.size
   claim every who, standing in result.standings { standing.belongs_to(accounts, cycle_index, who) }
   claim result.reconciles()
-  claim tells_of_rounding(result.rounding, accounts.governing(cycle_index))
+  claim tells_of_minimums(result.rounding, accounts.governing(cycle_index))
+  claim tells_of_shares(result.share_rounding, accounts, cycle_index)
   claim result.reconciles_to_date(accounts.cycles[..cycle_index + 1])
   claim result.result_to_date
       == accounts.cycles[..cycle_index + 1].sum(each => each.investors_result)
@@ -196,7 +199,8 @@ pub fn InvestorsStatement.of(accounts: Accounts, cycle_index: Int) -> InvestorsS
   outlook = if_settled(accounts, cycle_index)
   InvestorsStatement {
     heading,
-    rounding: rounding_notice(accounts.agreement_for(cycle_index)),
+    rounding: notice_of_minimums(accounts.agreement_for(cycle_index)),
+    share_rounding: notice_of_shares(accounts, cycle_index),
     weeks: cycle.payrolls.map(payroll => OperatingWeek {
       week: payroll.week,
       profit: payroll.week.profit(),
@@ -249,16 +253,43 @@ spec fn InvestorsStatement.tells_of_investment(self, agreement: Agreement) -> Bo
   }
 }
 
-fn rounding_notice(agreement: Agreement) -> RoundingNotice? {
-  claim tells_of_rounding(result, agreement)
+fn notice_of_minimums(agreement: Agreement) -> RoundingNotice? {
+  claim tells_of_minimums(result, agreement)
 
-  roundings = agreement.roundings()
+  notice_of(agreement.terms.participants, agreement.roundings())
+}
+
+spec fn tells_of_minimums(shown: RoundingNotice?, agreement: Agreement) -> Bool {
+  roundings = minus(agreement.minimums, agreement.plain_minimums)
+  tells_of(shown, agreement.terms.participants, roundings)
+}
+
+fn notice_of_shares(accounts: Accounts, cycle_index: Int) -> RoundingNotice? {
+  require 0 <= cycle_index < accounts.cycles.size
+  claim tells_of_shares(result, accounts, cycle_index)
+
+  if not accounts.cycles[cycle_index].is_settled { return none }
+  participants = accounts.agreement_for(cycle_index).terms.participants
+  notice_of(participants, accounts.share_roundings(cycle_index))
+}
+
+spec fn tells_of_shares(shown: RoundingNotice?, accounts: Accounts, cycle_index: Int) -> Bool {
+  opaque
+  if not accounts.cycles[cycle_index].is_settled { return shown is none }
+  participants = accounts.governing(cycle_index).terms.participants
+  tells_of(shown, participants, accounts.share_roundings(cycle_index))
+}
+
+fn notice_of(participants: [Participant], roundings: [Usd]) -> RoundingNotice? {
+  proved require roundings.size == participants.size and every each in roundings { each >= 0 }
+  claim tells_of(result, participants, roundings)
+
   total = roundings.sum()
   if total < notable_rounding { return none }
 
   var names = List<Text>()
-  for who, participant in agreement.terms.participants {
-    invariant names == names_with_rounding(agreement, who)
+  for who, participant in participants {
+    invariant names == names_with_rounding(participants, roundings, who)
 
     if roundings[who] > 0 { names.push(participant.name) }
   }
@@ -266,20 +297,20 @@ fn rounding_notice(agreement: Agreement) -> RoundingNotice? {
   RoundingNotice { total, names }
 }
 
-// There's a notice just when the matched minimums come to 100 cents or more above the plain ones.
-spec fn tells_of_rounding(rounding: RoundingNotice?, agreement: Agreement) -> Bool {
-  total = agreement.minimums.sum() - agreement.plain_minimums.sum()
-  notice = rounding else return total.units < 100
+// There's a notice just when the roundings come to 100 cents or more.
+spec fn tells_of(shown: RoundingNotice?, participants: [Participant], roundings: [Usd]) -> Bool {
+  total = roundings.sum()
+  notice = shown else return total.units < 100
   total.units >= 100
     and notice.total == total
-    and notice.names == names_with_rounding(agreement, agreement.terms.participants.size)
+    and notice.names == names_with_rounding(participants, roundings, participants.size)
 }
 
-// Those of the first `count` participants whose matched minimum isn't their plain one.
-spec fn names_with_rounding(agreement: Agreement, count: Int) -> [Text] {
-  range_list(0, min(count, agreement.minimums.size))
-    .filter(who => agreement.minimums[who] != agreement.plain_minimums[who])
-    .map(who => agreement.terms.participants[who].name)
+// Those of the first `count` participants who have any rounding.
+spec fn names_with_rounding(participants: [Participant], roundings: [Usd], count: Int) -> [Text] {
+  range_list(0, min(count, roundings.size))
+    .filter(who => roundings[who] != 0)
+    .map(who => participants[who].name)
 }
 
 // Accounts for an open cycle again, just as closing the show would.

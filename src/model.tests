@@ -244,6 +244,10 @@ fn expect_to_agree(show: Show) {
   })
 
   expect actual == model_of(show)
+  for index, cycle in actual {
+    expect accounts.plain_shares(index).map(share => share.units) == plain_shares(cycle)
+    expect accounts.share_roundings(index).map(each => each.units) == share_roundings(cycle)
+  }
 }
 
 // The values are few and small, so that loops, ties and odd cents are common.

@@ -168,8 +168,11 @@ test "the line on exact matching is for its own cycle's minimums" {
   terms = Terms { pool_percent: 35, cycle_weeks: 4, participants, recoupment }
   show = Show { title: "Tides", terms, weeks: weeks_with([10_000, 10_000]) }
 
-  expect heading_of(investors(show, 0))[1..]
-    == ["Cycle 1: 1 week to 2027-01-03, settled", "Recouped in the week ending 2027-01-03"]
+  expect heading_of(investors(show, 0))[1..] == [
+    "Cycle 1: 1 week to 2027-01-03, settled",
+    "Exact matching adds 1.42 in this cycle to the shares of: A, B",
+    "Recouped in the week ending 2027-01-03",
+  ]
   expect heading_of(investors(show, 1))[1..] == [
     "Cycle 2: 1 week to 2027-01-10, still open",
     "Exact matching adds 1.00 a week to the minimums of: A, B",

@@ -1,6 +1,7 @@
 // Worked examples of what the investors are told about rounding on shares.
 import ./accounts { Accounts }
 import ./caps { tides_capped }
+import ./figures { InvestorsStatement, RoundingNotice }
 import ./samples { weeks_with }
 import ./show { Participant, Recoupment, Show, Terms }
 import ./statements
@@ -101,4 +102,18 @@ test "what a clause gives back of a cap's cut isn't called rounding" {
 test "no participant's statement has the line" {
   accounts = Accounts.of(thirds_and_two_more())
   expect not statements.for_participant(accounts, 0, each(0..5)).contains("Exact matching")
+}
+
+test "the line's figures are available as data, and so is each person's part" {
+  accounts = Accounts.of(thirds_and_two_more())
+  expect InvestorsStatement.of(accounts, 0).share_rounding
+    == RoundingNotice { total: 1099.85, names: ["A", "B", "C", "D"] }
+  expect accounts.plain_shares(0)[..4] == [4000, 4000, 4000.13, 1200.02]
+  expect accounts.share_roundings(0) == [333.29, 333.29, 333.29, 99.98, 0]
+  expect Accounts.of(thirds(four_weeks(25))).plain_shares(0) == [11.66, 11.66, 11.67]
+}
+
+test "rounding that's too small for a line is still in the data" {
+  expect Accounts.of(one_week_shared_whole(999.01)).share_roundings(0).sum() == 0.99
+  expect Accounts.of(tides_capped([none, none, 400])).share_roundings(1)[2] == 0.01
 }

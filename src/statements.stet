@@ -92,7 +92,7 @@ pub fn for_investors(accounts: Accounts, cycle_index: Int) -> Text {
 
   statement = InvestorsStatement.of(accounts, cycle_index)
   var sections: List<Text> = [
-    heading(statement.heading, "the investors", rounding_line(statement.rounding)),
+    heading(statement.heading, "the investors", rounding_lines(statement)),
     operating_weeks(statement.weeks),
     royalties(statement.standings),
     reconciliation(statement),
@@ -106,10 +106,14 @@ pub fn for_investors(accounts: Accounts, cycle_index: Int) -> Text {
   sections.join("\n")
 }
 
-fn rounding_line(rounding: RoundingNotice?) -> Text {
+fn rounding_lines(statement: InvestorsStatement) -> Text {
+  rounding_line(statement.rounding, "a week to the minimums")
+    + rounding_line(statement.share_rounding, "in this cycle to the shares")
+}
+
+fn rounding_line(rounding: RoundingNotice?, what: Str) -> Text {
   notice = rounding else return ""
-  names = notice.names.join(", ")
-  "Exact matching adds {dollars(notice.total)} a week to the minimums of: {names}\n"
+  "Exact matching adds {dollars(notice.total)} {what} of: {notice.names.join(", ")}\n"
 }
 
 fn operating_weeks(weeks: [OperatingWeek]) -> Text {

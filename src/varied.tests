@@ -84,7 +84,9 @@ pub fn varied_show_with_a_loop(seed: u64) -> Show {
   for who in 0..show.terms.participants.size {
     edit person = show.terms.participants[who]
     if ring_size > 1 and who < ring_size { person.matches.push_unique("P{(who + 1) % ring_size}") }
-    if rng.chance(0.9) { person.weekly_minimum = Amount.units(person.weekly_minimum.units / 20) }
+    if rng.chance(0.9) {
+      person.weekly_minimum = Amount.units(person.weekly_minimum.units / 20)
+    }
   }
 
   show
