@@ -255,12 +255,15 @@ Of rounding, which the investors pay for, since matched rates are exact and cent
   that's at most 4 cents for each point of those who have a matching clause, if everyone's points
   are in quarters. It's $1 a point in hundredths, and $10 in thousandths. With no clauses it adds
   nothing. src/harms.stet has these claims.
-- That limit leaves out three costs of rounding: what it adds to the weekly minimums, what it gives
-  back of a cap's cut, and the part of a consent that it leaves unusable. The investors' statement
-  reports only the first.
+- Each person's rounding on shares is within that limit too, even where it gives back some of a
+  cap's cut. It's never more than they earn beyond their minimums.
+- That limit leaves out two costs of rounding: what it adds to the weekly minimums, and the part of
+  a consent that it leaves unusable. The investors' statement reports the rounding on minimums and
+  on shares, and no other.
 - What a clause itself is worth is never reported as rounding, and nobody's rounding is below zero.
   Each plain minimum is the least whole number of cents that gives that person their own entered
-  rate, and that of everyone they match, directly or through others.
+  rate, and that of everyone they match, directly or through others. Each plain share is the same
+  for the shares after caps.
 
 Of caps, before and after recoupment, in src/ceilings.stet:
 - Someone with no matching clause earns exactly their share by points, cut to their cap times the
@@ -296,6 +299,9 @@ Of the figures that a statement is written from, in src/figures.stet:
   comparison.
 - It reports the rounding of minimums when that comes to $1.00 a week or more, and only then. It
   gives the total, and names exactly those who have any, in the order of the terms.
+- It reports the rounding on shares in the same way, when that comes to $1.00 or more in a settled
+  cycle, and only then. Each person's is what they earn beyond the greater of their plain share and
+  their minimums.
 - It has the capitalization when the terms have a recoupment, and only then. What's still to recoup,
   or the net profit, is the exact difference between that and the investors' result to date. An open
   cycle uses the result if settled now.

@@ -10,8 +10,8 @@ import ./payroll { Payroll, are_greatest_deferrals, shortfall_in }
 import ./pool { are_shares, is_spread }
 import ./recoupment { promises_carry_on }
 import ./rounding {
-  Fractions, are_payable, are_rounded, is_step, raise_is_small, spread_is_raised_little,
-  total_allowance,
+  Fractions, allowance, are_payable, are_rounded, is_step, plain_is_raised_little, raise_is_small,
+  spread_is_raised_little, total_allowance,
 }
 import ./show { Participant, Week }
 import ./units { Usd, minus, plus }
@@ -195,4 +195,25 @@ proof fn shares_fit(shares: [Usd], pool: Usd, participants: [Participant], total
     <= pool.units * participants.sum(participant => participant.points.units)
 
   if shares.size > 0 { shares_fit(shares[1..], pool, participants[1..], total) }
+}
+
+// Only rounding is reported as rounding on a share. A clause can be worth any amount, but this is
+// within the allowance. And it's no part of the minimums, whose rounding has a line of its own.
+pub proof fn share_rounding_is_only_rounding(accounts: Accounts, index: Int, who: Int, step: Int) {
+  require 0 <= index < accounts.cycles.size
+
+  spec participants = accounts.governing(index).terms.participants
+
+  require 0 <= who < participants.size, is_step(step, participants)
+
+  spec lines = accounts.cycles[index].lines
+  claim if accounts.share_roundings(index) returns roundings {
+    roundings[who].units <= allowance(participants[who], step)
+      and roundings[who] <= lines[who].earned - lines[who].minimums
+  }
+
+  if accounts.plain_shares(index) returns plain {
+    matched = lines.map(line => line.matched_share)
+    plain_is_raised_little(participants, matched, lines.map(line => line.capped_share), plain, step)
+  }
 }

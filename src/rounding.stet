@@ -1,5 +1,5 @@
 // Proves that rounding to whole cents lets a promise add only so much to a payment.
-import ./agreement { is_least_match, is_no_more, keeps_promises }
+import ./agreement { are_plain, is_least_match, is_no_more, keeps_promises, leads_to }
 import ./matching { covers, is_as_good }
 import ./pool { is_spread }
 import ./show { Participant }
@@ -120,6 +120,108 @@ pub proof fn raise_is_small(
 
   prove keeps_promises(participants, other)
   is_no_more(participants, least, cut, other)
+}
+
+// Whatever the floors, the least match is within the allowance of what the clauses themselves make
+// them worth. As above, a whole number of cents for each step would keep the promises.
+pub proof fn plain_is_raised_little(
+  participants: [Participant],
+  least: [Usd],
+  floors: [Usd],
+  plain: [Usd],
+  step: Int,
+) {
+  require is_least_match(participants, least, floors), is_step(step, participants)
+  require are_plain(participants, plain, floors), covers(plain, floors)
+  claim every i, participant in participants {
+    least[i].units <= plain[i].units + allowance(participant, step)
+  }
+
+  steps = participants.map(participant => participant.points.units / step)
+  prove every i, participant in participants {
+    steps[i] > 0 and steps[i] * step == participant.points.units
+  }
+
+  up = range_list(0, participants.size).map(i => rounded_up(plain[i].units, 1, steps[i]))
+  prove every i in 0..participants.size { plain[i].units <= up[i] <= plain[i].units + steps[i] }
+  prove every i in 0..participants.size {
+    every j in 0..participants.size {
+      if participants[i].matches.has(participants[j].name) {
+        up[i] * participants[j].points.units >= up[j] * participants[i].points.units
+      }
+    }
+  } by {
+    plain_steps_keep_promise(participants, floors, plain, i, j, step)
+  }
+
+  other = range_list(0, participants.size).map(i => if participants[i].matches.size == 0 {
+    floors[i]
+  } else if least[i].units <= up[i] {
+    least[i]
+  } else {
+    Usd.units(up[i])
+  })
+
+  prove keeps_promises(participants, other)
+  is_no_more(participants, least, floors, other)
+}
+
+// The peer's plain amount comes from somebody's floor, and the holder's gives that rate too.
+proof fn plain_steps_keep_promise(
+  participants: [Participant],
+  floors: [Usd],
+  plain: [Usd],
+  i: Int,
+  j: Int,
+  step: Int,
+) {
+  require are_plain(participants, plain, floors), is_step(step, participants)
+  require 0 <= i < participants.size, 0 <= j < participants.size
+  require participants[i].matches.has(participants[j].name)
+
+  spec holder = participants[i].points
+  spec peer = participants[j].points
+  spec holder_up = rounded_up(plain[i].units, 1, holder.units / step)
+  spec peer_up = rounded_up(plain[j].units, 1, peer.units / step)
+  claim holder_up * peer.units >= peer_up * holder.units
+
+  prove every k, source in participants {
+    if leads_to(participants, j, k)
+        and (plain[j].units - 1) * source.points.units < floors[k].units * peer.units {
+      holder_up * peer.units >= peer_up * holder.units
+    }
+  } by {
+    prove leads_to(participants, i, k)
+    one_rate_keeps_order(plain[i], holder, plain[j], peer, floors[k], source.points, step)
+  }
+}
+
+// `a` gives at least the floor's rate, and a cent less than `b` wouldn't.
+proof fn one_rate_keeps_order(
+  a: Usd,
+  a_points: Points,
+  b: Usd,
+  b_points: Points,
+  floor: Usd,
+  points: Points,
+  step: Int,
+) {
+  require step > 0, a_points.units % step == 0, b_points.units % step == 0
+  require is_as_good(a, a_points, floor, points)
+  require (b.units - 1) * points.units < floor.units * b_points.units
+
+  spec a_steps = a_points.units / step
+  spec b_steps = b_points.units / step
+  claim rounded_up(a.units, 1, a_steps) * b_points.units
+    >= rounded_up(b.units, 1, b_steps) * a_points.units
+
+  a_rate = ceiling(a.units, a_steps)
+  prove a_steps > 0 and a_steps * step == a_points.units
+  prove b_steps > 0 and b_steps * step == b_points.units
+  prove (b.units - 1) * a_points.units < a.units * b_points.units
+  prove (b.units - 1) * a_steps < a.units * b_steps
+  prove b.units <= a_rate * b_steps
+  prove ceiling(b.units, b_steps) <= a_rate
 }
 
 pub spec fn total_allowance(participants: [Participant], step: Int) -> Int {
