@@ -39,6 +39,8 @@ None.
 17. Whenever rounding adds $1.00 or more to a settled cycle's shares, the investors' statement says
     how much and for whom. What a clause itself is worth, and rounding on minimums, are never
     counted in it.
+18. In any script, a figure shows under its own heading. A show with no right-to-left text has no
+    direction marks in its statements.
 
 ## Other rules
 - "The same rate per point" is exact. People whose promises form a loop need equal rates in whole
