@@ -198,6 +198,11 @@ a settled cycle's total is 1.00 or more, and names everyone who has any. The lib
 in `InvestorsStatement.share_rounding`, and each person's, however small, in
 `accounts.plain_shares(cycle_index)` and `accounts.share_roundings(cycle_index)`.
 
+**A name in Hebrew, Arabic or another right-to-left script** shows first in its row, with each figure
+under its own heading. To keep it so, the table wraps that name in invisible direction marks: U+200E
+and U+2068 before it, and U+2069 and U+200E after. They're no part of the name, which is refused if
+it holds any, so copy a name from the show's file and not from that table.
+
 ## As a library
 Add it to your own project with `stet add DIR theater/royalties`, where DIR is this folder.
 [royalties.stet](royalties.stet) lists what you can use. `Accounts.of(show)` returns the accounts as
@@ -316,6 +321,8 @@ don't rule out an overflow.
   point and the rows of totals. Every line is compared with an independent model's, for over a
   thousand generated shows. Those have 1 to 7 people, odd points, any percent, amounts from cents to
   the limit, and consents that start and end on any day.
+- That each figure shows under its own heading in any script, and that only right-to-left names get
+  direction marks. test/direction.py lays the tables out with FriBidi, and is skipped without it.
 - Who gets an odd cent, which of two equal consents is cited, and that a new week changes no earlier
   payment of an open cycle. The same shows check these.
 - That cycles before the one that recoups pay just what they would with no `recoupment`, and that a

@@ -1,5 +1,6 @@
 // Checks that no name moves a figure, in a viewer that follows Unicode's rules of direction.
 import ./accounts { Accounts }
+import ./figures { InvestorsStatement }
 import ./show { Name, Show }
 import ./statements
 
@@ -24,5 +25,27 @@ test "a right-to-left name is set apart from its figures, which stay lined up" {
     plain = statements.for_investors(tides_with_ann_as(stand_in), 1)
     expect statements.for_investors(tides_with_ann_as(name), 1)
       == plain.replace(stand_in, set_apart(name))
+  }
+}
+
+test "the marks are only in the table, and not in the data or her own statement" {
+  for name in names {
+    accounts = tides_with_ann_as(name)
+    expect InvestorsStatement.of(accounts, 1).standings[0].name == name
+    expect statements.for_participant(accounts, 1, 0).starts_with("Tides: statement for {name}\n")
+  }
+}
+
+test "a name with no right-to-left text gets no marks" {
+  name = each("Zoë", "山田", "Studio \u{663}", "\u{feff}Ann", "Ann\u{60c} Jr")
+  expect statements.for_investors(tides_with_ann_as(name), 1).contains("\n{name}  ")
+}
+
+test "no name can hold a mark that would end its isolate, or start another" {
+  marks = unicode.property_ranges("Bidi_Control") else panic("Unicode has that property")
+  for range in marks.chunks(2) {
+    for code in range[0]..=range[1] {
+      expect Name.of("A{Char.of(u32(code)) else panic("it's no surrogate")}") is none
+    }
   }
 }

@@ -1,6 +1,7 @@
 // Writes the accounts as plain-text statements, each of which covers one cycle.
 import unicode
 import ./accounts { Accounts }
+import ./direction { has_right_to_left, isolated }
 import ./figures {
   Heading, IfSettled, Investment, InvestorsStatement, OperatingWeek, PaidWeek, ParticipantStatement,
   RoundingNotice, Standing,
@@ -204,11 +205,23 @@ fn table_with_totals(titles: List<Text>, body: [Figures]) -> Text {
 // Lines up a column of labels and the columns of figures after it.
 fn table(rows: [List<Text>]) -> Text {
   columns = rows.map(cells => cells.size).max() else panic("a table has at least one row")
-  unicode.format_table(rows, List.filled_by(columns, i => if i == 0 {
+  text = unicode.format_table(rows, List.filled_by(columns, i => if i == 0 {
     unicode.Align.left
   } else {
     unicode.Align.right
   }))
+
+  // This comes after the layout, since `format_table` lets no direction marks through.
+  if not rows.any(cells => has_right_to_left(cells[0])) { return text }
+  lines = text.lines()
+  List.filled_by(rows.size, i => with_label_isolated(lines[i], rows[i][0]) + "\n").join("")
+}
+
+// A right-to-left label would otherwise show the figures after it in the opposite order.
+fn with_label_isolated(line: Str, label: Str) -> Text {
+  if not has_right_to_left(label) { return line }
+  figures = line.strip_prefix(label) else panic("a row starts with its label")
+  isolated(label) + figures
 }
 
 fn row(label: Str, amounts: [Usd]) -> List<Text> {

@@ -101,3 +101,17 @@ for start in range(0, len(texts), 100):
              for at, text in enumerate(texts[start:start + 100])]
     lines = run(tides_with(batch), "--cycle", "1")
     assert check_tables(lines) == 5 * len(batch) + 6
+
+# No other character that a name may hold brings any marks with it.
+MARKS = "\u200e\u202a\u202b\u202c\u202d\u202e\u2066\u2067\u2068\u2069"
+others = "".join(chr(code) for code in range(sys.maxunicode + 1)
+                 if unicodedata.bidirectional(chr(code)) not in ("R", "AL")
+                 and unicodedata.category(chr(code)) not in ("Cc", "Cn", "Co", "Cs", "Zl", "Zp")
+                 and chr(code) not in MARKS)
+lines = run(tides_with([others]), "--cycle", "1", "--investors")
+assert not set("".join(lines)) & set(MARKS)
+
+# Whatever else a right-to-left name holds, it's printed as it was entered.
+name = " \u05d0" + others + " "
+lines = run(tides_with([name]), "--cycle", "1", "--investors")
+assert sum(line.startswith(f"\u200e\u2068{name}\u2069\u200e  ") for line in lines) == 1

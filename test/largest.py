@@ -25,7 +25,7 @@ def statements(participants, profits, cycle_weeks, percent, recoupment=None):
         terms["recoupment"] = recoupment
     with open("show.json", "w") as file:
         json.dump({"title": "Long", "terms": terms, "weeks": weeks}, file)
-    return subprocess.check_output([os.environ["PROGRAM"], "show.json"], text=True).splitlines()
+    return subprocess.check_output([os.environ["PROGRAM"], "show.json"]).decode().splitlines()
 
 
 def figures(lines, label):
@@ -124,3 +124,14 @@ assert all(paid[i] * points[0] == paid[0] * points[i] for i in range(100))
 rounding = sum(200 * each - Decimal(-(-2000 * int(each * 1000) // 101)) / 100 for each in points)
 notice = f"Exact matching adds {rounding:,.2f} a week to the minimums of: {', '.join(names)}"
 assert lines.count(notice) == 130
+
+# The longest cycle with rounding on shares, and right-to-left names. Everyone is raised from
+# the first two's capped rate to a whole number of cents for each thousandth of a point.
+names = ["שרה", "ليلى", "C"]
+thirds = [{"name": name, "points": each, "weekly_cap": 1000, "matches": [names[at - 1]]}
+          for at, (name, each) in enumerate(zip(names, [33.333, 33.333, 33.334]))]
+lines = statements(thirds, [BILLION] * ALL_WEEKS, ALL_WEEKS, 100)
+cap = 100_000 * ALL_WEEKS
+cents = -(-cap // 33_333) * 100_000 - 2 * cap - -(-cap * 33_334 // 33_333)
+notice = f"Exact matching adds {Decimal(cents) / 100:,.2f} in this cycle to the shares of: "
+assert lines.count(notice + ", ".join(names)) == 1

@@ -73,6 +73,23 @@ END
 stet run > out
 printf '4000.00\n32017.16 16000.00\n' | diff - out
 
+# A caller can read the rounding on shares. With a cap, Cy's clause is worth all but a cent.
+cat > src/main.stet <<'END'
+import theater/royalties { Accounts, InvestorsStatement, Show }
+
+const tides: [u8] = embed "tides.json"
+
+fn main() {
+  var show = Show.from_json(tides)
+  show.terms.participants[2].weekly_cap = 400
+  accounts = Accounts.of(show)
+  Console.print("{accounts.plain_shares(1)[2]} {accounts.share_roundings(1)[2]}")
+  Console.print("{InvestorsStatement.of(accounts, 1).share_rounding is none}")
+}
+END
+stet run > out
+printf '4002.14 0.01\ntrue\n' | diff - out
+
 # The README's example builds a show in code.
 sed -n '/^```stet$/,/^```$/p' "$project/README.md" | grep -v '^```' > src/main.stet
 stet run > out
