@@ -24,7 +24,7 @@ def statements(participants, profits, cycle_weeks, percent, recoupment=None):
     if recoupment:
         terms["recoupment"] = recoupment
     with open("show.json", "w") as file:
-        json.dump({"title": "Long", "terms": terms, "weeks": weeks}, file)
+        file.write(json.dumps({"title": "Long", "terms": terms, "weeks": weeks}))
     return subprocess.check_output([os.environ["PROGRAM"], "show.json"]).decode().splitlines()
 
 
