@@ -138,10 +138,6 @@ pub proof fn plain_is_raised_little(
   }
 
   steps = participants.map(participant => participant.points.units / step)
-  prove every i, participant in participants {
-    steps[i] > 0 and steps[i] * step == participant.points.units
-  }
-
   up = range_list(0, participants.size).map(i => rounded_up(plain[i].units, 1, steps[i]))
   prove every i in 0..participants.size { plain[i].units <= up[i] <= plain[i].units + steps[i] }
   prove every i in 0..participants.size {
@@ -219,7 +215,6 @@ proof fn one_rate_keeps_order(
   prove a_steps > 0 and a_steps * step == a_points.units
   prove b_steps > 0 and b_steps * step == b_points.units
   prove (b.units - 1) * a_points.units < a.units * b_points.units
-  prove (b.units - 1) * a_steps < a.units * b_steps
   prove b.units <= a_rate * b_steps
   prove ceiling(b.units, b_steps) <= a_rate
 }
