@@ -198,10 +198,10 @@ a settled cycle's total is 1.00 or more, and names everyone who has any. The lib
 in `InvestorsStatement.share_rounding`, and each person's, however small, in
 `accounts.plain_shares(cycle_index)` and `accounts.share_roundings(cycle_index)`.
 
-**A name in Hebrew, Arabic or another right-to-left script** shows first in its row, with each figure
-under its own heading. To keep it so, the table wraps that name in invisible direction marks: U+200E
-and U+2068 before it, and U+2069 and U+200E after. They're no part of the name, which is refused if
-it holds any, so copy a name from the show's file and not from that table.
+**A name in Hebrew, Arabic or another right-to-left script** shows first in its row, with each
+figure under its own heading. To keep it so, the table wraps that name in invisible direction marks:
+U+200E and U+2068 before it, and U+2069 and U+200E after. They're no part of the name, which is
+refused if it holds any, so copy a name from the show's file and not from that table.
 
 ## As a library
 Add it to your own project with `stet add DIR theater/royalties`, where DIR is this folder.

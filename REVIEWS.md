@@ -1,4 +1,5 @@
 # Reviews
+The owner has since settled questions 1 to 9. NOTES.md and README.md have the answers.
 
 ## 2027-01-09, after caps
 **No bug found.**
