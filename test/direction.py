@@ -36,12 +36,13 @@ def run(show, *options):
     return subprocess.check_output(command, encoding="utf-8").split("\n")
 
 
+figures = "  32,017.16    10,500.00  21,517.16      0.00  4,208.65        0.00"
 for name in ["שרה לוי", "ليلى حداد", "Sara לוי", "שרה Levi", "שרה (לוי)", "שרה לוי 2"]:
     show = json.loads(TIDES.replace("Ann Okafor", name))
     [row] = [line for line in run(show, "--cycle", "2", "--investors") if name in line]
     for direction in (LEFT_TO_RIGHT, FROM_TEXT):
         seen = shown(row, direction)
-        assert seen[12:] == "  32,017.16    10,500.00  21,517.16      0.00  4,208.65        0.00", seen
+        assert seen[12:] == figures, seen
         assert sorted(seen[:len(name)]) == sorted(name), seen
 
     assert run(show, "--cycle", "2", "--participant", name)[1] == f"Tides: statement for {name}"
