@@ -1,5 +1,5 @@
-import ./samples { consent, sunday, weeks_with }
 import ./show { Consent, Participant, Terms }
+import ./testing/samples { consent, sunday, weeks_with }
 import ./units { Usd }
 
 fn show_with(profits: [Usd]) -> Show {

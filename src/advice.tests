@@ -1,11 +1,9 @@
 // The cases that README.md warns a manager of. Each follows the rules, and can still surprise.
 import ./accounts { Accounts }
 import ./figures { InvestorsStatement }
-import ./samples { consent, sunday, weeks_with }
 import ./show { Participant, Recoupment, Show, Terms, Week }
+import ./testing/samples { consent, sunday, tides, weeks_with }
 import ./units { Usd }
-
-const tides: Str = embed "../examples/tides.json"
 
 fn show_of(participants: List<Participant>, profits: [Usd]) -> Show {
   terms = Terms { pool_percent: 50, cycle_weeks: 4, participants }
@@ -17,7 +15,7 @@ fn statement(show: Show, cycle_index: Int) -> InvestorsStatement {
 }
 
 test "a week that's added after closing restates the last cycle, top-ups and all" {
-  var show = Show { ..Show.from_json(tides), is_closed: true }
+  var show = Show { ..tides(), is_closed: true }
   closed = statement(show, 2).standings[0]
   expect (closed.line.top_up, closed.paid_to_date) == (3246.15, 50_263.31)
 

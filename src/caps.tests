@@ -1,23 +1,9 @@
 // Worked examples of what's earned under a weekly cap.
 import ./accounts { Accounts }
 import ./figures { InvestorsStatement }
-import ./samples { consent, sunday, weeks_with }
-import ./show { Participant, Recoupment, Show, Terms }
+import ./show { Participant, Show, Terms }
+import ./testing/samples { consent, sunday, tides_capped, tides_recouping, weeks_with }
 import ./units { Amount, Usd }
-
-const tides: Str = embed "../examples/tides.json"
-
-// The example, with these caps for Ann, Bo, Cy and Di, as far as they go.
-pub fn tides_capped(caps: [Amount?]) -> Show {
-  var show = Show.from_json(tides)
-  for who, cap in caps { show.terms.participants[who].weekly_cap = cap }
-  show
-}
-
-pub fn recouping(take show: Show) -> Show {
-  show.terms.recoupment = Recoupment { capitalization: 50_000, pool_percent: 40 }
-  show
-}
 
 fn earnings(show: Show, cycle_index: Int) -> List<Usd> {
   Accounts.of(show).cycles[cycle_index].lines.map(line => line.earned)
@@ -63,10 +49,10 @@ test "a cap under the minimum leaves the minimums, and what's deferred of them" 
 }
 
 test "a cap can bring recoupment forward, and still applies afterward" {
-  plain = Accounts.of(recouping(tides_capped([])))
+  plain = Accounts.of(tides_recouping(50_000))
   expect InvestorsStatement.of(plain, 1).heading.recouped == sunday(7)
 
-  show = recouping(tides_capped([4000]))
+  show = tides_recouping(50_000, caps: [4000])
   expect InvestorsStatement.of(Accounts.of(show), 1).heading.recouped == sunday(6)
   expect earnings(show, 1)[0] == 12_000
   expect earnings(Show { ..show, is_closed: true }, 2)[0] == 8000

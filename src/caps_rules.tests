@@ -2,8 +2,8 @@
 import ./accounts { Accounts }
 import ./show { Show }
 import ./statements { for_investors }
+import ./testing/varied { varied_show_with_caps }
 import ./units { Amount }
-import ./varied { varied_show_with_caps }
 
 fn with_every_cap(take show: Show, cap: Amount?) -> Show {
   for edit person in show.terms.participants { person.weekly_cap = cap }

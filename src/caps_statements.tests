@@ -1,7 +1,7 @@
 // Worked examples of what the statements say of a weekly cap.
-import ./caps { recouping, tides_capped }
 import ./recoupment_statements { everyones, figure, heading_of }
 import ./show { Show }
+import ./testing/samples { tides_capped, tides_recouping }
 import ./units { Amount }
 
 test "a cap that cuts nothing adds a line after that person's minimum, and changes nothing else" {
@@ -57,7 +57,7 @@ test "closing the show gives its short last cycle a share after the cap" {
 }
 
 test "the cap comes just above the week of recoupment, and the net profit goes by it" {
-  show = recouping(tides_capped([4000]))
+  show = tides_recouping(50_000, caps: [4000])
   statements = everyones(show, 1)
   expect heading_of(statements[0])[1] == "Cycle 2: 3 weeks to 2027-02-14, settled"
   expect heading_of(statements[0])[4..]

@@ -1,5 +1,5 @@
-import ./samples { consent, weeks_with }
 import ./show { Consent, Participant, Terms }
+import ./testing/samples { consent, weeks_with }
 
 // Ann's minimum is $250 a point, and Bo's is $100.
 fn cycle_with(

@@ -1,15 +1,14 @@
 // Checks that no name moves a figure, in a viewer that follows Unicode's rules of direction.
 import ./accounts { Accounts }
 import ./figures { InvestorsStatement }
-import ./show { Name, Show }
+import ./show { Name }
 import ./statements
-
-const tides: Str = embed "../examples/tides.json"
+import ./testing/samples { tides }
 
 const names: List<Text> = ["שרה לוי", "ليلى حداد", "Sara לוי", "שרה Levi", "שרה (לוי)", "שרה לוי 2"]
 
 fn tides_with_ann_as(name: Name) -> Accounts {
-  var show = Show.from_json(tides)
+  var show = tides()
   show.terms.participants[0].name = name
   show.terms.participants[1].matches = [name]
   Accounts.of(show)

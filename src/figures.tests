@@ -1,5 +1,5 @@
 import ./show { Show }
-import ./varied { varied_show }
+import ./testing/varied { varied_show }
 
 fn last_statement(show: Show) -> InvestorsStatement {
   accounts = Accounts.of(show)

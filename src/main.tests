@@ -1,10 +1,9 @@
 // These tests run the real main on a simulated machine.
 import server/scenarios { CommandResult, run_command, write_file }
-
-const tides: Str = embed "../examples/tides.json"
+import ./testing/samples { tides, tides_json }
 
 fn with_tool(scene: fn()) {
-  scenarios.run(main, autostart: false, files: [("tides.json", tides)], scene)
+  scenarios.run(main, autostart: false, files: [("tides.json", tides_json)], scene)
 }
 
 // The first two lines of each statement that the command prints.
@@ -38,7 +37,7 @@ test "the options choose the statements" with scenarios {
 }
 
 test "the command prints each reader's own statements, whole and in order" with scenarios {
-  accounts = Accounts.of(Show.from_json(tides))
+  accounts = Accounts.of(tides())
   rule = "=".repeat(80) + "\n"
   with_tool(() => {
     var everything = ""
@@ -60,7 +59,7 @@ test "the command prints each reader's own statements, whole and in order" with 
 
 test "closing the show settles its short last cycle" with scenarios {
   with_tool(() => {
-    write_file("tides.json", tides.replace(`"weeks"`, `"is_closed": true, "weeks"`))
+    write_file("tides.json", tides_json.replace(`"weeks"`, `"is_closed": true, "weeks"`))
     expect run_command("tides.json --cycle 3 --participant 'Ann Okafor'").stdout
       .contains("Pool at 35%       10,150.00\nShare by points    6,246.15\n")
   })
@@ -74,13 +73,13 @@ test "a request that can't be met exits with 2" with scenarios {
     expect run_command("tides.json --participant Ed --investors")
       == failure(2, "choose either --participant or --investors (see --help)")
 
-    write_file("new.json", tides.cut_text(`"weeks"`).0 + `"weeks": []}`)
+    write_file("new.json", tides_json.cut_text(`"weeks"`).0 + `"weeks": []}`)
     expect run_command("new.json") == failure(2, "the show has no weeks yet")
   })
 }
 
 fn expect_refusal(right: Str, wrong: Str, message: Str) {
-  write_file("wrong.json", tides.replace(right, wrong))
+  write_file("wrong.json", tides_json.replace(right, wrong))
   expect run_command("wrong.json") == failure(1, message)
 }
 
@@ -133,7 +132,7 @@ test "terms that can't be honored are refused, with the reason" with scenarios {
       `"terms.participants[1].matches": appears twice`,
     )
 
-    write_file("empty.json", tides.cut_text(`"participants"`).0 + `"participants": []}}`)
+    write_file("empty.json", tides_json.cut_text(`"participants"`).0 + `"participants": []}}`)
     expect run_command("empty.json") == failure(1, "the pool has no participants")
   })
 }
@@ -195,7 +194,7 @@ test "a cap that's negative, too large or has a fraction of a cent is refused" w
 }
 
 fn with_recoupment(fields: Str) -> Text {
-  tides.replace(`"cycle_weeks"`, `"recoupment": {` + fields + `}, "cycle_weeks"`)
+  tides_json.replace(`"cycle_weeks"`, `"recoupment": {` + fields + `}, "cycle_weeks"`)
 }
 
 fn expect_recoupment_refusal(fields: Str, message: Str) {

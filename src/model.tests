@@ -4,10 +4,10 @@ import sim
 import time
 import ./accounts { Accounts }
 import ./figures { InvestorsStatement }
-import ./samples { consent, weeks_with }
 import ./show { Consent, Participant, Recoupment, Show, Terms, Week }
+import ./testing/samples { consent, weeks_with }
+import ./testing/varied { varied_show, varied_show_with_caps, varied_show_with_recoupment }
 import ./units { Amount, Capitalization, Percent, Points, Usd }
-import ./varied { varied_show, varied_show_with_caps, varied_show_with_recoupment }
 
 // A cycle's figures in cents. The lists of Ints are by participant.
 pub data ModelCycle {

@@ -7,7 +7,7 @@ import ./model {
 }
 import ./show { Participant, Show }
 import ./statements
-import ./varied {
+import ./testing/varied {
   varied_show, varied_show_with_a_loop, varied_show_with_caps, varied_show_with_recoupment,
 }
 

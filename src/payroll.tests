@@ -1,5 +1,5 @@
-import ./samples { consent, sunday, weeks_with }
 import ./show { Terms }
+import ./testing/samples { consent, sunday, weeks_with }
 
 // Each minimum is $250 a point.
 fn ann(consents: List<Consent>, matches: List<Text> = []) -> Participant {

@@ -1,19 +1,10 @@
 import ./accounts { Accounts }
-import ./samples { sunday, weeks_with }
 import ./show { Show }
-import ./units { Amount, Capitalization }
-
-const tides: Str = embed "../examples/tides.json"
-
-// The example, with 40% after recoupment.
-pub fn tides_with(capitalization: Capitalization) -> Show {
-  var show = Show.from_json(tides)
-  show.terms.recoupment = Recoupment { capitalization, pool_percent: 40 }
-  show
-}
+import ./testing/samples { tides, tides_recouping, weeks_with }
+import ./units { Amount }
 
 test "the new minimums are matched afresh, and one that's left out stays as entered" {
-  var show = tides_with(40_000)
+  var show = tides_recouping(40_000)
   show.terms.participants[0].recouped_minimum = 3600
   show.terms.participants[3].recouped_minimum = 300
   expect Accounts.of(show).recouped_agreement?.minimums == [3600, 1500, 450, 300]
@@ -25,7 +16,7 @@ test "the new minimums are matched afresh, and one that's left out stays as ente
 }
 
 test "the new minimums may come to a billion a week and no more, even with no weeks yet" {
-  var show = tides_with(40_000)
+  var show = tides_recouping(40_000)
   show.weeks = []
   show.terms.participants = [
     Participant { name: "Ann", points: 1, recouped_minimum: 500_000_000 },
@@ -38,7 +29,7 @@ test "the new minimums may come to a billion a week and no more, even with no we
 }
 
 test "a recouped minimum needs a recoupment, even if it's zero or changes nothing" {
-  var show = Show.from_json(tides)
+  var show = tides()
   show.terms.participants[2].recouped_minimum = Amount(each(0, 300))
   expect Accounts.of(show) fails :no_recoupment("Cy Marsh")
 }
@@ -48,7 +39,7 @@ fn week_counts(accounts: Accounts) -> List<Int> {
 }
 
 test "the week that recoups ends its cycle, which settles under the old terms" {
-  accounts = Accounts.of(tides_with(40_000))
+  accounts = Accounts.of(tides_recouping(40_000))
   expect accounts.recouping_cycle == 1 and week_counts(accounts) == [4, 3, 2]
 
   cycle = accounts.cycles[1]
@@ -59,19 +50,19 @@ test "the week that recoups ends its cycle, which settles under the old terms" {
 }
 
 test "the next cycle has the new percent" {
-  expect Accounts.of(Show { ..tides_with(40_000), is_closed: true }).cycles[2].pool == 26_520
+  expect Accounts.of(Show { ..tides_recouping(40_000), is_closed: true }).cycles[2].pool == 26_520
 }
 
 test "exactly the capitalization is enough, and a cent more takes another week" {
-  expect week_counts(Accounts.of(tides_with(46_078.98))) == [4, 3, 2]
+  expect week_counts(Accounts.of(tides_recouping(46_078.98))) == [4, 3, 2]
 
-  later = Accounts.of(tides_with(46_078.99))
+  later = Accounts.of(tides_recouping(46_078.99))
   expect later.recouping_cycle == 1 and week_counts(later) == [4, 4, 1]
-  expect later.cycles[..2] == Accounts.of(Show.from_json(tides)).cycles[..2]
+  expect later.cycles[..2] == Accounts.of(tides()).cycles[..2]
 }
 
 test "an open cycle's result doesn't count what settling it would pay out" {
-  accounts = Accounts.of(tides_with(94_000))
+  accounts = Accounts.of(tides_recouping(94_000))
   expect accounts.cycles.sum(cycle => cycle.investors_result) == 94_511.50
   expect accounts.recouping_cycle is none
 }

@@ -4,8 +4,8 @@ import ./accounts { Accounts }
 import ./figures { InvestorsStatement }
 import ./show { Show }
 import ./statements { for_investors, for_participant }
+import ./testing/varied { varied_show, varied_show_with_caps, varied_show_with_recoupment }
 import ./units { Capitalization, Usd }
-import ./varied { varied_show, varied_show_with_caps, varied_show_with_recoupment }
 
 fn cut_short(show: Show, week_count: Int, is_closed: Bool) -> Accounts {
   Accounts.of(Show { ..show, weeks: show.weeks[..week_count], is_closed })

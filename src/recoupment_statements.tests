@@ -1,9 +1,8 @@
 // Worked examples of what the statements say before, at and after recoupment.
 import ./accounts { Accounts }
-import ./recoupment { tides_with }
-import ./samples { sunday, weeks_with }
 import ./show { Participant, Recoupment, Show, Terms, Week }
 import ./statements { for_investors, for_participant }
+import ./testing/samples { sunday, tides, tides_recouping, weeks_with }
 
 const recouped_line = "Recouped in the week ending 2027-02-14"
 
@@ -26,32 +25,26 @@ pub fn figure(statement: Str, label: Str) -> Text? {
   Text(row[label.size..].trim())
 }
 
-fn without_recoupment() -> Show {
-  var show = tides_with(1)
-  show.terms.recoupment = none
-  show
-}
-
 test "before recoupment, only the investors' statement changes, by two rows at its end" {
-  plain = everyones(without_recoupment(), 0)
-  expect everyones(tides_with(40_000), 0)
+  plain = everyones(tides(), 0)
+  expect everyones(tides_recouping(40_000), 0)
     == plain[..4] + [plain[4] + "\nCapitalization   40,000.00\nStill to recoup  66,299.25\n"]
 }
 
 test "everyone's heading ends with the week, from the cycle that recoups" {
-  for statement in everyones(tides_with(40_000), 1) {
+  for statement in everyones(tides_recouping(40_000), 1) {
     expect heading_of(statement)[1] == "Cycle 2: 3 weeks to 2027-02-14, settled"
     expect heading_of(statement).last() == recouped_line
   }
 
-  for statement in everyones(tides_with(40_000), 2) {
+  for statement in everyones(tides_recouping(40_000), 2) {
     expect heading_of(statement)[1] == "Cycle 3: 2 weeks to 2027-02-28, still open"
     expect heading_of(statement).last() == recouped_line
   }
 }
 
 test "the cycle that recoups shows the old percent, and the net profit" {
-  statements = everyones(tides_with(40_000), 1)
+  statements = everyones(tides_recouping(40_000), 1)
   expect figure(statements[0], "Pool at 35%") == "38,972.90"
   expect statements[4].ends_with("""
     Investors' result to date  46,078.98
@@ -64,7 +57,7 @@ test "the cycle that recoups shows the old percent, and the net profit" {
 }
 
 test "an open cycle's net profit is if settled now, and is that of closing the show" {
-  expect investors(tides_with(40_000), 2).ends_with("""
+  expect investors(tides_recouping(40_000), 2).ends_with("""
     Held for top-ups and repayments           16,895.00
     Investors' result to date if settled now  85,858.98
     Investors' cash to date if settled now    85,858.98
@@ -74,13 +67,13 @@ test "an open cycle's net profit is if settled now, and is that of closing the s
 
     """)
 
-  closed = everyones(Show { ..tides_with(40_000), is_closed: true }, 2)
+  closed = everyones(Show { ..tides_recouping(40_000), is_closed: true }, 2)
   expect figure(closed[0], "Pool at 40%") == "26,520.00"
   expect figure(closed[4], "Net profit") == "45,858.98"
 }
 
 test "a cycle is settled as soon as the week that recoups is entered" {
-  show = tides_with(40_000)
+  show = tides_recouping(40_000)
   so_far = Show { ..show, weeks: show.weeks[..7] }
   expect Accounts.of(so_far).cycles.size == 2
   expect everyones(so_far, 1) == everyones(show, 1)
@@ -88,20 +81,20 @@ test "a cycle is settled as soon as the week that recoups is entered" {
 }
 
 test "a cent of capitalization can move the week" {
-  exact = investors(tides_with(46_078.98), 1)
+  exact = investors(tides_recouping(46_078.98), 1)
   expect heading_of(exact).last() == recouped_line and figure(exact, "Net profit") == "0.00"
 
-  later = investors(tides_with(46_078.99), 1)
+  later = investors(tides_recouping(46_078.99), 1)
   expect heading_of(later).last() == "Recouped in the week ending 2027-02-21"
   expect figure(later, "Net profit") == "24,245.01"
 
-  open = investors(tides_with(46_078.99), 2)
+  open = investors(tides_recouping(46_078.99), 2)
   expect figure(open, "Held for top-ups and repayments") == "6,787.52"
   expect figure(open, "Net profit if settled now") == "41,644.99"
 }
 
 test "a result to date that includes what's held hasn't recouped" {
-  show = tides_with(94_000)
+  show = tides_recouping(94_000)
   expect not everyones(show, each(0..3)).any(statement => statement.contains("Recouped"))
   expect figure(investors(show, 0), "Still to recoup") == "120,299.25"
   expect figure(investors(show, 1), "Still to recoup") == "23,676.00"
@@ -110,11 +103,11 @@ test "a result to date that includes what's held hasn't recouped" {
 }
 
 test "each statement shows the minimums of its own cycle" {
-  var show = tides_with(40_000)
+  var show = tides_recouping(40_000)
   show.terms.participants[0].recouped_minimum = 3600
   show.terms.participants[3].recouped_minimum = 300
   for index in 0..2 {
-    expect everyones(show, index) == everyones(tides_with(40_000), index)
+    expect everyones(show, index) == everyones(tides_recouping(40_000), index)
   }
 
   statements = everyones(show, 2)
@@ -131,7 +124,7 @@ test "each statement shows the minimums of its own cycle" {
 }
 
 test "losses after recoupment defer the new minimums, and don't bring the old terms back" {
-  var show = tides_with(40_000)
+  var show = tides_recouping(40_000)
   show.terms.participants[0].recouped_minimum = 3600
   show.weeks[7].receipts = 190_000
   show.weeks[8].receipts = 200_000

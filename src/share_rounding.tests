@@ -1,10 +1,9 @@
 // Worked examples of what the investors are told about rounding on shares.
 import ./accounts { Accounts }
-import ./caps { tides_capped }
 import ./figures { InvestorsStatement, RoundingNotice }
-import ./samples { weeks_with }
 import ./show { Participant, Recoupment, Show, Terms }
 import ./statements
+import ./testing/samples { tides_capped, weeks_with }
 import ./units { Amount, Usd }
 
 // A, B and C all match one another, so their rates are exact only at multiples of 1,000.00 in all.

@@ -1,6 +1,6 @@
 // Tries every character that leaves no mark, by Unicode's own lists of them.
 import ./accounts { Accounts }
-import ./samples { sample_show }
+import ./testing/samples { sample_show }
 
 fn characters_with(property: Str) -> List<Char> {
   ranges = unicode.property_ranges(property) else panic("Unicode has that property")

@@ -1,8 +1,6 @@
-import ./samples { sample_show, weeks_with }
 import ./show { Participant, Show, Terms }
+import ./testing/samples { sample_show, tides, weeks_with }
 import ./units { Amount }
-
-const tides: Str = embed "../examples/tides.json"
 
 test "a participant's statement cites the consent for each deferral" {
   expect for_participant(Accounts.of(sample_show()), 0, 0) == """
@@ -135,7 +133,7 @@ test "a repayment comes out of the investors' cash, and not their result" {
 
 // The investors' last statement, after this many weeks of the example.
 fn tides_after(week_count: Int, is_closed: Bool = false) -> Text {
-  show = Show.from_json(tides)
+  show = tides()
   accounts = Accounts.of(Show { ..show, weeks: show.weeks[..week_count], is_closed })
   for_investors(accounts, accounts.cycles.size - 1)
 }
@@ -247,7 +245,7 @@ test "rounding along a chain has a line too, written like other amounts" {
 }
 
 test "what the example's clauses are worth isn't called rounding" {
-  accounts = Accounts.of(Show.from_json(tides))
+  accounts = Accounts.of(tides())
   expect accounts.agreement.minimums == [3000, 1250, 337.50, 225]
   expect not for_investors(accounts, each(0..3)).contains("Exact matching")
 }

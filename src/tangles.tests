@@ -2,8 +2,8 @@
 // at a time. A test's usual limit on its steps is the check on speed, so don't raise it.
 import random { Rng }
 import ./accounts { Accounts }
-import ./samples { consent, weeks_with }
 import ./show { Participant, Show, Terms }
+import ./testing/samples { consent, weeks_with }
 import ./units { Amount, Points, Usd }
 
 const week_count = 104

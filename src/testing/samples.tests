@@ -1,7 +1,10 @@
-// Helpers that the tests of several modules share.
+// Builds the shows that worked examples start from, and their parts. This folder has every helper
+// that the tests of several modules share.
 import time
-import ./show { Consent, Participant, Show, Terms, Week }
-import ./units { Amount, Usd }
+import ../show { Consent, Participant, Recoupment, Show, Terms, Week }
+import ../units { Amount, Capitalization, Usd }
+
+pub const tides_json: Str = embed "../../examples/tides.json"
 
 // Week 0 ends on Sunday, January 3, 2027.
 pub fn sunday(week: Int) -> time.Date {
@@ -38,4 +41,21 @@ pub fn sample_show() -> Show {
     terms: Terms { pool_percent: 37.5, cycle_weeks: 2, participants },
     weeks: weeks_with([1225, -6000, 50_000, -16_000, 9000]),
   }
+}
+
+// The example in README.md. It has a poor cycle of four weeks, a good one, and one more week.
+pub fn tides() -> Show { Show.from_json(tides_json) }
+
+// Tides, with these caps for Ann, Bo, Cy and Di, as far as they go.
+pub fn tides_capped(caps: [Amount?]) -> Show {
+  var show = tides()
+  for who, cap in caps { show.terms.participants[who].weekly_cap = cap }
+  show
+}
+
+// Tides, with 40% after recoupment.
+pub fn tides_recouping(capitalization: Capitalization, caps: List<Amount?> = []) -> Show {
+  var show = tides_capped(caps)
+  show.terms.recoupment = Recoupment { capitalization, pool_percent: 40 }
+  show
 }

@@ -1,8 +1,8 @@
 // Makes valid shows of many shapes from a seed, for the tests of several modules.
 import random { Rng }
 import time
-import ./show { Consent, Participant, Recoupment, Show, Terms, Week }
-import ./units { Amount, Capitalization, Percent, Points }
+import ../show { Consent, Participant, Recoupment, Show, Terms, Week }
+import ../units { Amount, Capitalization, Percent, Points }
 
 const most_cents = 100_000_000_000
 const most_weeks = 16
