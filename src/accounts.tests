@@ -1,4 +1,5 @@
 import ./show { Consent, Participant, Terms }
+import ./testing/results { earnings }
 import ./testing/samples { consent, sunday, weeks_with }
 import ./units { Usd }
 
@@ -11,18 +12,14 @@ fn show_with(profits: [Usd]) -> Show {
   }
 }
 
-fn earnings(show: Show) -> List<Usd> {
-  Accounts.of(show).cycles.map(cycle => cycle.lines[0].earned)
-}
-
 test "a loss isn't carried into the next cycle's pool" {
-  expect earnings(show_with([-50_000, 0, 10_000, 10_000])) == [2000, 8000]
+  expect earnings(show_with([-50_000, 0, 10_000, 10_000])) == [[2000], [8000]]
 }
 
 test "a short last cycle is settled only when the show closes" {
   show = show_with([0, 0, 10_000])
-  expect earnings(show) == [2000, 1000]
-  expect earnings(Show { ..show, is_closed: true }) == [2000, 4000]
+  expect earnings(show) == [[2000], [1000]]
+  expect earnings(Show { ..show, is_closed: true }) == [[2000], [4000]]
 }
 
 test "a show with no weeks has no cycles" { expect earnings(show_with([])) == [] }
@@ -30,7 +27,7 @@ test "a show with no weeks has no cycles" { expect earnings(show_with([])) == []
 test "a cycle may be longer than the run" {
   var show = show_with([10_000])
   show.terms.cycle_weeks = Int.max_value()
-  expect earnings(show) == [1000]
+  expect earnings(show) == [[1000]]
 }
 
 test "a week that's out of order, repeated or missing is refused" {

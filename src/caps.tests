@@ -2,12 +2,9 @@
 import ./accounts { Accounts }
 import ./figures { InvestorsStatement }
 import ./show { Participant, Show, Terms }
+import ./testing/results { earnings, investors_figures }
 import ./testing/samples { consent, sunday, tides_capped, tides_recouping, weeks_with }
 import ./units { Amount, Usd }
-
-fn earnings(show: Show, cycle_index: Int) -> List<Usd> {
-  Accounts.of(show).cycles[cycle_index].lines.map(line => line.earned)
-}
 
 test "a share is cut to the cap for the cycle's weeks, and the investors get what's cut" {
   accounts = Accounts.of(tides_capped([4000]))
@@ -27,7 +24,7 @@ test "a share is cut to the cap for the cycle's weeks, and the investors get wha
 
 test "an open cycle's figures if settled now go by the cap for the weeks so far" {
   show = tides_capped([4000])
-  figures = InvestorsStatement.of(Accounts.of(show), 2).if_settled else panic("it's open")
+  figures = investors_figures(show, 2).if_settled else panic("it's open")
   expect (figures.held, figures.result_to_date) == (3091.36, 107_437.31)
 
   ann = Accounts.of(Show { ..show, is_closed: true }).cycles[2].lines[0]
@@ -35,8 +32,8 @@ test "an open cycle's figures if settled now go by the cap for the weeks so far"
 }
 
 test "a cap that just covers the share cuts nothing, and a cent less cuts a cent a week" {
-  expect earnings(tides_capped([8004.29]), 1)[0] == 32_017.16
-  expect earnings(tides_capped([8004.28]), 1)[0] == 32_017.12
+  expect earnings(tides_capped([8004.29]))[1][0] == 32_017.16
+  expect earnings(tides_capped([8004.28]))[1][0] == 32_017.12
 }
 
 test "a cap under the minimum leaves the minimums, and what's deferred of them" {
@@ -49,28 +46,27 @@ test "a cap under the minimum leaves the minimums, and what's deferred of them" 
 }
 
 test "a cap can bring recoupment forward, and still applies afterward" {
-  plain = Accounts.of(tides_recouping(50_000))
-  expect InvestorsStatement.of(plain, 1).heading.recouped == sunday(7)
+  expect investors_figures(tides_recouping(50_000), 1).heading.recouped == sunday(7)
 
   show = tides_recouping(50_000, caps: [4000])
-  expect InvestorsStatement.of(Accounts.of(show), 1).heading.recouped == sunday(6)
-  expect earnings(show, 1)[0] == 12_000
-  expect earnings(Show { ..show, is_closed: true }, 2)[0] == 8000
+  expect investors_figures(show, 1).heading.recouped == sunday(6)
+  expect earnings(show)[1][0] == 12_000
+  expect earnings(Show { ..show, is_closed: true })[2][0] == 8000
 }
 
 test "a promise takes its holder past their cap, to the other's rate and no further" {
-  expect earnings(tides_capped([none, 2000]), 1)[..2] == [32_017.16, 13_340.49]
-  expect earnings(tides_capped([6000, 2000]), 1)[..2] == [24_000, 10_000]
+  expect earnings(tides_capped([none, 2000]))[1][..2] == [32_017.16, 13_340.49]
+  expect earnings(tides_capped([6000, 2000]))[1][..2] == [24_000, 10_000]
 }
 
 test "a holder's cap applies in full if it leaves them the other's rate" {
-  expect earnings(tides_capped([4000, 2000]), 1)[..2] == [16_000, 8000]
+  expect earnings(tides_capped([4000, 2000]))[1][..2] == [16_000, 8000]
 }
 
 test "a loop is cut only as far as the best rate that any of its caps leaves" {
-  expect earnings(tides_capped([none, none, 600]), 1)[2..] == [4002.15, 2668.10]
-  expect earnings(tides_capped([none, none, 600, 500]), 1)[2..] == [3000, 2000]
-  expect earnings(tides_capped([none, none, 600, 400]), 1)[2..] == [2400, 1600]
+  expect earnings(tides_capped([none, none, 600]))[1][2..] == [4002.15, 2668.10]
+  expect earnings(tides_capped([none, none, 600, 500]))[1][2..] == [3000, 2000]
+  expect earnings(tides_capped([none, none, 600, 400]))[1][2..] == [2400, 1600]
 }
 
 // The whole profit is Ann's share, in cycles of two weeks. She may defer her minimum in the first.

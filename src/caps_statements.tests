@@ -1,6 +1,6 @@
 // Worked examples of what the statements say of a weekly cap.
-import ./recoupment_statements { everyones, figure, heading_of }
 import ./show { Show }
+import ./testing/results { everyones, figure, heading_of }
 import ./testing/samples { tides_capped, tides_recouping }
 import ./units { Amount }
 

@@ -5,7 +5,7 @@ import time
 import ./accounts { Accounts }
 import ./figures { InvestorsStatement }
 import ./show { Consent, Participant, Recoupment, Show, Terms, Week }
-import ./testing/samples { consent, weeks_with }
+import ./testing/samples { consent, cut_short, weeks_with }
 import ./testing/varied { varied_show, varied_show_with_caps, varied_show_with_recoupment }
 import ./units { Amount, Capitalization, Percent, Points, Usd }
 
@@ -352,7 +352,7 @@ test "so do a thousand with caps" {
 test "cutting a varied show short changes no week's payments and no settled cycle" (seed: u64) {
   show = varied_show(seed)
   whole = Accounts.of(show).cycles
-  so_far = Show { ..show, weeks: show.weeks[..Sim.below(show.weeks.size + 1)], is_closed: false }
+  so_far = cut_short(show, Sim.below(show.weeks.size + 1))
   for i, cycle in Accounts.of(so_far).cycles {
     expect whole[i].payrolls[..cycle.payrolls.size] == cycle.payrolls
     if cycle.is_settled { expect whole[i] == cycle }

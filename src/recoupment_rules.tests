@@ -1,28 +1,20 @@
 // Checks rules 12 and 13 of NOTES.md on varied shows, by comparing whole runs of the library.
 import time
 import ./accounts { Accounts }
-import ./figures { InvestorsStatement }
 import ./show { Show }
-import ./statements { for_investors, for_participant }
+import ./testing/results { everyones, last_investors_figures }
+import ./testing/samples { cut_short }
 import ./testing/varied { varied_show, varied_show_with_caps, varied_show_with_recoupment }
 import ./units { Capitalization, Usd }
 
-fn cut_short(show: Show, week_count: Int, is_closed: Bool) -> Accounts {
-  Accounts.of(Show { ..show, weeks: show.weeks[..week_count], is_closed })
-}
-
-fn last_statement(accounts: Accounts) -> InvestorsStatement {
-  InvestorsStatement.of(accounts, accounts.cycles.size - 1)
-}
-
-fn week_of_recoupment(accounts: Accounts) -> time.Date? {
-  if accounts.cycles.is_empty() { return none }
-  last_statement(accounts).heading.recouped
+fn week_of_recoupment(show: Show) -> time.Date? {
+  if show.weeks.is_empty() { return none }
+  last_investors_figures(show).heading.recouped
 }
 
 // The investors' cash if the show closed after this many weeks, provided that nobody is still owed.
 fn free_cash(show: Show, week_count: Int) -> Usd? {
-  statement = last_statement(cut_short(show, week_count, true))
+  statement = last_investors_figures(cut_short(show, week_count, is_closed: true))
   if statement.standings.any(standing => standing.still_owed > 0) { return none }
   statement.cash_to_date
 }
@@ -52,7 +44,7 @@ test "a show recoups in the first week that could pay everyone, to the cent" {
       }
 
       first = cash.find_where(each => each is some(free) and free >= capitalization)
-      expect week_of_recoupment(Accounts.of(show)) == first.map(at => show.weeks[at].ending)
+      expect week_of_recoupment(show) == first.map(at => show.weeks[at].ending)
       tried += 1
     }
   }
@@ -60,28 +52,23 @@ test "a show recoups in the first week that could pay everyone, to the cent" {
   expect tried >= 500
 }
 
-fn everyones(accounts: Accounts, index: Int) -> List<Text> {
-  count = accounts.agreement.terms.participants.size
-  List.filled_by(count, who => for_participant(accounts, index, who))
-    + [for_investors(accounts, index)]
-}
-
 test "entering more weeks moves no recoupment, and changes no settled cycle's statements" {
   has_caps = each(false, true)
   for seed in 0..200 {
     show = capped_if(has_caps, varied_show_with_recoupment(u64(seed)), seed)
     whole = Accounts.of(show)
+    recouped = week_of_recoupment(show)
     for week_count in 1..=show.weeks.size {
-      so_far = cut_short(show, week_count, false)
-      if week_of_recoupment(whole) is some(ending) and ending <= show.weeks[week_count - 1].ending {
+      so_far = cut_short(show, week_count)
+      if recouped is some(ending) and ending <= show.weeks[week_count - 1].ending {
         expect week_of_recoupment(so_far) == ending
       } else {
         expect week_of_recoupment(so_far) is none
       }
 
-      for index, cycle in so_far.cycles {
+      for index, cycle in Accounts.of(so_far).cycles {
         expect whole.cycles[index].payrolls[..cycle.payrolls.size] == cycle.payrolls
-        if cycle.is_settled { expect everyones(so_far, index) == everyones(whole, index) }
+        if cycle.is_settled { expect everyones(so_far, index) == everyones(show, index) }
       }
     }
   }

@@ -1,29 +1,10 @@
 // Worked examples of what the statements say before, at and after recoupment.
 import ./accounts { Accounts }
 import ./show { Participant, Recoupment, Show, Terms, Week }
-import ./statements { for_investors, for_participant }
-import ./testing/samples { sunday, tides, tides_recouping, weeks_with }
+import ./testing/results { everyones, figure, heading_of, investors }
+import ./testing/samples { cut_short, sunday, tides, tides_recouping, weeks_with }
 
 const recouped_line = "Recouped in the week ending 2027-02-14"
-
-// The participants' statements for a cycle, and then the investors'.
-pub fn everyones(show: Show, cycle_index: Int) -> List<Text> {
-  accounts = Accounts.of(show)
-  List.filled_by(show.terms.participants.size, who => for_participant(accounts, cycle_index, who))
-    + [for_investors(accounts, cycle_index)]
-}
-
-fn investors(show: Show, cycle_index: Int) -> Text { for_investors(Accounts.of(show), cycle_index) }
-
-pub fn heading_of(statement: Str) -> List<Text> {
-  statement.cut_text("\n\n").0.lines().map(line => Text(line))
-}
-
-// The figure in the row that has just this label.
-pub fn figure(statement: Str, label: Str) -> Text? {
-  row = try statement.lines().first_where(line => line.starts_with("{label}  "))
-  Text(row[label.size..].trim())
-}
 
 test "before recoupment, only the investors' statement changes, by two rows at its end" {
   plain = everyones(tides(), 0)
@@ -74,7 +55,7 @@ test "an open cycle's net profit is if settled now, and is that of closing the s
 
 test "a cycle is settled as soon as the week that recoups is entered" {
   show = tides_recouping(40_000)
-  so_far = Show { ..show, weeks: show.weeks[..7] }
+  so_far = cut_short(show, 7)
   expect Accounts.of(so_far).cycles.size == 2
   expect everyones(so_far, 1) == everyones(show, 1)
   expect not investors(so_far, 1).contains("if settled now")

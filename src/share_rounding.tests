@@ -3,6 +3,7 @@ import ./accounts { Accounts }
 import ./figures { InvestorsStatement, RoundingNotice }
 import ./show { Participant, Recoupment, Show, Terms }
 import ./statements
+import ./testing/results { earnings, heading_of, investors }
 import ./testing/samples { tides_capped, weeks_with }
 import ./units { Amount, Usd }
 
@@ -20,16 +21,11 @@ fn thirds(profits: [Usd], weekly_minimum: Amount = 0, weekly_cap: Amount? = none
 fn four_weeks(profit: Usd) -> List<Usd> { List.filled(4, profit) }
 
 // The lines of the investors' first heading that come after "Cycle".
-fn under_cycle(show: Show) -> List<Text> {
-  statement = statements.for_investors(Accounts.of(show), 0)
-  statement.cut_text("\n\n").0.lines()[2..].map(line => Text(line))
-}
-
-fn earnings(show: Show) -> List<Usd> { Accounts.of(show).cycles[0].lines.map(line => line.earned) }
+fn under_cycle(show: Show) -> List<Text> { heading_of(investors(show, 0))[2..] }
 
 test "the investors are told of rounding that passes the caps" {
   show = thirds(four_weeks(50_000), weekly_cap: 1000)
-  expect earnings(show) == [4333.29, 4333.29, 4333.42]
+  expect earnings(show)[0] == [4333.29, 4333.29, 4333.42]
   expect under_cycle(show) == ["Exact matching adds 999.87 in this cycle to the shares of: A, B, C"]
 }
 
@@ -42,7 +38,7 @@ fn thirds_and_two_more() -> Show {
 
 test "the line names someone who matches the loop, and leaves out what their clause is worth" {
   show = thirds_and_two_more()
-  expect earnings(show)[3] == 1300
+  expect earnings(show)[0][3] == 1300
   expect under_cycle(show)
     == ["Exact matching adds 1,099.85 in this cycle to the shares of: A, B, C, D"]
 }
@@ -67,7 +63,7 @@ test "shares that are under the minimums, or that come out exact, have no roundi
 test "the line comes between those about minimums and recoupment" {
   var show = thirds(four_weeks(50_001), weekly_minimum: 500)
   show.terms.recoupment = Recoupment { capitalization: 120_000, pool_percent: 40 }
-  expect statements.for_investors(Accounts.of(show), 0).starts_with("""
+  expect investors(show, 0).starts_with("""
     Tides: statement for the investors
     Cycle 1: 4 weeks to 2027-01-24, settled
     Exact matching adds 499.98 a week to the minimums of: A, B, C

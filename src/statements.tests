@@ -1,5 +1,5 @@
 import ./show { Participant, Show, Terms }
-import ./testing/samples { sample_show, tides, weeks_with }
+import ./testing/samples { cut_short, sample_show, tides, weeks_with }
 import ./units { Amount }
 
 test "a participant's statement cites the consent for each deferral" {
@@ -133,8 +133,7 @@ test "a repayment comes out of the investors' cash, and not their result" {
 
 // The investors' last statement, after this many weeks of the example.
 fn tides_after(week_count: Int, is_closed: Bool = false) -> Text {
-  show = tides()
-  accounts = Accounts.of(Show { ..show, weeks: show.weeks[..week_count], is_closed })
+  accounts = Accounts.of(cut_short(tides(), week_count, is_closed))
   for_investors(accounts, accounts.cycles.size - 1)
 }
 

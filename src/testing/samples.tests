@@ -59,3 +59,8 @@ pub fn tides_recouping(capitalization: Capitalization, caps: List<Amount?> = [])
   show.terms.recoupment = Recoupment { capitalization, pool_percent: 40 }
   show
 }
+
+// The show as it stood after this many weeks.
+pub fn cut_short(show: Show, week_count: Int, is_closed: Bool = false) -> Show {
+  Show { ..show, weeks: show.weeks[..week_count], is_closed }
+}
