@@ -1,15 +1,11 @@
-import ./show { Consent, Participant, Terms }
+import ./show { Consent, Participant }
 import ./testing/results { earnings }
-import ./testing/samples { consent, sunday, weeks_with }
+import ./testing/samples { consent, loop_of_thirds, simple_show, sunday }
 import ./units { Usd }
 
 fn show_with(profits: [Usd]) -> Show {
   ann = Participant { name: "Ann", points: 6, weekly_minimum: 1000 }
-  Show {
-    title: "Tides",
-    terms: Terms { pool_percent: 40, cycle_weeks: 2, participants: [ann] },
-    weeks: weeks_with(profits),
-  }
+  simple_show([ann], profits, pool_percent: 40, cycle_weeks: 2)
 }
 
 test "a loss isn't carried into the next cycle's pool" {
@@ -54,22 +50,20 @@ test "a loop with odd points can turn a spare cent into $100 of repayments" {
     Participant { name: "Ann", points: 3.333, weekly_minimum: 33.33, matches: ["Bo"], consents },
     Participant { name: "Bo", points: 6.667, weekly_minimum: 66.67, matches: ["Ann"], consents },
   ]
-  terms = Terms { pool_percent: 35, cycle_weeks: 1, participants }
-  cycle = Accounts.of(Show { title: "Tides", terms, weeks: weeks_with([0, 100.01]) }).cycles[1]
+  cycle = Accounts.of(simple_show(participants, [0, 100.01], cycle_weeks: 1)).cycles[1]
   expect cycle.repaid == [33.33, 66.67]
   expect cycle.investors_cash == -99.99
 }
 
 // That rule has this case too.
 test "a loop of thirds raises $500 minimums by a third, and defers none of them" {
-  consents: List<Consent> = [consent(0, 0, 300)]
-  participants: List<Participant> = [
-    Participant { name: "Ann", points: 33.333, weekly_minimum: 500, matches: ["Bo"], consents },
-    Participant { name: "Bo", points: 33.333, weekly_minimum: 500, matches: ["Cy"], consents },
-    Participant { name: "Cy", points: 33.334, weekly_minimum: 500, matches: ["Ann"], consents },
-  ]
-  terms = Terms { pool_percent: 35, cycle_weeks: 1, participants }
-  cycle = Accounts.of(Show { title: "Tides", terms, weeks: weeks_with([0]) }).cycles[0]
+  var ring = loop_of_thirds(weekly_minimum: 500)
+  for who, next in ["B", "C", "A"] {
+    ring[who].matches = [next]
+    ring[who].consents = [consent(0, 0, 300)]
+  }
+
+  cycle = Accounts.of(simple_show(ring, [0], cycle_weeks: 1)).cycles[0]
   expect cycle.lines.map(line => line.paid()) == [666.66, 666.66, 666.68]
   expect cycle.lines.map(line => line.deferred) == [0, 0, 0]
 }
@@ -86,8 +80,6 @@ test "ten years are worked out quickly for twelve people who all match one anoth
     consents: [consent(0, 519, 1500)],
   })
 
-  terms = Terms { pool_percent: 35, cycle_weeks: 4, participants }
-  weeks = weeks_with(List.filled(520, Usd(100)))
-  cycle = Accounts.of(Show { title: "Tides", terms, weeks }).cycles[129]
+  cycle = Accounts.of(simple_show(participants, List.filled(520, Usd(100)))).cycles[129]
   expect cycle.payrolls[3].payments.map(payment => payment.paid)[7..9] == [833.33, 833.34]
 }

@@ -1,13 +1,7 @@
 // The cases that README.md warns a manager of. Each follows the rules, and can still surprise.
-import ./show { Participant, Recoupment, Show, Terms, Week }
+import ./show { Participant, Recoupment, Show, Week }
 import ./testing/results { investors_figures }
-import ./testing/samples { consent, sunday, tides, weeks_with }
-import ./units { Usd }
-
-fn show_of(participants: List<Participant>, profits: [Usd]) -> Show {
-  terms = Terms { pool_percent: 50, cycle_weeks: 4, participants }
-  Show { title: "Tides", terms, weeks: weeks_with(profits) }
-}
+import ./testing/samples { consent, simple_show, sunday, tides }
 
 test "a week that's added after closing restates the last cycle, top-ups and all" {
   var show = Show { ..tides(), is_closed: true }
@@ -21,7 +15,8 @@ test "a week that's added after closing restates the last cycle, top-ups and all
 }
 
 test "a cap that no full cycle is over can still cut pay, by moving recoupment" {
-  var show = show_of([Participant { name: "A", points: 1 }], [10_000, 0, 0, 0])
+  var show =
+    simple_show([Participant { name: "A", points: 1 }], [10_000, 0, 0, 0], pool_percent: 50)
   show.terms.recoupment = Recoupment { capitalization: 6000, pool_percent: 50 }
   expect investors_figures(show, 0).standings[0].line.earned == 5000
 
@@ -35,7 +30,7 @@ fn show_that_defers_a_minimum() -> Show {
     Participant { name: "A", points: 9, weekly_minimum: 1000, consents: [consent(0, 3, 1000)] },
     Participant { name: "B", points: 1, weekly_minimum: 5000 },
   ]
-  show_of(participants, [2000, 2000, 2000, 2000])
+  simple_show(participants, [2000, 2000, 2000, 2000], pool_percent: 50)
 }
 
 test "the investors fund a top-up, even one that makes good a deferred minimum" {
@@ -52,9 +47,10 @@ test "a cap limits that top-up too, and the rest stays owed" {
 }
 
 test "a debt at closing is in the investors' result, and calls back none of their cash" {
-  show = show_of(
+  show = simple_show(
     [Participant { name: "A", points: 1, weekly_minimum: 1000, consents: [consent(0, 7, 1000)] }],
     [100_000, 100_000, 100_000, 100_000, 0, 0, 0, 0],
+    pool_percent: 50,
   )
   last = investors_figures(Show { ..show, is_closed: true }, 1)
   expect (last.standings[0].still_owed, last.investors_cash) == (4000, 0)

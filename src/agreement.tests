@@ -1,3 +1,5 @@
+import ./testing/samples { loop_of_thirds }
+
 fn agree(participants: List<Participant>) -> Agreement {
   Agreement.new(Terms { pool_percent: 35, cycle_weeks: 4, participants })
 }
@@ -42,11 +44,7 @@ test "the matched minimums may come to a billion a week, and no more" {
 }
 
 test "a loop of thirds is rounded far past its plain minimums" {
-  agreement = agree([
-    Participant { name: "A", points: 33.333, weekly_minimum: 500, matches: ["B", "C"] },
-    Participant { name: "B", points: 33.333, weekly_minimum: 500, matches: ["A", "C"] },
-    Participant { name: "C", points: 33.334, weekly_minimum: 500, matches: ["A", "B"] },
-  ])
+  agreement = agree(loop_of_thirds(weekly_minimum: 500))
   expect agreement.plain_minimums == [500, 500, 500.02]
   expect agreement.minimums == [666.66, 666.66, 666.68]
 }

@@ -1,9 +1,9 @@
 // Worked examples of what's earned under a weekly cap.
 import ./accounts { Accounts }
 import ./figures { InvestorsStatement }
-import ./show { Participant, Show, Terms }
+import ./show { Participant, Show }
 import ./testing/results { earnings, investors_figures }
-import ./testing/samples { consent, sunday, tides_capped, tides_recouping, weeks_with }
+import ./testing/samples { consent, simple_show, sunday, tides_capped, tides_recouping }
 import ./units { Amount, Usd }
 
 test "a share is cut to the cap for the cycle's weeks, and the investors get what's cut" {
@@ -70,7 +70,7 @@ test "a loop is cut only as far as the best rate that any of its caps leaves" {
 }
 
 // The whole profit is Ann's share, in cycles of two weeks. She may defer her minimum in the first.
-fn solo(profits: [Usd]) -> Accounts {
+fn capped_solo(profits: [Usd]) -> Accounts {
   ann = Participant {
     name: "Ann",
     points: 1,
@@ -79,21 +79,20 @@ fn solo(profits: [Usd]) -> Accounts {
     consents: [consent(0, 1, 100)],
   }
 
-  terms = Terms { pool_percent: 100, cycle_weeks: 2, participants: [ann] }
-  Accounts.of(Show { title: "Tides", terms, weeks: weeks_with(profits) })
+  Accounts.of(simple_show([ann], profits, pool_percent: 100, cycle_weeks: 2))
 }
 
 test "the cap is averaged within a cycle, and neither unused cap nor a cut is carried forward" {
-  cycles = solo([900, 100, 200, 200, 5000, 5000, 300, 300]).cycles
+  cycles = capped_solo([900, 100, 200, 200, 5000, 5000, 300, 300]).cycles
   expect cycles.map(cycle => cycle.lines[0].earned) == [1000, 400, 1000, 600]
   expect cycles.all(cycle => cycle.closing[0].owed() == 0)
 }
 
 test "what's cut repays deferrals before the investors get any, on top of the cap" {
-  part = solo([0, 0, 575, 575]).cycles[1]
+  part = capped_solo([0, 0, 575, 575]).cycles[1]
   expect (part.lines[0].paid(), part.repaid[0], part.investors_cash) == (1000, 150, 0)
   expect part.closing[0].owed() == 50
 
-  whole = solo([0, 0, 650, 650]).cycles[1]
+  whole = capped_solo([0, 0, 650, 650]).cycles[1]
   expect (whole.lines[0].paid(), whole.repaid[0], whole.investors_cash) == (1000, 200, 100)
 }

@@ -1,6 +1,6 @@
 import ./accounts { Accounts }
 import ./show { Show }
-import ./testing/samples { tides, tides_recouping, weeks_with }
+import ./testing/samples { simple_show, tides, tides_recouping }
 import ./units { Amount }
 
 test "the new minimums are matched afresh, and one that's left out stays as entered" {
@@ -68,24 +68,20 @@ test "an open cycle's result doesn't count what settling it would pay out" {
 }
 
 // The pool is half of the profit, and then a quarter. The investors put in 1,000.
-fn solo(profits: [Usd], cycle_weeks: Int) -> Accounts {
-  terms = Terms {
-    pool_percent: 50,
-    cycle_weeks,
-    participants: [Participant { name: "Ann", points: 1 }],
-    recoupment: Recoupment { capitalization: 1000, pool_percent: 25 },
-  }
-
-  Accounts.of(Show { title: "Tides", terms, weeks: weeks_with(profits) })
+fn recouping_solo(profits: [Usd], cycle_weeks: Int) -> Accounts {
+  ann = Participant { name: "Ann", points: 1 }
+  var show = simple_show([ann], profits, pool_percent: 50, cycle_weeks: cycle_weeks)
+  show.terms.recoupment = Recoupment { capitalization: 1000, pool_percent: 25 }
+  Accounts.of(show)
 }
 
 test "a show recoups once, even if it loses it all in the next week and earns it again" {
-  accounts = solo([2000, -9000, 0, 0, 90_000, 0, 10_000, 0], 3)
+  accounts = recouping_solo([2000, -9000, 0, 0, 90_000, 0, 10_000, 0], 3)
   expect accounts.recouping_cycle == 0 and week_counts(accounts) == [1, 3, 3, 1]
   expect accounts.cycles.map(cycle => cycle.pool) == [1000, 0, 25_000, 0]
 }
 
 // Settling the cycle afresh for each week would be far past a test's usual limit on its steps.
 test "the week is found quickly in one cycle of twenty thousand" {
-  expect week_counts(solo(List.filled(20_001, Usd(0.10)), Int.max_value())) == [20_000, 1]
+  expect week_counts(recouping_solo(List.filled(20_001, Usd(0.10)), Int.max_value())) == [20_000, 1]
 }

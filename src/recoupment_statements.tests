@@ -1,8 +1,8 @@
 // Worked examples of what the statements say before, at and after recoupment.
 import ./accounts { Accounts }
-import ./show { Participant, Recoupment, Show, Terms, Week }
+import ./show { Participant, Recoupment, Show, Week }
 import ./testing/results { everyones, figure, heading_of, investors }
-import ./testing/samples { cut_short, sunday, tides, tides_recouping, weeks_with }
+import ./testing/samples { cut_short, simple_show, sunday, tides, tides_recouping }
 
 const recouped_line = "Recouped in the week ending 2027-02-14"
 
@@ -138,9 +138,8 @@ test "the line on exact matching is for its own cycle's minimums" {
     },
     Participant { name: "B", points: 1.01, matches: ["A"] },
   ]
-  recoupment = Recoupment { capitalization: 6000, pool_percent: 40 }
-  terms = Terms { pool_percent: 35, cycle_weeks: 4, participants, recoupment }
-  show = Show { title: "Tides", terms, weeks: weeks_with([10_000, 10_000]) }
+  var show = simple_show(participants, [10_000, 10_000])
+  show.terms.recoupment = Recoupment { capitalization: 6000, pool_percent: 40 }
 
   expect heading_of(investors(show, 0))[1..] == [
     "Cycle 1: 1 week to 2027-01-03, settled",

@@ -1,21 +1,14 @@
 // Worked examples of what the investors are told about rounding on shares.
 import ./accounts { Accounts }
 import ./figures { InvestorsStatement, RoundingNotice }
-import ./show { Participant, Recoupment, Show, Terms }
+import ./show { Participant, Recoupment, Show }
 import ./statements
 import ./testing/results { earnings, heading_of, investors }
-import ./testing/samples { tides_capped, weeks_with }
+import ./testing/samples { loop_of_thirds, simple_show, tides_capped }
 import ./units { Amount, Usd }
 
-// A, B and C all match one another, so their rates are exact only at multiples of 1,000.00 in all.
 fn thirds(profits: [Usd], weekly_minimum: Amount = 0, weekly_cap: Amount? = none) -> Show {
-  participants: List<Participant> = [
-    Participant { name: "A", points: 33.333, weekly_minimum, weekly_cap, matches: ["B", "C"] },
-    Participant { name: "B", points: 33.333, weekly_minimum, weekly_cap, matches: ["A", "C"] },
-    Participant { name: "C", points: 33.334, weekly_minimum, weekly_cap, matches: ["A", "B"] },
-  ]
-  terms = Terms { pool_percent: 35, cycle_weeks: 4, participants }
-  Show { title: "Tides", terms, weeks: weeks_with(profits) }
+  simple_show(loop_of_thirds(weekly_minimum, weekly_cap), profits)
 }
 
 fn four_weeks(profit: Usd) -> List<Usd> { List.filled(4, profit) }
@@ -75,10 +68,7 @@ test "the line comes between those about minimums and recoupment" {
 }
 
 fn one_week_shared_whole(profit: Usd) -> Show {
-  var show = thirds([profit])
-  show.terms.pool_percent = 100
-  show.terms.cycle_weeks = 1
-  show
+  simple_show(loop_of_thirds(), [profit], pool_percent: 100, cycle_weeks: 1)
 }
 
 test "rounding of 1.00 on shares has a line, and 0.99 has none" {

@@ -1,5 +1,5 @@
-import ./show { Participant, Show, Terms }
-import ./testing/samples { cut_short, sample_show, tides, weeks_with }
+import ./show { Participant }
+import ./testing/samples { cut_short, loop_of_thirds, sample_show, simple_show, tides }
 import ./units { Amount }
 
 test "a participant's statement cites the consent for each deferral" {
@@ -188,25 +188,16 @@ test "closing the show gives the investors what they were told, and drops the th
 
 // The line under "Cycle", which has to be the same for a settled cycle and an open one.
 fn line_under_cycle(participants: List<Participant>) -> Text {
-  terms = Terms { pool_percent: 35, cycle_weeks: 4, participants }
-  accounts = Accounts.of(Show { title: "Tides", terms, weeks: weeks_with([0, 0, 0, 0, 0]) })
+  accounts = Accounts.of(simple_show(participants, [0, 0, 0, 0, 0]))
   line = Text(for_investors(accounts, 0).lines()[2])
   expect for_investors(accounts, 1).lines()[2] == line
   line
 }
 
-fn loop_of_three(points: [Points; 3]) -> List<Participant> {
-  [
-    Participant { name: "A", points: points[0], weekly_minimum: 500, matches: ["B", "C"] },
-    Participant { name: "B", points: points[1], weekly_minimum: 500, matches: ["A", "C"] },
-    Participant { name: "C", points: points[2], weekly_minimum: 500, matches: ["A", "B"] },
-  ]
-}
-
 test "the investors are told what a loop of thirds costs, which simpler points avoid" {
-  expect line_under_cycle(loop_of_three([33.333, 33.333, 33.334]))
-    == "Exact matching adds 499.98 a week to the minimums of: A, B, C"
-  expect line_under_cycle(loop_of_three([1, 1, 1])) == ""
+  thirds = loop_of_thirds(weekly_minimum: 500)
+  expect line_under_cycle(thirds) == "Exact matching adds 499.98 a week to the minimums of: A, B, C"
+  expect line_under_cycle(thirds.map(person => Participant { ..person, points: 1 })) == ""
 }
 
 test "everyone with any rounding is named, in the order of the terms" {

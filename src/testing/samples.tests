@@ -1,8 +1,8 @@
 // Builds the shows that worked examples start from, and their parts. This folder has every helper
 // that the tests of several modules share.
 import time
-import ../show { Consent, Participant, Recoupment, Show, Terms, Week }
-import ../units { Amount, Capitalization, Usd }
+import ../show { Consent, CycleWeeks, Participant, Recoupment, Show, Terms, Week }
+import ../units { Amount, Capitalization, Percent, Usd }
 
 pub const tides_json: Str = embed "../../examples/tides.json"
 
@@ -30,17 +30,38 @@ pub fn consent(first_week: Int, last_week: Int, weekly_limit: Amount) -> Consent
   }
 }
 
+// A running show with a week for each profit.
+pub fn simple_show(
+  participants: List<Participant>,
+  profits: [Usd],
+  pool_percent: Percent = 35,
+  cycle_weeks: CycleWeeks = 4,
+) -> Show {
+  terms = Terms { pool_percent, cycle_weeks, participants }
+  Show { title: "Tides", terms, weeks: weeks_with(profits) }
+}
+
+// A, B and C all match one another, so their rates are exact only at multiples of 1,000.00 in all.
+pub fn loop_of_thirds(weekly_minimum: Amount = 0, weekly_cap: Amount? = none) -> List<Participant> {
+  [
+    Participant { name: "A", points: 33.333, weekly_minimum, weekly_cap, matches: ["B", "C"] },
+    Participant { name: "B", points: 33.333, weekly_minimum, weekly_cap, matches: ["A", "C"] },
+    Participant { name: "C", points: 33.334, weekly_minimum, weekly_cap, matches: ["A", "B"] },
+  ]
+}
+
 // A poor cycle, a good one and an open one. Bo is promised Ann's terms, and Ann consents to defer.
 pub fn sample_show() -> Show {
   participants: List<Participant> = [
     Participant { name: "Ann", points: 6, weekly_minimum: 1500, consents: [consent(0, 1, 1200)] },
     Participant { name: "Bo", points: 2.5, weekly_minimum: 400, matches: ["Ann"] },
   ]
-  Show {
-    title: "Tides",
-    terms: Terms { pool_percent: 37.5, cycle_weeks: 2, participants },
-    weeks: weeks_with([1225, -6000, 50_000, -16_000, 9000]),
-  }
+  simple_show(
+    participants,
+    [1225, -6000, 50_000, -16_000, 9000],
+    pool_percent: 37.5,
+    cycle_weeks: 2,
+  )
 }
 
 // The example in README.md. It has a poor cycle of four weeks, a good one, and one more week.
