@@ -5,6 +5,7 @@ import time
 import ./accounts { Accounts }
 import ./figures { InvestorsStatement }
 import ./show { Consent, Participant, Recoupment, Show, Terms, Week }
+import ./testing/often { expect_often }
 import ./testing/samples { consent, cut_short, weeks_with }
 import ./testing/varied { varied_show, varied_show_with_caps, varied_show_with_recoupment }
 import ./units { Amount, Capitalization, Percent, Points, Usd }
@@ -359,79 +360,93 @@ test "cutting a varied show short changes no week's payments and no settled cycl
   }
 }
 
-// Without this, a change to the generator could leave the other tests with nothing hard to check.
+type DivisionCase =
+  | full_repayment
+  | part_repayment
+  | raised_repayment
+  | raised_share
+  | part_deferral
+
 test "varied shows often reach the cases where money is divided" {
-  var counts = Map<Text, Int>()
-  for seed in 0..1000 {
-    for cycle in Accounts.of(varied_show(u64(seed))).cycles {
+  expect_often(DivisionCase.all, seed => {
+    var reached = List<DivisionCase>()
+    for cycle in Accounts.of(varied_show(seed)).cycles {
       if cycle.repaid.count(repaid => repaid > 0) > 1 {
-        counts.increment(if cycle.investors_cash > 0 { "full repayment" } else { "part repayment" })
-        if cycle.investors_cash < 0 { counts.increment("raised repayment") }
+        reached.push(if cycle.investors_cash > 0 { :full_repayment } else { :part_repayment })
+        if cycle.investors_cash < 0 { reached.push(:raised_repayment) }
       }
 
-      if cycle.lines.any(line => line.matched_share > line.share) {
-        counts.increment("raised share")
-      }
-
+      if cycle.lines.any(line => line.matched_share > line.share) { reached.push(:raised_share) }
       for payroll in cycle.payrolls {
         deferrals = payroll.payments.count(payment => payment.deferred > 0)
         if deferrals > 1
             and payroll.payments.sum(payment => payment.paid) == payroll.week.profit() {
-          counts.increment("part deferral")
+          reached.push(:part_deferral)
         }
       }
     }
-  }
 
-  expect counts.size == 5
-  expect counts.filter((_, count) => count < 10).keys() == []
+    reached
+  })
 }
 
+type RecoupmentCase =
+  | never_recoups
+  | ends_a_cycle_early
+  | ends_a_full_cycle
+  | repays_as_it_recoups
+  | repays_afterward
+  | loses_afterward
+
 test "those with a recoupment often reach the cases around it" {
-  var counts = Map<Text, Int>()
-  for seed in 0..1000 {
-    show = varied_show_with_recoupment(u64(seed))
+  expect_often(RecoupmentCase.all, seed => {
+    show = varied_show_with_recoupment(seed)
     accounts = Accounts.of(show)
-    index = accounts.recouping_cycle else {
-      counts.increment("never recoups")
-      continue
-    }
+    index = accounts.recouping_cycle else return [:never_recoups]
 
     cycle = accounts.cycles[index]
     later = accounts.cycles[index + 1..]
     is_short = cycle.payrolls.size < show.terms.cycle_weeks
-    counts.increment(if is_short { "ends a cycle early" } else { "ends a full cycle" })
-    if cycle.repaid.sum() > 0 { counts.increment("repays as it recoups") }
-    if later.any(each => each.repaid.sum() > 0) { counts.increment("repays afterward") }
-    if later.sum(each => each.investors_result) < 0 { counts.increment("loses afterward") }
-  }
-
-  expect counts.size == 6
-  expect counts.filter((_, count) => count < 10).keys() == []
+    var reached = List<RecoupmentCase>()
+    reached.push(if is_short { :ends_a_cycle_early } else { :ends_a_full_cycle })
+    if cycle.repaid.sum() > 0 { reached.push(:repays_as_it_recoups) }
+    if later.any(each => each.repaid.sum() > 0) { reached.push(:repays_afterward) }
+    if later.sum(each => each.investors_result) < 0 { reached.push(:loses_afterward) }
+    reached
+  })
 }
 
+// What else happens to someone whose share is cut.
+type CapCase =
+  | earns_the_cap
+  | earns_the_minimums
+  | has_a_part_restored
+  | defers
+  | is_repaid
+  | recoups
+  | has_recouped
+
 test "those with caps often reach the cases where a cap meets another rule" {
-  var counts = Map<Text, Int>()
-  for seed in 0..1000 {
-    accounts = Accounts.of(varied_show_with_caps(u64(seed)))
+  expect_often(CapCase.all, seed => {
+    accounts = Accounts.of(varied_show_with_caps(seed))
+    var reached = List<CapCase>()
     for index, cycle in accounts.cycles {
       for who, line in cycle.lines {
         if line.capped_share == line.share { continue }
-        if line.earned == line.capped_share { counts.increment("earns the cap") }
-        if line.minimums > line.matched_share { counts.increment("earns the minimums") }
+        if line.earned == line.capped_share { reached.push(:earns_the_cap) }
+        if line.minimums > line.matched_share { reached.push(:earns_the_minimums) }
         if max(line.capped_share, line.minimums) < line.earned < line.share {
-          counts.increment("a promise restores a part")
+          reached.push(:has_a_part_restored)
         }
 
-        if line.deferred > 0 { counts.increment("defers") }
-        if cycle.repaid[who] > 0 { counts.increment("is repaid") }
+        if line.deferred > 0 { reached.push(:defers) }
+        if cycle.repaid[who] > 0 { reached.push(:is_repaid) }
         if accounts.recouping_cycle is some(last) and index >= last {
-          counts.increment(if index == last { "recoups" } else { "has recouped" })
+          reached.push(if index == last { :recoups } else { :has_recouped })
         }
       }
     }
-  }
 
-  expect counts.size == 7
-  expect counts.filter((_, count) => count < 10).keys() == []
+    reached
+  })
 }

@@ -7,6 +7,7 @@ import ./model {
 }
 import ./show { Participant, Show }
 import ./statements
+import ./testing/often { expect_often }
 import ./testing/varied {
   varied_show, varied_show_with_a_loop, varied_show_with_caps, varied_show_with_recoupment,
 }
@@ -265,24 +266,30 @@ test "those shows often have rounding on each side of a dollar" {
   expect totals.count(cents => cents >= 100) >= 10
 }
 
+type ShareRoundingCase =
+  | under_a_dollar
+  | from_recoupment_on
+  | on_minimums_too
+  | a_part_of_a_raise
+  | none_of_a_raise
+
 test "those with a loop often have rounding on shares, and things that could be mistaken for it" {
-  var counts = Map<Text, Int>()
-  for seed in 0..1000 {
-    for cycle in model_of(varied_show_with_a_loop(u64(seed))) {
+  expect_often(ShareRoundingCase.all, seed => {
+    var reached = List<ShareRoundingCase>()
+    for cycle in model_of(varied_show_with_a_loop(seed)) {
       cents = share_roundings(cycle)
-      if 0 < cents.sum() < 100 { counts.increment("under a dollar") }
+      if 0 < cents.sum() < 100 { reached.push(:under_a_dollar) }
       if cents.sum() < 100 { continue }
 
-      if cycle.recouped is not none { counts.increment("from recoupment on") }
-      if rounding_lines(cycle.terms.participants).size > 0 { counts.increment("on minimums too") }
+      if cycle.recouped is not none { reached.push(:from_recoupment_on) }
+      if rounding_lines(cycle.terms.participants).size > 0 { reached.push(:on_minimums_too) }
       for who, rounding in cents {
         raise = cycle.matched_shares[who] - cycle.capped_shares[who]
-        if 0 < rounding < raise - 100 { counts.increment("a part of a raise") }
-        if rounding == 0 and raise > 0 { counts.increment("none of a raise") }
+        if 0 < rounding < raise - 100 { reached.push(:a_part_of_a_raise) }
+        if rounding == 0 and raise > 0 { reached.push(:none_of_a_raise) }
       }
     }
-  }
 
-  expect counts.size == 5
-  expect counts.filter((_, count) => count < 10).keys() == []
+    reached
+  })
 }
