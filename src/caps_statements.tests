@@ -79,3 +79,21 @@ test "a promise that passes the cap has its row, even if it's under the share by
     Earned                 10,000.00
     """)
 }
+
+test "a new minimum can pass a cap" {
+  var show = Show { ..tides_recouping(40_000, caps: [3200]), is_closed: true }
+  show.terms.participants[0].recouped_minimum = 3600
+  before = everyones(show, 1)[0]
+  expect heading_of(before).last() == "Recouped in the week ending 2027-02-14"
+  expect figure(before, "Earned") == "9,600.00"
+
+  after = everyones(show, 2)
+  expect after[0].contains("""
+    Share by points   16,320.00
+    Share after cap    6,400.00
+    Minimums           7,200.00
+    Earned             7,200.00
+    """)
+  expect figure(after[1], "Earned") == "6,800.00"
+  expect figure(after[4], "Net profit") == "69,362.30"
+}

@@ -3,7 +3,8 @@ import ./accounts { Accounts }
 import ./figures { InvestorsStatement }
 import ./show { Name }
 import ./statements
-import ./testing/samples { tides }
+import ./testing/results { everyones, heading_of }
+import ./testing/samples { loop_of_thirds, simple_show, tides }
 
 const names: List<Text> = ["שרה לוי", "ليلى حداد", "Sara לוי", "שרה Levi", "שרה (לוי)", "שרה לוי 2"]
 
@@ -33,6 +34,16 @@ test "the marks are only in the table, and not in the data or her own statement"
     expect InvestorsStatement.of(accounts, 1).standings[0].name == name
     expect statements.for_participant(accounts, 1, 0).starts_with("Tides: statement for {name}\n")
   }
+}
+
+test "nor are they in a list of names" {
+  var people = loop_of_thirds(weekly_minimum: 500)
+  people[0].name = "שרה"
+  for who in 1..3 { people[who].matches[0] = "שרה" }
+  texts = everyones(simple_show(people, [25, 25, 25, 25]), 0)
+  expect heading_of(texts[1]).has("Matches: שרה, C")
+  expect heading_of(texts[3]).has("Exact matching adds 499.98 a week to the minimums of: שרה, B, C")
+  expect texts[3].contains("\n{set_apart("שרה")}  ")
 }
 
 test "a name with no right-to-left text gets no marks" {

@@ -1,6 +1,8 @@
 // These tests run the real main on a simulated machine.
+import json
 import server/scenarios { CommandResult, run_command, write_file }
-import ./testing/samples { tides, tides_json }
+import ./show { Recoupment }
+import ./testing/samples { cut_short, tides, tides_json, tides_recouping }
 
 fn with_tool(scene: fn()) {
   scenarios.run(main, autostart: false, files: [("tides.json", tides_json)], scene)
@@ -65,10 +67,28 @@ test "closing the show settles its short last cycle" with scenarios {
   })
 }
 
+// Runs the command on a file that holds this show.
+fn run_on(show: Show, options: Str = "") -> CommandResult {
+  write_file("show.json", json.encode(show))
+  run_command("show.json {options}")
+}
+
+test "closing the show just as a cycle ends changes nothing" with scenarios {
+  with_tool(() => {
+    for so_far in [cut_short(tides(), 8), cut_short(tides_recouping(40_000), 7)] {
+      closed = Show { ..so_far, is_closed: true }
+      expect run_on(so_far).exit_code == 0 and run_on(closed) == run_on(so_far)
+      expect run_on(closed, "--cycle 3") == failure(2, "the last cycle so far is number 2")
+    }
+  })
+}
+
 test "a request that can't be met exits with 2" with scenarios {
   with_tool(() => {
     expect run_command("x") == failure(2, `"x": no such file or folder`)
     expect run_command("tides.json --cycle 4") == failure(2, "the last cycle so far is number 3")
+    expect run_command("tides.json --cycle 0")
+      == failure(2, "--cycle must be at least 1 (see --help)")
     expect run_command("tides.json --participant Ed") == failure(2, "Ed isn't a participant")
     expect run_command("tides.json --participant Ed --investors")
       == failure(2, "choose either --participant or --investors (see --help)")
@@ -134,6 +154,18 @@ test "terms that can't be honored are refused, with the reason" with scenarios {
 
     write_file("empty.json", tides_json.cut_text(`"participants"`).0 + `"participants": []}}`)
     expect run_command("empty.json") == failure(1, "the pool has no participants")
+  })
+}
+
+test "a name has to be exact, in an option or a clause" with scenarios {
+  with_tool(() => {
+    expect run_command("tides.json --participant 'ann okafor'")
+      == failure(2, "ann okafor isn't a participant")
+    expect_refusal(
+      `["Ann Okafor"]`,
+      `["ann okafor"]`,
+      "Bo Lindqvist matches ann okafor, who isn't a participant",
+    )
   })
 }
 
@@ -238,5 +270,24 @@ test "a recouped minimum is refused with no recoupment, or if it's too large" wi
       1,
       "once they're matched, the minimums after recoupment come to over $1,000,000,000 a week",
     )
+  })
+}
+
+test "of several mistakes, names come first, then recoupment, then the weeks" with scenarios {
+  with_tool(() => {
+    var show = tides()
+    show.terms.participants[1].matches = ["Ed"]
+    show.terms.participants[2].recouped_minimum = 400
+    show.terms.participants[3].recouped_minimum = 300
+    show.weeks[2].ending = show.weeks[2].ending.plus_days(1) else panic("that's a date")
+    expect run_on(show) == failure(1, "Bo Lindqvist matches Ed, who isn't a participant")
+
+    show.terms.participants[1].matches = ["Ann Okafor"]
+    expect run_on(show)
+      == failure(1, "Cy Marsh has a recouped_minimum, but the terms have no recoupment")
+
+    show.terms.recoupment = Recoupment { capitalization: 40_000, pool_percent: 40 }
+    expect run_on(show)
+      == failure(1, "the week ending 2027-01-18 isn't 7 days after the one ending 2027-01-10")
   })
 }

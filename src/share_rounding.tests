@@ -3,8 +3,8 @@ import ./accounts { Accounts }
 import ./figures { InvestorsStatement, RoundingNotice }
 import ./show { Participant, Recoupment, Show }
 import ./statements
-import ./testing/results { earnings, heading_of, investors }
-import ./testing/samples { loop_of_thirds, simple_show, tides_capped }
+import ./testing/results { earnings, figure, heading_of, investors }
+import ./testing/samples { loop_of_thirds, simple_show, tides, tides_capped }
 import ./units { Amount, Usd }
 
 fn thirds(profits: [Usd], weekly_minimum: Amount = 0, weekly_cap: Amount? = none) -> Show {
@@ -67,6 +67,18 @@ test "the line comes between those about minimums and recoupment" {
     """)
 }
 
+test "rounding on shares goes by each cycle's own pool" {
+  var show = simple_show(loop_of_thirds(), [10_000, 100], cycle_weeks: 1)
+  show.terms.recoupment = Recoupment { capitalization: 6000, pool_percent: 40 }
+  (index, rounding, net_profit) = each((0, "499.99", "0.00"), (1, "960.00", "-900.00"))
+  statement = investors(show, index)
+  expect heading_of(statement)[2..] == [
+    "Exact matching adds {rounding} in this cycle to the shares of: A, B, C",
+    "Recouped in the week ending 2027-01-03",
+  ]
+  expect figure(statement, "Net profit") == net_profit
+}
+
 fn one_week_shared_whole(profit: Usd) -> Show {
   simple_show(loop_of_thirds(), [profit], pool_percent: 100, cycle_weeks: 1)
 }
@@ -101,4 +113,14 @@ test "the line's figures are available as data, and so is each person's part" {
 test "rounding that's too small for a line is still in the data" {
   expect Accounts.of(one_week_shared_whole(999.01)).share_roundings(0).sum() == 0.99
   expect Accounts.of(tides_capped([none, none, 400])).share_roundings(1)[2] == 0.01
+}
+
+test "the example has a cent of rounding on shares, and none in a poor or an open cycle" {
+  accounts = Accounts.of(tides())
+  expect accounts.plain_shares(1) == [32_017.16, 13_340.49, 4002.14, 2668.10]
+  expect accounts.share_roundings(1) == [0, 0, 0.01, 0]
+  for index in [0, 2] {
+    expect accounts.plain_shares(index) == [0, 0, 0, 0]
+    expect accounts.share_roundings(index) == [0, 0, 0, 0]
+  }
 }
