@@ -19,20 +19,20 @@ pub type Accounts {
   pub readonly cycles: List<Cycle>,
 }
   claim every cycle in @cycles { cycle.reconciles() }
-  claim every i, cycle in @cycles { cycle.shares_pool(@governing(i)) }
-  claim every i, cycle in @cycles { cycle.pays_what_is_earned(@governing(i)) }
-  claim every i, cycle in @cycles { cycle.defers_shortfalls(@governing(i)) }
-  claim every i, cycle in @cycles { cycle.pays_each_week_alone(@governing(i)) }
-  claim every i, cycle in @cycles { cycle.is_matched(@governing(i)) }
+  claim every i, cycle in @cycles { cycle.shares_pool(@spec_agreement_for(i)) }
+  claim every i, cycle in @cycles { cycle.pays_what_is_earned(@spec_agreement_for(i)) }
+  claim every i, cycle in @cycles { cycle.defers_shortfalls(@spec_agreement_for(i)) }
+  claim every i, cycle in @cycles { cycle.pays_each_week_alone(@spec_agreement_for(i)) }
+  claim every i, cycle in @cycles { cycle.is_matched(@spec_agreement_for(i)) }
   claim every cycle in @cycles { cycle.is_matched(@agreement) }
   claim every cycle in @cycles { cycle.carries_deferrals() and cycle.repays_first() }
-  claim every i, cycle in @cycles { cycle.repays_spare_cash(@governing(i)) }
+  claim every i, cycle in @cycles { cycle.repays_spare_cash(@spec_agreement_for(i)) }
   claim are_chained(@cycles)
   claim every i, cycle in @cycles { cycle.is_settled or i == @cycles.size - 1 }
   claim steps_up(@agreement, @recouped_agreement)
   claim recoup_on_time(@cycles, @agreement, @recouping_cycle)
   claim every i, cycle in @cycles {
-    cycle.comes_from(@governing(i), cycle.opening, cycle.weeks(), cycle.is_settled)
+    cycle.comes_from(@spec_agreement_for(i), cycle.opening, cycle.weeks(), cycle.is_settled)
   }
 
 pub fn Accounts.of(show: Show) -> Accounts fails Problem {
@@ -70,9 +70,9 @@ pub fn Accounts.of(show: Show) -> Accounts fails Problem {
     invariant result_to_date == cycles.sum(done => done.investors_result)
     invariant recoup_on_time(cycles, agreement, recouping_cycle)
 
-    // Recouping later on doesn't change which terms governed a cycle that's done.
+    // Recouping later on doesn't change which terms applied to a cycle that's done.
     invariant every i, done in cycles {
-      keeps_rules(done, governing(agreement, recouped_agreement, recouping_cycle, i))
+      keeps_rules(done, spec_agreement_for(agreement, recouped_agreement, recouping_cycle, i))
     }
 
     spec recouped_before = recouping_cycle
@@ -87,7 +87,7 @@ pub fn Accounts.of(show: Show) -> Accounts fails Problem {
       recouping_cycle = cycles.size
     }
 
-    current = in_force(agreement, recouped_agreement, recouping_cycle, cycles.size)
+    current = agreement_for(agreement, recouped_agreement, recouping_cycle, cycles.size)
     proof promises_carry_on(agreement, recouped_agreement, current)
     cycle = account_for(current, balances, weeks, is_settled)
     prove keeps_rules(cycle, current)
@@ -112,9 +112,49 @@ pub fn Accounts.of(show: Show) -> Accounts fails Problem {
 
 // The agreement that a cycle is paid under. The cycle that recoups still has the old one.
 pub fn Accounts.agreement_for(self, cycle_index: Int) -> read Agreement {
-  claim result == @governing(cycle_index)
+  claim result == @spec_agreement_for(cycle_index)
 
-  in_force(@agreement, @recouped_agreement, @recouping_cycle, cycle_index)
+  agreement_for(@agreement, @recouped_agreement, @recouping_cycle, cycle_index)
+}
+
+// The same, for accounts that are still being worked out.
+fn agreement_for(
+  agreement: Agreement,
+  recouped_agreement: Agreement?,
+  recouping_cycle: Size?,
+  cycle_index: Int,
+) -> read Agreement {
+  claim result == spec_agreement_for(agreement, recouped_agreement, recouping_cycle, cycle_index)
+
+  if recouping_cycle is some(index) and index < cycle_index and recouped_agreement is some(later) {
+    return later
+  }
+
+  agreement
+}
+
+// The specification of `agreement_for`, which is what claims use. The new terms apply to every
+// cycle after the one that recoups, and to no other.
+internal spec fn Accounts.spec_agreement_for(self, cycle_index: Int) -> Agreement {
+  spec_agreement_for(@agreement, @recouped_agreement, @recouping_cycle, cycle_index)
+}
+
+spec fn spec_agreement_for(
+  first: Agreement,
+  later: Agreement?,
+  recouping: Size?,
+  index: Int,
+) -> Agreement {
+  if is_stepped_up(recouping, index) { later else first } else { first }
+}
+
+pub spec fn is_stepped_up(recouping_cycle: Size?, index: Int) -> Bool {
+  recouping_cycle is some(last) and index > last
+}
+
+// Other projects' claims know the specification by this name.
+pub spec fn Accounts.governing(self, cycle_index: Int) -> Agreement {
+  @spec_agreement_for(cycle_index)
 }
 
 // What the clauses themselves make each participant's share worth, after caps. Nobody is paid by
@@ -123,7 +163,7 @@ pub fn Accounts.plain_shares(self, cycle_index: Int) -> List<Usd> {
   require 0 <= cycle_index < @cycles.size
 
   spec lines = @cycles[cycle_index].lines
-  spec participants = @governing(cycle_index).terms.participants
+  spec participants = @spec_agreement_for(cycle_index).terms.participants
   claim are_plain(participants, result, lines.map(line => line.capped_share))
   claim covers(lines.map(line => line.matched_share), result)
 
@@ -143,21 +183,6 @@ pub fn Accounts.share_roundings(self, cycle_index: Int) -> List<Usd> {
   lines = @cycles[cycle_index].lines
   plain_shares = @plain_shares(cycle_index)
   List.filled_by(lines.size, who => lines[who].earned - max(plain_shares[who], lines[who].minimums))
-}
-
-fn in_force(
-  agreement: Agreement,
-  recouped_agreement: Agreement?,
-  recouping_cycle: Size?,
-  cycle_index: Int,
-) -> read Agreement {
-  claim result == governing(agreement, recouped_agreement, recouping_cycle, cycle_index)
-
-  if recouping_cycle is some(index) and index < cycle_index and recouped_agreement is some(later) {
-    return later
-  }
-
-  agreement
 }
 
 // All that a show has to meet, beyond what its types say.
@@ -181,19 +206,6 @@ spec fn are_chained(cycles: [Cycle]) -> Bool {
 spec fn comes_after(cycles: [Cycle], balances: [Balance]) -> Bool {
   if cycles.last() is some(last) { return balances == last.closing }
   every balance in balances { balance.earned == 0 and balance.received == 0 }
-}
-
-// The new terms govern every cycle after the one that recoups, and no other.
-pub spec fn Accounts.governing(self, cycle_index: Int) -> Agreement {
-  governing(@agreement, @recouped_agreement, @recouping_cycle, cycle_index)
-}
-
-spec fn governing(first: Agreement, later: Agreement?, recouping: Size?, index: Int) -> Agreement {
-  if is_stepped_up(recouping, index) { later else first } else { first }
-}
-
-pub spec fn is_stepped_up(recouping_cycle: Size?, index: Int) -> Bool {
-  recouping_cycle is some(last) and index > last
 }
 
 // All that Accounts claims of one cycle.

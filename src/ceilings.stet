@@ -23,7 +23,7 @@ pub proof fn caps_take_nothing_owed(accounts: Accounts, index: Int, who: Int) {
   spec cash = cycle.lines[who].paid_weekly + cycle.lines[who].top_up + cycle.repaid[who]
   spec owed_before = cycle.opening[who].earned - cycle.opening[who].received
   spec still_owed = cycle.closing[who].earned - cycle.closing[who].received
-  spec minimums = accounts.governing(index).minimums[who].units * cycle.payrolls.size
+  spec minimums = accounts.spec_agreement_for(index).minimums[who].units * cycle.payrolls.size
   claim (cash + still_owed).units >= owed_before.units + minimums
 
   // Nor is what's cut ever owed. Only a week's deferral is.
@@ -41,8 +41,12 @@ pub proof fn caps_are_exact(accounts: Accounts, index: Int, who: Int) {
     cycle.lines[who].earned.units == due(cycle, participant, who)
   }
 
-  promises_carry_on(accounts.agreement, accounts.recouped_agreement, accounts.governing(index))
-  participants = accounts.governing(index).terms.participants
+  promises_carry_on(
+    accounts.agreement,
+    accounts.recouped_agreement,
+    accounts.spec_agreement_for(index),
+  )
+  participants = accounts.spec_agreement_for(index).terms.participants
   prove participants[who].weekly_cap == participant.weekly_cap
   if participant.matches.size == 0 {
     capped = cycle.lines.map(line => line.capped_share)
@@ -66,8 +70,12 @@ pub proof fn caps_yield_only_to_promises(accounts: Accounts, index: Int, other: 
 
   claim covers(other, cycle.lines.map(line => line.earned))
 
-  promises_carry_on(accounts.agreement, accounts.recouped_agreement, accounts.governing(index))
-  participants = accounts.governing(index).terms.participants
+  promises_carry_on(
+    accounts.agreement,
+    accounts.recouped_agreement,
+    accounts.spec_agreement_for(index),
+  )
+  participants = accounts.spec_agreement_for(index).terms.participants
   capped = cycle.lines.map(line => line.capped_share)
   prove every who, participant in entered { participants[who].weekly_cap == participant.weekly_cap }
   is_no_more(participants, cycle.lines.map(line => line.matched_share), capped, other)

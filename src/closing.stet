@@ -1,6 +1,6 @@
 // Proves that an open cycle's "if settled now" figures are those of marking the show closed.
 import ./accounts { Accounts }
-import ./agreement { Agreement, is_no_more, keeps_promises }
+import ./agreement { Agreement, is_no_more }
 import ./cycle { Cycle }
 import ./figures { IfSettled, InvestorsStatement, looks_ahead }
 import ./history { runs_agree }
@@ -42,7 +42,7 @@ proof fn only_one_settlement(accounts: Accounts, index: Int, figures: IfSettled,
 
   spec open = accounts.cycles[index]
 
-  require settled.comes_from(accounts.governing(index), open.opening, open.weeks(), true)
+  require settled.comes_from(accounts.spec_agreement_for(index), open.opening, open.weeks(), true)
 
   claim figures.are_of(accounts.cycles[..index], settled)
 }
@@ -72,14 +72,15 @@ pub proof fn settling_costs_what_is_held(accounts: Accounts, index: Int, settled
   spec held = settled.lines.sum(line => line.top_up) + settled.repaid.sum()
 
   require not open.is_settled, settled.weeks() == open.weeks(), settled.reconciles()
-  require settled.pays_each_week_alone(accounts.governing(index)), settled.carries_deferrals()
-  require settled.pays_what_is_earned(accounts.governing(index))
+  require settled.pays_each_week_alone(accounts.spec_agreement_for(index)),
+    settled.carries_deferrals()
+  require settled.pays_what_is_earned(accounts.spec_agreement_for(index))
 
   claim held >= 0 and open.investors_cash - held == settled.investors_cash
 
   prove every i, payroll in settled.payrolls { payroll.week == open.payrolls[i].week }
   prove settled.payrolls == open.payrolls
-  open_cycle_has_no_top_ups(accounts.governing(index), open)
+  open_cycle_has_no_top_ups(accounts.spec_agreement_for(index), open)
   prove open.repaid.sum() == 0
   prove every i, line in settled.lines { line.paid_weekly == open.lines[i].paid_weekly }
   prove settled.lines.sum(line => line.top_up) >= 0

@@ -59,7 +59,7 @@ pub fn ParticipantStatement.of(
   require 0 <= who < accounts.agreement.terms.participants.size
 
   claim result.heading.is_for(accounts, cycle_index)
-  claim result.has_terms_of(accounts.governing(cycle_index), who)
+  claim result.has_terms_of(accounts.spec_agreement_for(cycle_index), who)
   claim result.has_weeks_of(accounts.cycles[cycle_index], who)
   claim result.standing.belongs_to(accounts, cycle_index, who)
 
@@ -153,7 +153,7 @@ pub fn InvestorsStatement.of(accounts: Accounts, cycle_index: Int) -> InvestorsS
   claim result.standings.size == accounts.agreement.terms.participants.size
   claim every who, standing in result.standings { standing.belongs_to(accounts, cycle_index, who) }
   claim result.reconciles()
-  claim tells_of_minimums(result.rounding, accounts.governing(cycle_index))
+  claim tells_of_minimums(result.rounding, accounts.spec_agreement_for(cycle_index))
   claim tells_of_shares(result.share_rounding, accounts, cycle_index)
   claim result.reconciles_to_date(accounts.cycles[..cycle_index + 1])
   claim result.result_to_date
@@ -276,7 +276,7 @@ fn notice_of_shares(accounts: Accounts, cycle_index: Int) -> RoundingNotice? {
 spec fn tells_of_shares(shown: RoundingNotice?, accounts: Accounts, cycle_index: Int) -> Bool {
   opaque
   if not accounts.cycles[cycle_index].is_settled { return shown is none }
-  participants = accounts.governing(cycle_index).terms.participants
+  participants = accounts.spec_agreement_for(cycle_index).terms.participants
   tells_of(shown, participants, accounts.share_roundings(cycle_index))
 }
 
@@ -348,7 +348,7 @@ pub spec fn looks_ahead(shown: IfSettled?, accounts: Accounts, cycle_index: Int)
   earlier = accounts.cycles[..cycle_index]
   figures = shown else return cycle.is_settled
   not cycle.is_settled and any settled: Cycle {
-    settled.comes_from(accounts.governing(cycle_index), cycle.opening, cycle.weeks(), true)
+    settled.comes_from(accounts.spec_agreement_for(cycle_index), cycle.opening, cycle.weeks(), true)
       and figures.are_of(earlier, settled)
   }
 }

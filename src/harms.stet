@@ -4,7 +4,6 @@
 import ./accounts { Accounts }
 import ./agreement { Agreement, is_least_match, keeps_promises, sum_keeps_promises }
 import ./balances { all_earned, all_received, is_repayment }
-import ./cycle { Cycle }
 import ./matching { covers }
 import ./payroll { Payroll, are_greatest_deferrals, shortfall_in }
 import ./pool { are_shares, is_spread }
@@ -19,17 +18,21 @@ import ./units { Usd, minus, plus }
 // A cycle repays no more than its profit leaves after its own payments.
 pub proof fn repayments_come_from_profit(accounts: Accounts, index: Int, step: Int) {
   require 0 <= index < accounts.cycles.size,
-    is_step(step, accounts.governing(index).terms.participants)
+    is_step(step, accounts.spec_agreement_for(index).terms.participants)
 
   spec cycle = accounts.cycles[index]
-  spec participants = accounts.governing(index).terms.participants
+  spec participants = accounts.spec_agreement_for(index).terms.participants
   spec left = cycle.profit - cycle.lines.sum(line => line.paid_weekly + line.top_up)
   claim cycle.repaid.sum().units <= max(left.units, 0) + total_allowance(participants, step)
 
   earned = all_earned(cycle.closing)
   after = all_received(cycle.closing)
   before = minus(after, cycle.repaid)
-  promises_carry_on(accounts.agreement, accounts.recouped_agreement, accounts.governing(index))
+  promises_carry_on(
+    accounts.agreement,
+    accounts.recouped_agreement,
+    accounts.spec_agreement_for(index),
+  )
   if index > 0 { prove cycle.opening == accounts.cycles[index - 1].closing }
   prove keeps_promises(participants, all_received(cycle.opening))
   sum_keeps_promises(
@@ -46,7 +49,14 @@ pub proof fn repayments_come_from_profit(accounts: Accounts, index: Int, step: I
 
   prove every i in 0..before.size { 0 <= before[i] <= after[i] }
   prove are_payable(before)
-  repayment_is_small(accounts.governing(index), earned, before, after, cycle.spare_cash(), step)
+  repayment_is_small(
+    accounts.spec_agreement_for(index),
+    earned,
+    before,
+    after,
+    cycle.spare_cash(),
+    step,
+  )
   prove after.sum() == before.sum() + cycle.repaid.sum()
 }
 
@@ -92,15 +102,16 @@ pub proof fn poor_weeks_cost_the_least(
   require 0 <= index < accounts.cycles.size, 0 <= week < accounts.cycles[index].payrolls.size
 
   spec payroll = accounts.cycles[index].payrolls[week]
-  spec participants = accounts.governing(index).terms.participants
+  spec participants = accounts.spec_agreement_for(index).terms.participants
 
-  require is_step(step, participants), is_allowed(other, payroll.week, accounts.governing(index))
+  require is_step(step, participants),
+    is_allowed(other, payroll.week, accounts.spec_agreement_for(index))
 
   claim payroll.payments.sum(payment => payment.paid).units
     <= max(payroll.week.receipts - payroll.week.running_costs, other.sum()).units
       + total_allowance(participants, step)
 
-  payroll_costs_the_least(accounts.governing(index), payroll, other, step)
+  payroll_costs_the_least(accounts.spec_agreement_for(index), payroll, other, step)
 }
 
 // This cash keeps every promise, and leaves nobody more to defer than they've consented to.
@@ -155,10 +166,10 @@ proof fn payroll_costs_the_least(agreement: Agreement, payroll: Payroll, other: 
 // Shares are already at one rate, so matching takes them past the pool only by rounding.
 pub proof fn shares_stay_within_the_pool(accounts: Accounts, index: Int, step: Int) {
   require 0 <= index < accounts.cycles.size,
-    is_step(step, accounts.governing(index).terms.participants)
+    is_step(step, accounts.spec_agreement_for(index).terms.participants)
 
   spec cycle = accounts.cycles[index]
-  spec participants = accounts.governing(index).terms.participants
+  spec participants = accounts.spec_agreement_for(index).terms.participants
   claim cycle.lines.sum(line => line.matched_share).units
     <= cycle.pool.units + total_allowance(participants, step)
 
@@ -202,7 +213,7 @@ proof fn shares_fit(shares: [Usd], pool: Usd, participants: [Participant], total
 pub proof fn share_rounding_is_only_rounding(accounts: Accounts, index: Int, who: Int, step: Int) {
   require 0 <= index < accounts.cycles.size
 
-  spec participants = accounts.governing(index).terms.participants
+  spec participants = accounts.spec_agreement_for(index).terms.participants
 
   require 0 <= who < participants.size, is_step(step, participants)
 

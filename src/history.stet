@@ -2,7 +2,7 @@
 import ./accounts { Accounts, ends_on_time, is_stepped_up, week_count }
 import ./agreement { Agreement }
 import ./cycle { Cycle }
-import ./recoupment { falls_short, is_settlement }
+import ./recoupment { is_settlement }
 import ./show { Show }
 import ./units { Usd }
 
@@ -19,7 +19,7 @@ pub proof fn more_weeks_change_nothing_settled(
   require 0 <= index < before.cycles.size, before.cycles[index].is_settled
 
   claim index < after.cycles.size and before.cycles[..index + 1] == after.cycles[..index + 1]
-  claim before.governing(index) == after.governing(index)
+  claim before.spec_agreement_for(index) == after.spec_agreement_for(index)
   claim (before.recouping_cycle == index) == (after.recouping_cycle == index)
 
   runs_agree(show, later, before, after, index)
@@ -57,7 +57,7 @@ pub spec fn start_alike(a: Accounts, b: Accounts, index: Int) -> Bool {
     and a.cycles[..index] == b.cycles[..index]
     and a.cycles[index].opening == b.cycles[index].opening
     and is_stepped_up(a.recouping_cycle, index) == is_stepped_up(b.recouping_cycle, index)
-    and a.governing(index) == b.governing(index)
+    and a.spec_agreement_for(index) == b.spec_agreement_for(index)
 }
 
 pub spec fn end_alike(a: Accounts, b: Accounts, index: Int) -> Bool {

@@ -1,7 +1,6 @@
 // Claims that the terms step up neither too soon for the investors nor too late for the creators.
 // They go by cash and by what's owed, and not by the result that the code compares.
 import ./accounts { Accounts, ends_on_time, is_stepped_up }
-import ./balances { Balance }
 import ./cycle { Cycle }
 import ./figures { run_adds_up }
 import ./recoupment { falls_short, is_settlement }
@@ -87,7 +86,7 @@ proof fn cash_leads_by_what_is_owed(accounts: Accounts, index: Int, cycle: Cycle
   require 0 <= index < accounts.cycles.size, cycle.opening == accounts.cycles[index].opening
   require cycle.reconciles(),
     cycle.carries_deferrals(),
-    cycle.pays_what_is_earned(accounts.governing(index))
+    cycle.pays_what_is_earned(accounts.spec_agreement_for(index))
 
   spec earlier = accounts.cycles[..index]
   spec cash = earlier.sum(each => each.investors_cash) + cycle.investors_cash

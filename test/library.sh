@@ -90,6 +90,20 @@ END
 stet run > out
 printf '4002.14 0.01\ntrue\n' | diff - out
 
+# A caller's own claims can use the library's spec methods.
+cat > src/main.stet <<'END'
+import theater/royalties { Accounts, Cycle, IfSettled, Show }
+
+pub spec fn uses_them(accounts: Accounts, show: Show, figures: IfSettled, cycle: Cycle) -> Bool {
+  accounts.is_cut_from(show)
+    and cycle.is_matched(accounts.governing(0))
+    and figures.are_of(accounts.cycles, cycle)
+}
+
+fn main() {}
+END
+stet check
+
 # The README's example builds a show in code.
 sed -n '/^```stet$/,/^```$/p' "$project/README.md" | grep -v '^```' > src/main.stet
 stet run > out
