@@ -5,10 +5,9 @@ import ./balances { Balance, are_matched }
 import ./cycle { Cycle, account_for }
 import ./matching { covers }
 import ./problem { Problem }
-import ./recoupment {
-  can_step_up, falls_short, promises_carry_on, recouped_agreement_of, steps_up, weeks_to_reach,
-}
+import ./recoupment { can_step_up, falls_short, promises_carry_on, recouped_agreement_of, steps_up }
 import ./show { Show, Week }
+import ./span { CycleEnd, Span, span_from }
 import ./units { Usd }
 
 pub type Accounts {
@@ -24,7 +23,11 @@ pub type Accounts {
   claim every i, cycle in @cycles { cycle.defers_shortfalls(@spec_agreement_for(i)) }
   claim every i, cycle in @cycles { cycle.pays_each_week_alone(@spec_agreement_for(i)) }
   claim every i, cycle in @cycles { cycle.is_matched(@spec_agreement_for(i)) }
+
+  // The promises hold as they were entered too, since recoupment changes no points or clauses. This
+  // says so outright, as one cycle's closing balances open the next, whose terms may be new.
   claim every cycle in @cycles { cycle.is_matched(@agreement) }
+
   claim every cycle in @cycles { cycle.carries_deferrals() and cycle.repays_first() }
   claim every i, cycle in @cycles { cycle.repays_spare_cash(@spec_agreement_for(i)) }
   claim are_chained(@cycles)
@@ -57,57 +60,89 @@ pub fn Accounts.of(show: Show) -> Accounts fails Problem {
   recouped_agreement = recouped_agreement_of(agreement)
   check_weeks(show.weeks)
 
-  var cycles = List<Cycle>(), start: Size = 0
-  var balances = List.filled(agreement.minimums.size, Balance {})
-  var result_to_date: Usd = 0, recouping_cycle: Size? = none
-  while start < show.weeks.size {
-    // `balances` is what the cycles so far have left, and it keeps the promises.
-    invariant are_matched(balances, agreement)
-      and are_chained(cycles)
-      and comes_after(cycles, balances)
-    invariant are_in_step(cycles, show, recouping_cycle, start == show.weeks.size)
-    invariant are_cut_from(cycles, show) and start == week_count(cycles) <= show.weeks.size
-    invariant result_to_date == cycles.sum(done => done.investors_result)
-    invariant recoup_on_time(cycles, agreement, recouping_cycle)
+  var run = Run { balances: List.filled(agreement.minimums.size, Balance {}) }
+  while run.week_count < show.weeks.size {
+    invariant run.is_carried_forward(agreement)
+    invariant run.is_cut_from(show)
+    invariant recoup_on_time(run.cycles, agreement, run.recouping_cycle)
+    invariant run.keeps_rules(agreement, recouped_agreement)
 
-    // Recouping later on doesn't change which terms applied to a cycle that's done.
-    invariant every i, done in cycles {
-      keeps_rules(done, spec_agreement_for(agreement, recouped_agreement, recouping_cycle, i))
-    }
-
-    spec recouped_before = recouping_cycle
-    var weeks = show.weeks[start..].first_items(show.terms.cycle_weeks)
-    var is_settled = weeks.size == show.terms.cycle_weeks or show.is_closed
-    if recouping_cycle is none
-        and show.terms.recoupment is some(recoupment)
-        and weeks_to_reach(agreement, weeks, recoupment.capitalization - result_to_date)
-          is some(count) {
-      weeks = weeks[..count]
-      is_settled = true
-      recouping_cycle = cycles.size
-    }
-
-    current = agreement_for(agreement, recouped_agreement, recouping_cycle, cycles.size)
-    proof promises_carry_on(agreement, recouped_agreement, current)
-    cycle = account_for(current, balances, weeks, is_settled)
-    prove keeps_rules(cycle, current)
-    prove cycle.is_matched(agreement)
-    prove if recouped_before is none and show.terms.recoupment is some(recoupment) {
-      ends_on_time(
-        cycle,
-        agreement,
-        recoupment.capitalization - result_to_date,
-        recouping_cycle is not none,
-      )
-    }
-
-    balances = cycle.closing
-    result_to_date += cycle.investors_result
-    cycles.push(cycle)
-    start += weeks.size
+    span = span_from(show, run.week_count, agreement, run.still_to_recoup(agreement))
+    cycle = run.next_cycle(span, agreement, recouped_agreement)
+    run.add(cycle, span.end)
   }
 
-  Accounts { title: show.title, agreement, recouped_agreement, recouping_cycle, cycles }
+  Accounts {
+    title: show.title,
+    agreement,
+    recouped_agreement,
+    recouping_cycle: run.recouping_cycle,
+    cycles: run.cycles,
+  }
+}
+
+// The cycles so far, and what they carry into the next one.
+type Run {
+  cycles: List<Cycle> = [],
+  recouping_cycle: Size? = none,
+  week_count: Size = 0,
+  balances: List<Balance>,
+  result_to_date: Usd = 0,
+}
+
+fn Run.still_to_recoup(self, agreement: Agreement) -> Usd? {
+  if @recouping_cycle is not none { return none }
+  recoupment = try agreement.terms.recoupment
+  recoupment.capitalization - @result_to_date
+}
+
+// Pays the span's weeks, under the terms that the run has come to.
+fn Run.next_cycle(self, span: Span, agreement: Agreement, later: Agreement?) -> Cycle {
+  proved require steps_up(agreement, later) and are_matched(@balances, agreement)
+  claim keeps_rules(
+    result,
+    spec_agreement_for(agreement, later, @recouping_cycle, @cycles.size),
+    agreement,
+  )
+  claim result.opening == @balances
+    and result.weeks() == span.weeks
+    and result.is_settled == span.end.is_settled
+  claim if @still_to_recoup(agreement) is some(target) and span.is_on_time(agreement, target) {
+    ends_on_time(result, agreement, target, span.end is :recoupment)
+  }
+
+  current = agreement_for(agreement, later, @recouping_cycle, @cycles.size)
+  proof promises_carry_on(agreement, later, current)
+  account_for(current, @balances, span.weeks, span.end.is_settled)
+}
+
+fn Run.add(edit self, take cycle: Cycle, end: CycleEnd) {
+  if end is :recoupment { @recouping_cycle = @cycles.size }
+  @week_count += cycle.payrolls.size
+  @balances = cycle.closing
+  @result_to_date += cycle.investors_result
+  @cycles.push(cycle)
+}
+
+// The balances and the result are what the cycles so far have left, and keep the promises.
+spec fn Run.is_carried_forward(self, agreement: Agreement) -> Bool {
+  are_matched(@balances, agreement)
+    and are_chained(@cycles)
+    and comes_after(@cycles, @balances)
+    and @result_to_date == @cycles.sum(cycle => cycle.investors_result)
+}
+
+spec fn Run.is_cut_from(self, show: Show) -> Bool {
+  are_in_step(@cycles, show, @recouping_cycle, @week_count == show.weeks.size)
+    and are_cut_from(@cycles, show)
+    and @week_count == week_count(@cycles) <= show.weeks.size
+}
+
+// Recouping later on doesn't change which terms applied to a cycle that's done.
+spec fn Run.keeps_rules(self, agreement: Agreement, later: Agreement?) -> Bool {
+  every i, cycle in @cycles {
+    keeps_rules(cycle, spec_agreement_for(agreement, later, @recouping_cycle, i), agreement)
+  }
 }
 
 // The agreement that a cycle is paid under. The cycle that recoups still has the old one.
@@ -208,8 +243,8 @@ spec fn comes_after(cycles: [Cycle], balances: [Balance]) -> Bool {
   every balance in balances { balance.earned == 0 and balance.received == 0 }
 }
 
-// All that Accounts claims of one cycle.
-spec fn keeps_rules(cycle: Cycle, agreement: Agreement) -> Bool {
+// All that Accounts claims of a cycle taken alone, given its own agreement and the one as entered.
+spec fn keeps_rules(cycle: Cycle, agreement: Agreement, entered: Agreement) -> Bool {
   opaque
   cycle.reconciles()
     and cycle.shares_pool(agreement)
@@ -217,6 +252,7 @@ spec fn keeps_rules(cycle: Cycle, agreement: Agreement) -> Bool {
     and cycle.defers_shortfalls(agreement)
     and cycle.pays_each_week_alone(agreement)
     and cycle.is_matched(agreement)
+    and cycle.is_matched(entered)
     and cycle.carries_deferrals()
     and cycle.repays_first()
     and cycle.repays_spare_cash(agreement)
