@@ -1,10 +1,11 @@
-// Works out what each participant earns in a cycle, and how much of that is paid.
+// Sets what each participant earns in a cycle against what its weeks paid them.
 import ./agreement {
   Agreement, better_keeps_promises, is_least_match, keeps_promises, multiple_keeps_promises,
   sum_keeps_promises,
 }
+import ./earnings { Earnings }
 import ./payroll { Payroll }
-import ./pool { are_capped, are_shares, cut_to_caps, shares_of }
+import ./pool { are_capped, are_shares }
 import ./units { Usd }
 
 // One participant's part of a cycle.
@@ -65,21 +66,16 @@ pub fn lines_for(agreement: Agreement, payrolls: [Payroll], pool: Usd) -> List<L
   claim keep_promises(result, agreement)
 
   paid_weekly = total_paid(agreement, payrolls)
-  shares = shares_of(pool, agreement.terms.participants)
-
-  // Matching comes last, since a cap that came after it could break a promise.
-  capped_shares = cut_to_caps(shares, agreement.terms.participants, payrolls.size)
-  matched_shares = agreement.raise(capped_shares)
-
-  lines = List.filled_by(shares.size, i => {
-    minimums = agreement.minimums[i] * payrolls.size
-    earned = max(matched_shares[i], minimums)
+  earnings = Earnings.of(agreement, pool, payrolls.size)
+  matched_shares = earnings.matched_shares
+  lines = List.filled_by(matched_shares.size, i => {
+    earned = earnings.earned(i)
     paid = max(matched_shares[i], paid_weekly[i])
     Line {
-      share: shares[i],
-      capped_share: capped_shares[i],
+      share: earnings.shares[i],
+      capped_share: earnings.capped_shares[i],
       matched_share: matched_shares[i],
-      minimums,
+      minimums: earnings.minimums(i),
       earned,
       paid_weekly: paid_weekly[i],
       top_up: paid - paid_weekly[i],

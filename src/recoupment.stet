@@ -1,9 +1,8 @@
 // Finds when the investors have their capitalization back, and the terms that apply from then on.
-import ./agreement {
-  Agreement, are_affordable, are_well_named, is_least_match, is_no_more, keeps_promises,
-}
+import ./agreement { Agreement, are_affordable, are_well_named, is_no_more, keeps_promises }
 import ./cycle { Cycle }
-import ./pool { are_capped, are_shares, cut_to_caps, is_part, pool_of, shares_of }
+import ./earnings { Earnings }
+import ./pool { is_part, pool_of }
 import ./problem { Problem }
 import ./show { Participant, Recoupment, Terms, Week }
 import ./units { Usd }
@@ -123,25 +122,20 @@ fn settled_result(agreement: Agreement, profit: Usd, week_count: Size) -> Usd {
   claim is_settled_result(result, agreement, profit, week_count)
 
   pool = pool_of(profit, agreement.terms.pool_percent)
-  shares = shares_of(pool, agreement.terms.participants)
-  capped_shares = cut_to_caps(shares, agreement.terms.participants, week_count)
-  matched_shares = agreement.raise(capped_shares)
-  earned = List.filled_by(
-    matched_shares.size,
-    i => max(matched_shares[i], agreement.minimums[i] * week_count),
-  )
+  earnings = Earnings.of(agreement, pool, week_count)
+  earned = earnings.total()
 
   prove every cycle: Cycle {
     if is_settlement(cycle, agreement, cycle.weeks())
         and cycle.profit == profit
         and cycle.payrolls.size == week_count {
-      cycle.investors_result == profit - earned.sum()
+      cycle.investors_result == profit - earned
     }
   } by {
-    earnings_are_unique(cycle, agreement, pool, shares, capped_shares, matched_shares, earned)
+    earnings_are_unique(cycle, agreement, pool, earnings, earned)
   }
 
-  profit - earned.sum()
+  profit - earned
 }
 
 spec fn is_settled_result(
@@ -181,26 +175,22 @@ proof fn earnings_are_unique(
   cycle: Cycle,
   agreement: Agreement,
   pool: Usd,
-  shares: [Usd],
-  capped: [Usd],
-  matched: [Usd],
-  earned: [Usd],
+  earnings: Earnings,
+  earned: Usd,
 ) {
   spec participants = agreement.terms.participants
+  spec capped = earnings.capped_shares
+  spec matched = earnings.matched_shares
 
   require is_settlement(cycle, agreement, cycle.weeks())
   require is_part(pool, max(cycle.profit, 0), agreement.terms.pool_percent.units, 1_000_000)
-  require are_shares(shares, pool, participants), is_least_match(participants, matched, capped)
-  require are_capped(capped, shares, participants, cycle.payrolls.size)
-  require earned.size == matched.size,
-    every i, amount in earned {
-      amount.units == max(matched[i].units, agreement.minimums[i].units * cycle.payrolls.size)
-    }
+  require earnings.come_from(agreement, pool, cycle.payrolls.size)
+  require earned.units == earnings.cents_of_first(matched.size)
 
-  claim cycle.investors_result == cycle.profit - earned.sum()
+  claim cycle.investors_result == cycle.profit - earned
 
   prove cycle.pool == pool
-  prove every i, line in cycle.lines { line.share == shares[i] }
+  prove every i, line in cycle.lines { line.share == earnings.shares[i] }
   prove every i, line in cycle.lines { line.capped_share == capped[i] }
   prove cycle.lines.map(line => line.capped_share) == capped
 
@@ -208,5 +198,8 @@ proof fn earnings_are_unique(
   theirs = cycle.lines.map(line => line.matched_share)
   is_no_more(participants, matched, capped, theirs)
   is_no_more(participants, theirs, capped, matched)
-  prove every i, line in cycle.lines { line.paid_weekly + line.top_up + line.deferred == earned[i] }
+  prove every i, line in cycle.lines {
+    (line.paid_weekly + line.top_up + line.deferred).units
+      == max(matched[i].units, agreement.minimums[i].units * cycle.payrolls.size)
+  }
 }
