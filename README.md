@@ -259,7 +259,7 @@ Of rounding, which the investors pay for, since matched rates are exact and cent
 - It adds only so much to a cycle's shares, a poor week's cash or a cycle's repayments. Each time,
   that's at most 4 cents for each point of those who have a matching clause, if everyone's points
   are in quarters. It's $1 a point in hundredths, and $10 in thousandths. With no clauses it adds
-  nothing. src/harms.stet has these claims.
+  nothing. src/proofs/overpayment.stet has these claims.
 - Each person's rounding on shares is within that limit too, even where it gives back some of a
   cap's cut. It's never more than they earn beyond their minimums.
 - That limit leaves out two costs of rounding: what it adds to the weekly minimums, and the part of
@@ -270,7 +270,7 @@ Of rounding, which the investors pay for, since matched rates are exact and cent
   rate, and that of everyone they match, directly or through others. Each plain share is the same
   for the shares after caps.
 
-Of caps, before and after recoupment, in src/ceilings.stet:
+Of caps, before and after recoupment, in src/proofs/caps.stet:
 - Someone with no matching clause earns exactly their share by points, cut to their cap times the
   cycle's weeks, or their minimums if those are more.
 - Someone with a clause earns at least that, and no more than it takes to keep the promises. That
@@ -285,12 +285,12 @@ Of recoupment:
   the capitalization. That week ends its cycle, which is settled. Every other cycle but the last is
   of full length.
 - At that settlement their cash to date is at least the capitalization, and no deferral is owed.
-  Settling after any earlier week would have left them short, or someone owed. src/timing.stet has
+  Settling after any earlier week would have left them short, or someone owed. src/proofs/recoupment.stet has
   these two claims.
 - Cycles up to and including that one have the old percent and minimums, and all later ones have the
   new.
 - Entering more weeks of a running show, or closing it, changes nothing in a settled cycle's
-  accounts, its terms, or whether it's the one that recoups. src/history.stet has the comparison.
+  accounts, its terms, or whether it's the one that recoups. src/proofs/history.stet has the comparison.
 
 Of the figures that a statement is written from, in src/figures.stet:
 - A participant's statement has their own figures and the whole cycle's, and never another person's.
@@ -300,7 +300,7 @@ Of the figures that a statement is written from, in src/figures.stet:
   profit, and with the run's profit to date.
 - It has "if settled now" figures when the cycle is open, and only then. Those are, to the cent, the
   top-ups and repayments, result to date and cash to date that the same show gives once it's marked
-  closed. Cash to date less what's held is cash to date if settled now. src/closing.stet has the
+  closed. Cash to date less what's held is cash to date if settled now. src/proofs/closing.stet has the
   comparison.
 - It reports the rounding of minimums when that comes to $1.00 a week or more, and only then. It
   gives the total, and names exactly those who have any, in the order of the terms.

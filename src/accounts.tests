@@ -43,7 +43,8 @@ test "a deferral is carried until later profits repay it, ahead of the investors
   expect cycles.map(cycle => cycle.investors_cash) == [0, 0, 10_500]
 }
 
-// NOTES.md's rule on exact rates has this case, which is within the allowance in rounding.stet.
+// NOTES.md's rule on exact rates has this case, which is within the allowance in
+// proofs/rounding_limit.stet.
 test "a loop with odd points can turn a spare cent into $100 of repayments" {
   consents: List<Consent> = [consent(0, 0, 100)]
   participants: List<Participant> = [

@@ -3,10 +3,10 @@
 import time
 import ./accounts { Accounts }
 import ./agreement { Agreement }
-import ./closing { settling_costs_what_is_held }
 import ./cycle { Cycle, account_for }
 import ./lines { Line }
 import ./payroll { Payment }
+import ./proofs/closing { settling_costs_what_is_held }
 import ./show { Participant, Week }
 import ./units { Percent, PointTotal, Usd, minus }
 
@@ -340,8 +340,8 @@ fn if_settled(accounts: Accounts, cycle_index: Int) -> IfSettled? {
   }
 }
 
-// Only an open cycle has these figures, and they're those of its weeks, settled. closing.stet goes
-// on to compare them with a closed show's statement.
+// Only an open cycle has these figures, and they're those of its weeks, settled.
+// proofs/closing.stet goes on to compare them with a closed show's statement.
 pub spec fn looks_ahead(shown: IfSettled?, accounts: Accounts, cycle_index: Int) -> Bool {
   opaque
   cycle = accounts.cycles[cycle_index]

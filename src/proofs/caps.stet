@@ -1,12 +1,12 @@
 // Claims that a cap takes neither too much from a creator nor too little for the investors. They go
 // by the caps as entered, before and after recoupment alike, and by what's earned.
-import ./accounts { Accounts }
-import ./agreement { is_no_more, keeps_promises }
-import ./cycle { Cycle }
-import ./matching { covers }
-import ./recoupment { promises_carry_on }
-import ./show { Participant }
-import ./units { Usd }
+import ../accounts { Accounts }
+import ../agreement { is_no_more, keeps_promises }
+import ../cycle { Cycle }
+import ../matching { covers }
+import ../recoupment { promises_carry_on }
+import ../show { Participant }
+import ../units { Usd }
 
 // The cents that rule 5 of NOTES.md gives someone before any promise of theirs is kept.
 spec fn due(cycle: Cycle, participant: Participant, who: Int) -> Int {

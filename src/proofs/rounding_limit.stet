@@ -1,9 +1,9 @@
 // Proves that rounding to whole cents lets a promise add only so much to a payment.
-import ./agreement { are_plain, is_least_match, is_no_more, keeps_promises, leads_to }
-import ./matching { covers, is_as_good }
-import ./pool { is_spread }
-import ./show { Participant }
-import ./units { Points, Usd, minus, plus }
+import ../agreement { are_plain, is_least_match, is_no_more, keeps_promises, leads_to }
+import ../matching { covers, is_as_good }
+import ../pool { is_spread }
+import ../show { Participant }
+import ../units { Points, Usd, minus, plus }
 
 // Everyone's points are a multiple of `step` thousandths. That's always true of 1, and it's true of
 // 250 if they're all in quarters.

@@ -1,10 +1,10 @@
 // Proves that an open cycle's "if settled now" figures are those of marking the show closed.
-import ./accounts { Accounts }
-import ./agreement { Agreement, is_no_more }
-import ./cycle { Cycle }
-import ./figures { IfSettled, InvestorsStatement, looks_ahead }
+import ../accounts { Accounts }
+import ../agreement { Agreement, is_no_more }
+import ../cycle { Cycle }
+import ../figures { IfSettled, InvestorsStatement, looks_ahead }
+import ../show { Show }
 import ./history { runs_agree }
-import ./show { Show }
 
 pub proof fn closing_gives_what_was_shown(
   show: Show,

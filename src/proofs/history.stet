@@ -1,10 +1,10 @@
 // Proves that entering more weeks, or closing the show, rewrites nothing that's been settled.
-import ./accounts { Accounts, ends_on_time, is_stepped_up, week_count }
-import ./agreement { Agreement }
-import ./cycle { Cycle }
-import ./recoupment { is_settlement }
-import ./show { Show }
-import ./units { Usd }
+import ../accounts { Accounts, ends_on_time, is_stepped_up, week_count }
+import ../agreement { Agreement }
+import ../cycle { Cycle }
+import ../recoupment { is_settlement }
+import ../show { Show }
+import ../units { Usd }
 
 // `later` is `show` with any number of weeks added, and may have closed since.
 pub proof fn more_weeks_change_nothing_settled(

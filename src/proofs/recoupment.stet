@@ -1,10 +1,10 @@
 // Claims that the terms step up neither too soon for the investors nor too late for the creators.
 // They go by cash and by what's owed, and not by the result that the code compares.
-import ./accounts { Accounts, ends_on_time, is_stepped_up }
-import ./cycle { Cycle }
-import ./figures { run_adds_up }
-import ./recoupment { falls_short, is_settlement }
-import ./units { Usd }
+import ../accounts { Accounts, ends_on_time, is_stepped_up }
+import ../cycle { Cycle }
+import ../figures { run_adds_up }
+import ../recoupment { falls_short, is_settlement }
+import ../units { Usd }
 
 // Once `settled` follows these cycles, the investors have this much cash, and nobody is owed any.
 spec fn pays_everyone(earlier: [Cycle], settled: Cycle, capitalization: Usd) -> Bool {

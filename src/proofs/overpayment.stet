@@ -1,19 +1,19 @@
 // Claims that the investors never pay more than they should. They don't say how money is divided,
-// so they still have to hold if that rule changes. Each allows for rounding, which rounding.stet
-// defines, and which is nothing if nobody has a matching clause.
-import ./accounts { Accounts }
-import ./agreement { Agreement, is_least_match, keeps_promises, sum_keeps_promises }
-import ./balances { all_earned, all_received, is_repayment }
-import ./matching { covers }
-import ./payroll { Payroll, are_greatest_deferrals, shortfall_in }
-import ./pool { are_shares, is_spread }
-import ./recoupment { promises_carry_on }
-import ./rounding {
+// so they still have to hold if that rule changes. Each allows for rounding, which
+// rounding_limit.stet defines, and which is nothing if nobody has a matching clause.
+import ../accounts { Accounts }
+import ../agreement { Agreement, is_least_match, keeps_promises, sum_keeps_promises }
+import ../balances { all_earned, all_received, is_repayment }
+import ../matching { covers }
+import ../payroll { Payroll, are_greatest_deferrals, shortfall_in }
+import ../pool { are_shares, is_spread }
+import ../recoupment { promises_carry_on }
+import ../show { Participant, Week }
+import ../units { Usd, minus, plus }
+import ./rounding_limit {
   Fractions, allowance, are_payable, are_rounded, is_step, plain_is_raised_little, raise_is_small,
   spread_is_raised_little, total_allowance,
 }
-import ./show { Participant, Week }
-import ./units { Usd, minus, plus }
 
 // A cycle repays no more than its profit leaves after its own payments.
 pub proof fn repayments_come_from_profit(accounts: Accounts, index: Int, step: Int) {
