@@ -7,6 +7,7 @@ import ./cycle { Cycle, account_for }
 import ./lines { Line }
 import ./payroll { Payment }
 import ./proofs/closing { settling_costs_what_is_held }
+import ./proofs/totals { opening_adds_up, owed_after, paid_in, run_adds_up }
 import ./show { Participant, Week }
 import ./units { Percent, PointTotal, Usd, minus }
 
@@ -170,7 +171,7 @@ pub fn InvestorsStatement.of(accounts: Accounts, cycle_index: Int) -> InvestorsS
   so_far = accounts.cycles[..cycle_index + 1]
   standings = List.filled_by(cycle.lines.size, who => standing_of(accounts, cycle_index, who))
 
-  proof run_adds_up(accounts, cycle_index)
+  proof run_adds_up(accounts, cycle_index, cycle)
   prove standings.map(standing => standing.line) == cycle.lines
   prove standings.sum(standing => standing.repaid) == cycle.repaid.sum()
 
@@ -456,47 +457,4 @@ spec fn Standing.belongs_to(self, accounts: Accounts, cycle_index: Int, who: Int
     and @still_owed >= 0
     and @due_at_settlement == @line.top_up + @repaid
     and @paid_to_date == paid_in(earlier, who) + @line.paid_weekly + @due_at_settlement
-}
-
-// All that these cycles deferred for a participant, less all that they repaid.
-spec fn owed_after(cycles: [Cycle], who: Int) -> Usd {
-  cycles.sum(cycle => cycle.lines[who].deferred - cycle.repaid[who])
-}
-
-spec fn paid_in(cycles: [Cycle], who: Int) -> Usd {
-  cycles.sum(cycle => cycle.lines[who].paid_weekly + cycle.lines[who].top_up + cycle.repaid[who])
-}
-
-proof fn opening_adds_up(accounts: Accounts, cycle_index: Int, who: Int) {
-  require 0 <= cycle_index < accounts.cycles.size
-  require 0 <= who < accounts.agreement.terms.participants.size
-
-  spec opening = accounts.cycles[cycle_index].opening[who]
-  claim opening.received == paid_in(accounts.cycles[..cycle_index], who)
-  claim opening.earned - opening.received == owed_after(accounts.cycles[..cycle_index], who)
-
-  if cycle_index > 0 { opening_adds_up(accounts, cycle_index - 1, who) }
-}
-
-pub proof fn run_adds_up(accounts: Accounts, cycle_index: Int) {
-  require 0 <= cycle_index < accounts.cycles.size
-
-  spec so_far = accounts.cycles[..cycle_index + 1]
-  spec cycle = accounts.cycles[cycle_index]
-  claim so_far.sum(each => each.investors_cash) + cycle.closing.sum(balance => balance.received)
-    == so_far.sum(each => each.profit)
-  claim so_far.sum(each => each.investors_result) + cycle.closing.sum(balance => balance.earned)
-    == so_far.sum(each => each.profit)
-
-  prove cycle.closing.sum(balance => balance.received)
-    == cycle.opening.sum(balance => balance.received)
-      + cycle.lines.sum(line => line.paid_weekly + line.top_up)
-      + cycle.repaid.sum()
-  prove cycle.closing.sum(balance => balance.earned)
-    == cycle.opening.sum(balance => balance.earned)
-      + cycle.lines.sum(line => line.paid_weekly + line.top_up + line.deferred)
-  if cycle_index > 0 {
-    run_adds_up(accounts, cycle_index - 1)
-    prove cycle.opening == accounts.cycles[cycle_index - 1].closing
-  }
 }

@@ -2,9 +2,9 @@
 // They go by cash and by what's owed, and not by the result that the code compares.
 import ../accounts { Accounts, ends_on_time, is_stepped_up }
 import ../cycle { Cycle }
-import ../figures { run_adds_up }
 import ../recoupment { falls_short, is_settlement }
 import ../units { Usd }
+import ./totals { run_adds_up }
 
 // Once `settled` follows these cycles, the investors have this much cash, and nobody is owed any.
 spec fn pays_everyone(earlier: [Cycle], settled: Cycle, capitalization: Usd) -> Bool {
@@ -96,18 +96,7 @@ proof fn cash_leads_by_what_is_owed(accounts: Accounts, index: Int, cycle: Cycle
     cash == outcome
   }
 
-  prove cycle.closing.sum(balance => balance.received)
-    == cycle.opening.sum(balance => balance.received)
-      + cycle.lines.sum(line => line.paid_weekly + line.top_up)
-      + cycle.repaid.sum()
-  prove cycle.closing.sum(balance => balance.earned)
-    == cycle.opening.sum(balance => balance.earned)
-      + cycle.lines.sum(line => line.paid_weekly + line.top_up + line.deferred)
-  if index > 0 {
-    run_adds_up(accounts, index - 1)
-    prove cycle.opening == accounts.cycles[index - 1].closing
-  }
-
+  run_adds_up(accounts, index, cycle)
   prove cash - outcome
     == cycle.closing.sum(balance => balance.earned) - cycle.closing.sum(balance => balance.received)
 }
