@@ -96,12 +96,12 @@ pub spec fn is_plain(participants: [Participant], floors: [Usd], who: Int, plain
 // `holder` is `peer`, or matches them by name, directly or through others.
 pub spec fn leads_to(participants: [Participant], holder: Int, peer: Int) -> Bool {
   0 <= holder < participants.size and 0 <= peer < participants.size and every group: [Bool] {
-    if is_closed(participants, group) and group[holder] { group[peer] }
+    if is_self_contained(participants, group) and group[holder] { group[peer] }
   }
 }
 
 // Whoever is matched by someone in this group is in it too.
-spec fn is_closed(participants: [Participant], group: [Bool]) -> Bool {
+spec fn is_self_contained(participants: [Participant], group: [Bool]) -> Bool {
   group.size == participants.size and every i, holder in participants {
     every j, peer in participants {
       if group[i] and holder.matches.has(peer.name) { group[j] }
@@ -210,7 +210,7 @@ fn plain_amount(matcher: Matcher, participants: [Participant], floors: [Usd], wh
   }
 
   prove every group: [Bool] {
-    is_closed(participants, group) == matcher.clauses.is_closed(group)
+    is_self_contained(participants, group) == matcher.clauses.is_self_contained(group)
   }
 
   prove every peer in 0..participants.size {

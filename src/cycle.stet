@@ -1,7 +1,7 @@
 // Accounts for one cycle, whose good and bad weeks are taken together.
 import ./agreement { Agreement, sum_keeps_promises }
 import ./balances { Balance, all_earned, all_received, are_matched, is_repayment, repay }
-import ./lines { Line, keep_promises, lines_for, pay_what_is_earned, share_pool }
+import ./lines { Line, are_lines_matched, lines_for, pay_what_is_earned, share_pool }
 import ./payroll { Payroll, pay_week }
 import ./pool { is_part, pool_of }
 import ./show { Week }
@@ -54,7 +54,7 @@ pub spec fn Cycle.pays_each_week_alone(self, agreement: Agreement) -> Bool {
 }
 
 pub spec fn Cycle.is_matched(self, agreement: Agreement) -> Bool {
-  keep_promises(@lines, agreement) and are_matched(@closing, agreement)
+  are_lines_matched(@lines, agreement) and are_matched(@closing, agreement)
 }
 
 // A deferral stays owed until it's repaid, and is repaid only once.
@@ -159,7 +159,7 @@ pub fn account_for(
 
 // The balances once a cycle's own weeks are paid, and before anything is repaid.
 fn balances_after(agreement: Agreement, opening: [Balance], lines: [Line]) -> List<Balance> {
-  proved require are_matched(opening, agreement) and keep_promises(lines, agreement)
+  proved require are_matched(opening, agreement) and are_lines_matched(lines, agreement)
   proved require every line in lines { 0 <= line.paid_weekly + line.top_up <= line.earned }
 
   claim are_matched(result, agreement)

@@ -52,7 +52,7 @@ pub spec fn pay_what_is_earned(lines: [Line], agreement: Agreement, payrolls: [P
 }
 
 // The promises hold both for what's earned and for the cash that's paid.
-pub spec fn keep_promises(lines: [Line], agreement: Agreement) -> Bool {
+pub spec fn are_lines_matched(lines: [Line], agreement: Agreement) -> Bool {
   participants = agreement.terms.participants
   keeps_promises(participants, lines.map(line => line.earned))
     and keeps_promises(participants, lines.map(line => line.paid_weekly + line.top_up))
@@ -63,7 +63,7 @@ pub fn lines_for(agreement: Agreement, payrolls: [Payroll], pool: Usd) -> List<L
   proved require every payroll in payrolls { payroll.follows(agreement) }
   claim share_pool(result, agreement, pool, payrolls.size)
   claim pay_what_is_earned(result, agreement, payrolls)
-  claim keep_promises(result, agreement)
+  claim are_lines_matched(result, agreement)
 
   paid_weekly = total_paid(agreement, payrolls)
   earnings = Earnings.of(agreement, pool, payrolls.size)

@@ -2,7 +2,7 @@
 // is paid in whole cents, so only some amounts are possible. With 3 and 7 points they go up by 3
 // and 7 cents at a time.
 import ./matching { Clauses, is_as_good }
-import ./units { Points, Usd }
+import ./units { Usd }
 
 // Every way to keep the promises pays `who` a multiple of `increment` cents.
 pub spec fn is_increment(clauses: Clauses, who: Int, increment: Int) -> Bool {
@@ -205,7 +205,7 @@ pub fn chains_of(clauses: Clauses) -> List<List<Bool>> {
     }
   }
 
-  // Each row is now a closed group, so it has everyone that its holder leads to.
-  prove every holder in 0..count { clauses.is_closed(chains[holder]) }
+  // Each row is now a self-contained group, so it has everyone that its holder leads to.
+  prove every holder in 0..count { clauses.is_self_contained(chains[holder]) }
   chains
 }

@@ -35,16 +35,17 @@ pub spec fn Clauses.is_forced(self, amounts: [Usd], floors: [Usd]) -> Bool {
 }
 
 // Whoever is matched by someone in this group is in it too.
-pub spec fn Clauses.is_closed(self, group: [Bool]) -> Bool {
+pub spec fn Clauses.is_self_contained(self, group: [Bool]) -> Bool {
   group.size == @points.size and every promise in @promises {
     if group[promise.holder] { group[promise.peer] }
   }
 }
 
-// `holder` is `peer`, or matches them directly or through others. So no closed group parts them.
+// `holder` is `peer`, or matches them directly or through others. So no self-contained group
+// parts them.
 pub spec fn Clauses.leads_to(self, holder: Int, peer: Int) -> Bool {
   0 <= holder < @points.size and 0 <= peer < @points.size and every group: [Bool] {
-    if @is_closed(group) and group[holder] { group[peer] }
+    if @is_self_contained(group) and group[holder] { group[peer] }
   }
 }
 

@@ -13,16 +13,16 @@ pub fn for_participant(accounts: Accounts, cycle_index: Int, who: Int) -> Text {
   require 0 <= cycle_index < accounts.cycles.size
   require 0 <= who < accounts.agreement.terms.participants.size
 
-  participant_text(ParticipantStatement.of(accounts, cycle_index, who))
+  participant_sections(ParticipantStatement.of(accounts, cycle_index, who)).join("\n")
 }
 
-fn participant_text(statement: ParticipantStatement) -> Text {
+fn participant_sections(statement: ParticipantStatement) -> List<Text> {
   [
     heading(statement.heading, statement.standing.name, participant_terms(statement)),
     participant_weeks(statement.weeks),
     participant_earnings(statement),
     participant_balance(statement.standing),
-  ].join("\n")
+  ]
 }
 
 fn participant_terms(statement: ParticipantStatement) -> Text {
@@ -38,6 +38,9 @@ fn participant_terms(statement: ParticipantStatement) -> Text {
   text + "\n"
 }
 
+// This doesn't use `table`, which would right-align the last column, a consent. It needs none of
+// that function's direction marks either. Each row starts with a date, and a consent's record comes
+// after the figures and some English, so no script can move them.
 fn participant_weeks(weeks: [PaidWeek]) -> Text {
   var rows: List<List<Text>> = [["Week ending", "Profit", "Paid", "Deferred"]]
   for week in weeks {
@@ -91,7 +94,10 @@ fn participant_balance(standing: Standing) -> Text {
 pub fn for_investors(accounts: Accounts, cycle_index: Int) -> Text {
   require 0 <= cycle_index < accounts.cycles.size
 
-  statement = InvestorsStatement.of(accounts, cycle_index)
+  investors_sections(InvestorsStatement.of(accounts, cycle_index)).join("\n")
+}
+
+fn investors_sections(statement: InvestorsStatement) -> List<Text> {
   var sections: List<Text> = [
     heading(statement.heading, "the investors", rounding_lines(statement)),
     operating_weeks(statement.weeks),
@@ -104,7 +110,7 @@ pub fn for_investors(accounts: Accounts, cycle_index: Int) -> Text {
     sections.push(investment_rows(investment, statement.heading.is_settled))
   }
 
-  sections.join("\n")
+  sections
 }
 
 fn rounding_lines(statement: InvestorsStatement) -> Text {
@@ -120,7 +126,7 @@ fn rounding_line(rounding: RoundingNotice?, what: Str) -> Text {
 fn operating_weeks(weeks: [OperatingWeek]) -> Text {
   table_with_totals(
     ["Week ending", "Receipts", "Running costs", "Profit", "Minimums paid", "Deferred"],
-    weeks.map(each => Figures {
+    weeks.map(each => AmountRow {
       label: "{each.week.ending}",
       amounts: [each.week.receipts, each.week.running_costs, each.profit, each.paid, each.deferred],
     }),
@@ -130,7 +136,7 @@ fn operating_weeks(weeks: [OperatingWeek]) -> Text {
 fn royalties(standings: [Standing]) -> Text {
   table_with_totals(
     ["Participant", "Earned", "Paid weekly", "Top-up", "Deferred", "Repaid", "Still owed"],
-    standings.map(standing => Figures {
+    standings.map(standing => AmountRow {
       label: standing.name,
       amounts: [
         standing.line.earned,
@@ -193,13 +199,11 @@ fn heading(cycle: Heading, reader: Str, details: Str) -> Text {
   text
 }
 
-data Figures { label: Text, amounts: List<Usd> }
+data AmountRow { label: Text, amounts: List<Usd> }
 
-fn table_with_totals(titles: List<Text>, body: [Figures]) -> Text {
-  totals = List.filled_by(titles.size - 1, column => body.sum(figures => figures.amounts[column]))
-  table(
-    [titles] + body.map(figures => row(figures.label, figures.amounts)) + [row("Total", totals)]
-  )
+fn table_with_totals(titles: List<Text>, body: [AmountRow]) -> Text {
+  totals = List.filled_by(titles.size - 1, column => body.sum(each => each.amounts[column]))
+  table([titles] + body.map(each => row(each.label, each.amounts)) + [row("Total", totals)])
 }
 
 // Lines up a column of labels and the columns of figures after it.
