@@ -1,6 +1,7 @@
 // What each participant carries from one cycle to the next, and how deferrals are repaid.
-import ./agreement { Agreement, is_least_match, is_no_more, keeps_promises }
+import ./agreement { Agreement }
 import ./pool { is_spread, spread }
+import ./promises { is_least_match, is_no_more, keeps_promises }
 import ./units { Usd, minus, plus }
 
 // All that a participant has earned so far, and all the cash that they've had.

@@ -1,9 +1,10 @@
 // Accounts for one cycle, whose good and bad weeks are taken together.
-import ./agreement { Agreement, sum_keeps_promises }
+import ./agreement { Agreement }
 import ./balances { Balance, all_earned, all_received, are_matched, is_repayment, repay }
 import ./lines { Line, are_lines_matched, lines_for, pay_what_is_earned, share_pool }
 import ./payroll { Payroll, pay_week }
 import ./pool { is_part, pool_of }
+import ./promises { sum_keeps_promises }
 import ./show { Week }
 import ./units { Usd, minus }
 

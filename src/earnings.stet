@@ -1,7 +1,8 @@
 // What each participant earns from a cycle's pool. A cycle's lines and the search for the week of
 // recoupment both get it from here.
-import ./agreement { Agreement, is_least_match }
+import ./agreement { Agreement }
 import ./pool { are_capped, are_shares, cut_to_caps, shares_of }
+import ./promises { is_least_match }
 import ./units { Usd }
 
 // Each list is in the order of the participants. `Line` in lines.stet describes the amounts.

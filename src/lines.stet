@@ -1,11 +1,12 @@
 // Sets what each participant earns in a cycle against what its weeks paid them.
-import ./agreement {
-  Agreement, better_keeps_promises, is_least_match, keeps_promises, multiple_keeps_promises,
-  sum_keeps_promises,
-}
+import ./agreement { Agreement }
 import ./earnings { Earnings }
 import ./payroll { Payroll }
 import ./pool { are_capped, are_shares }
+import ./promises {
+  better_keeps_promises, is_least_match, keeps_promises, multiple_keeps_promises,
+  sum_keeps_promises,
+}
 import ./units { Usd }
 
 // One participant's part of a cycle.

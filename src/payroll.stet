@@ -1,7 +1,8 @@
 // Pays one week's minimums, and defers what a poor week can't cover, as far as consents allow.
 // It looks at no other week, so nothing that's entered later changes a week's payments.
-import ./agreement { Agreement, is_least_match, keeps_promises }
+import ./agreement { Agreement }
 import ./pool { is_spread, spread }
+import ./promises { is_least_match, keeps_promises }
 import ./show { Consent, Participant, Week }
 import ./units { Usd, minus }
 

@@ -1,9 +1,10 @@
 // Finds when the investors have their capitalization back, and the terms that apply from then on.
-import ./agreement { Agreement, are_affordable, are_well_named, is_no_more, keeps_promises }
+import ./agreement { Agreement, are_affordable, are_well_named }
 import ./cycle { Cycle }
 import ./earnings { Earnings }
 import ./pool { is_part, pool_of }
 import ./problem { Problem }
+import ./promises { is_no_more, keeps_promises }
 import ./show { Participant, Recoupment, Terms, Week }
 import ./units { Usd }
 

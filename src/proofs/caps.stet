@@ -1,9 +1,9 @@
 // Claims that a cap takes neither too much from a creator nor too little for the investors. They go
 // by the caps as entered, before and after recoupment alike, and by what's earned.
 import ../accounts { Accounts }
-import ../agreement { is_no_more, keeps_promises }
 import ../cycle { Cycle }
 import ../matching { covers }
+import ../promises { is_no_more, keeps_promises }
 import ../recoupment { promises_carry_on }
 import ../show { Participant }
 import ../units { Usd }

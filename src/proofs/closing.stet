@@ -1,8 +1,9 @@
 // Proves that an open cycle's "if settled now" figures are those of marking the show closed.
 import ../accounts { Accounts }
-import ../agreement { Agreement, is_no_more }
+import ../agreement { Agreement }
 import ../cycle { Cycle }
 import ../figures { IfSettled, InvestorsStatement, looks_ahead }
+import ../promises { is_no_more }
 import ../show { Show }
 import ./history { runs_agree }
 

@@ -2,11 +2,12 @@
 // so they still have to hold if that rule changes. Each allows for rounding, which
 // rounding_limit.stet defines, and which is nothing if nobody has a matching clause.
 import ../accounts { Accounts }
-import ../agreement { Agreement, is_least_match, keeps_promises, sum_keeps_promises }
+import ../agreement { Agreement }
 import ../balances { all_earned, all_received, is_repayment }
 import ../matching { covers }
 import ../payroll { Payroll, are_greatest_deferrals, shortfall_in }
 import ../pool { are_shares, is_spread }
+import ../promises { is_least_match, keeps_promises, sum_keeps_promises }
 import ../recoupment { promises_carry_on }
 import ../show { Participant, Week }
 import ../units { Usd, minus, plus }
