@@ -11,6 +11,7 @@ import ./src/figures
 import ./src/lines
 import ./src/payroll
 import ./src/problem
+import ./src/rounding
 import ./src/show
 import ./src/statements
 import ./src/units
@@ -50,7 +51,7 @@ pub type Standing = figures.Standing
 pub type PaidWeek = figures.PaidWeek
 pub type OperatingWeek = figures.OperatingWeek
 pub type IfSettled = figures.IfSettled
-pub type RoundingNotice = figures.RoundingNotice
+pub type RoundingNotice = rounding.RoundingNotice
 pub type Investment = figures.Investment
 pub type Progress = figures.Progress
 

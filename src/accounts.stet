@@ -1,11 +1,12 @@
 // The library's entry point, which turns all that's been entered about a show into its accounts.
 import time
-import ./agreement { Agreement, are_affordable, are_plain, are_well_named }
+import ./agreement { Agreement, are_affordable, are_well_named }
 import ./balances { Balance, are_matched }
 import ./cycle { Cycle, account_for }
 import ./matching { covers }
 import ./problem { Problem }
 import ./recoupment { can_step_up, falls_short, promises_carry_on, recouped_agreement_of, steps_up }
+import ./rounding { are_plain, roundings_in }
 import ./show { Show, Week }
 import ./span { CycleEnd, Span, span_from }
 import ./units { Usd }
@@ -215,9 +216,11 @@ pub fn Accounts.share_roundings(self, cycle_index: Int) -> List<Usd> {
       and result[who] == line.earned - max(@plain_shares(cycle_index)[who], line.minimums)
   }
 
+  // The matched minimums count as plain here, since their rounding is reported apart.
   lines = @cycles[cycle_index].lines
   plain_shares = @plain_shares(cycle_index)
-  List.filled_by(lines.size, who => lines[who].earned - max(plain_shares[who], lines[who].minimums))
+  plain = List.filled_by(lines.size, who => max(plain_shares[who], lines[who].minimums))
+  roundings_in(lines.map(line => line.earned), plain)
 }
 
 // All that a show has to meet, beyond what its types say.

@@ -1,7 +1,8 @@
 // A show's terms, once they've been checked and their clauses have been resolved.
-import ./matching { Matcher, covers, is_as_good }
+import ./matching { Matcher, covers }
 import ./problem { Problem }
 import ./promises { are_clauses_of, clauses_of, is_least_match, keeps_promises, match_floors }
+import ./rounding { are_plain, plain_amounts, roundings_in }
 import ./show { Participant, Terms, name_key }
 import ./units { Amount, Usd, minus }
 
@@ -22,43 +23,6 @@ pub type Agreement {
 
 pub spec fn own_minimums(participants: [Participant]) -> [Usd] {
   participants.map(participant => participant.weekly_minimum)
-}
-
-// The amounts are what the clauses themselves make the floors worth.
-pub spec fn are_plain(participants: [Participant], amounts: [Usd], floors: [Usd]) -> Bool {
-  amounts.size == participants.size
-    and every who, plain in amounts { is_plain(participants, floors, who, plain) }
-}
-
-// `plain` gives `who` the rate of every floor that they lead to, and a cent less wouldn't.
-pub spec fn is_plain(participants: [Participant], floors: [Usd], who: Int, plain: Usd) -> Bool {
-  0 <= who < participants.size
-    and floors.size == participants.size
-    and (every j, peer in participants {
-      if leads_to(participants, who, j) {
-        is_as_good(plain, participants[who].points, floors[j], peer.points)
-      }
-    })
-    and any j, peer in participants {
-      leads_to(participants, who, j)
-        and (plain.units - 1) * peer.points.units < floors[j].units * participants[who].points.units
-    }
-}
-
-// `holder` is `peer`, or matches them by name, directly or through others.
-pub spec fn leads_to(participants: [Participant], holder: Int, peer: Int) -> Bool {
-  0 <= holder < participants.size and 0 <= peer < participants.size and every group: [Bool] {
-    if is_self_contained(participants, group) and group[holder] { group[peer] }
-  }
-}
-
-// Whoever is matched by someone in this group is in it too.
-spec fn is_self_contained(participants: [Participant], group: [Bool]) -> Bool {
-  group.size == participants.size and every i, holder in participants {
-    every j, peer in participants {
-      if group[i] and holder.matches.has(peer.name) { group[j] }
-    }
-  }
 }
 
 // There's at least one participant, no two have the same name, and each promise names another one.
@@ -103,8 +67,7 @@ internal fn Agreement.new(terms: Terms) -> Agreement fails Problem {
     total = Amount.of(total + minimum) else fail :minimums_too_large
   }
 
-  plain_minimums =
-    List.filled_by(floors.size, who => plain_amount(matcher, terms.participants, floors, who))
+  plain_minimums = plain_amounts(matcher, terms.participants, floors)
   Agreement { terms, minimums, plain_minimums, matcher }
 }
 
@@ -112,7 +75,7 @@ internal fn Agreement.new(terms: Terms) -> Agreement fails Problem {
 pub fn Agreement.roundings(self) -> List<Usd> {
   claim result == minus(@minimums, @plain_minimums)
 
-  List.filled_by(@minimums.size, who => @minimums[who] - @plain_minimums[who])
+  roundings_in(@minimums, @plain_minimums)
 }
 
 // Returns the smallest amounts that are at least `floors` and keep every promise.
@@ -133,26 +96,7 @@ internal fn Agreement.plain_amounts(self, floors: [Usd]) -> List<Usd> {
     }
   }
 
-  List.filled_by(floors.size, who => plain_amount(@matcher, @terms.participants, floors, who))
-}
-
-fn plain_amount(matcher: Matcher, participants: [Participant], floors: [Usd], who: Int) -> Usd {
-  proved require are_clauses_of(matcher.clauses, participants)
-  proved require floors.size == participants.size and 0 <= who < participants.size
-  claim is_plain(participants, floors, who, result) and result >= floors[who]
-  claim every amounts: [Usd] {
-    if covers(amounts, floors) and keeps_promises(participants, amounts) { result <= amounts[who] }
-  }
-
-  prove every group: [Bool] {
-    is_self_contained(participants, group) == matcher.clauses.is_self_contained(group)
-  }
-
-  prove every peer in 0..participants.size {
-    leads_to(participants, who, peer) == matcher.clauses.leads_to(who, peer)
-  }
-
-  matcher.plain_amount(floors, who)
+  plain_amounts(@matcher, @terms.participants, floors)
 }
 
 // A misspelled name would silently void a promise, so every name has to be a participant's.

@@ -8,12 +8,9 @@ import ./lines { Line }
 import ./payroll { Payment }
 import ./proofs/closing { settling_costs_what_is_held }
 import ./proofs/totals { opening_adds_up, owed_after, paid_in, run_adds_up }
+import ./rounding { RoundingNotice, notice_of, tells_of }
 import ./show { Participant, Week }
 import ./units { Percent, PointTotal, Usd, minus }
-
-// The investors are told of rounding once it adds this much to a week's minimums, or to a cycle's
-// shares.
-const notable_rounding: Usd = 1
 
 pub data Heading {
   title: Text,
@@ -117,9 +114,6 @@ pub data IfSettled {
   result_to_date: Usd,
   cash_to_date: Usd,
 }
-
-// What exact matching adds, and for whom, in the order of the participants.
-pub data RoundingNotice { total: Usd, names: List<Text> }
 
 // How the investors' result to date compares with what they put in. Later losses can make a net
 // profit negative.
@@ -269,6 +263,8 @@ fn notice_of_shares(accounts: Accounts, cycle_index: Int) -> RoundingNotice? {
   require 0 <= cycle_index < accounts.cycles.size
   claim tells_of_shares(result, accounts, cycle_index)
 
+  // An open cycle has no pool, so its shares have no rounding. Working that out from the plain
+  // shares would take time for each pair of participants.
   if not accounts.cycles[cycle_index].is_settled { return none }
   participants = accounts.agreement_for(cycle_index).terms.participants
   notice_of(participants, accounts.share_roundings(cycle_index))
@@ -279,39 +275,6 @@ spec fn tells_of_shares(shown: RoundingNotice?, accounts: Accounts, cycle_index:
   if not accounts.cycles[cycle_index].is_settled { return shown is none }
   participants = accounts.spec_agreement_for(cycle_index).terms.participants
   tells_of(shown, participants, accounts.share_roundings(cycle_index))
-}
-
-fn notice_of(participants: [Participant], roundings: [Usd]) -> RoundingNotice? {
-  proved require roundings.size == participants.size and every each in roundings { each >= 0 }
-  claim tells_of(result, participants, roundings)
-
-  total = roundings.sum()
-  if total < notable_rounding { return none }
-
-  var names = List<Text>()
-  for who, participant in participants {
-    invariant names == names_with_rounding(participants, roundings, who)
-
-    if roundings[who] > 0 { names.push(participant.name) }
-  }
-
-  RoundingNotice { total, names }
-}
-
-// There's a notice just when the roundings come to 100 cents or more.
-spec fn tells_of(shown: RoundingNotice?, participants: [Participant], roundings: [Usd]) -> Bool {
-  total = roundings.sum()
-  notice = shown else return total.units < 100
-  total.units >= 100
-    and notice.total == total
-    and notice.names == names_with_rounding(participants, roundings, participants.size)
-}
-
-// Those of the first `count` participants who have any rounding.
-spec fn names_with_rounding(participants: [Participant], roundings: [Usd], count: Int) -> [Text] {
-  range_list(0, min(count, roundings.size))
-    .filter(who => roundings[who] != 0)
-    .map(who => participants[who].name)
 }
 
 // Accounts for an open cycle again, just as closing the show would.

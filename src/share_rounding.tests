@@ -1,6 +1,7 @@
 // Worked examples of what the investors are told about rounding on shares.
 import ./accounts { Accounts }
-import ./figures { InvestorsStatement, RoundingNotice }
+import ./figures { InvestorsStatement }
+import ./rounding { RoundingNotice }
 import ./show { Participant, Recoupment, Show }
 import ./statements
 import ./testing/results { earnings, figure, heading_of, investors }

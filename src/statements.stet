@@ -4,8 +4,9 @@ import ./accounts { Accounts }
 import ./direction { has_right_to_left, isolated }
 import ./figures {
   Heading, IfSettled, Investment, InvestorsStatement, OperatingWeek, PaidWeek, ParticipantStatement,
-  RoundingNotice, Standing,
+  Standing,
 }
+import ./rounding { RoundingNotice }
 import ./units { Points, Usd }
 
 // `who` is the participant's position in the terms. Their statement shows nobody else's pay.

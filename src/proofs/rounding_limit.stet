@@ -1,8 +1,8 @@
 // Proves that rounding to whole cents lets a promise add only so much to a payment.
-import ../agreement { are_plain, leads_to }
 import ../matching { covers, is_as_good }
 import ../pool { is_spread }
 import ../promises { is_least_match, is_no_more, keeps_promises }
+import ../rounding { are_plain, leads_to }
 import ../show { Participant }
 import ../units { Points, Usd, minus, plus }
 
