@@ -1,8 +1,8 @@
 // Worked examples of what the statements say before, at and after recoupment.
 import ./accounts { Accounts }
-import ./show { Participant, Recoupment, Show, Week }
+import ./show { Show, Week }
 import ./testing/results { everyones, figure, heading_of, investors }
-import ./testing/samples { cut_short, simple_show, sunday, tides, tides_recouping }
+import ./testing/samples { cut_short, sunday, tides, tides_recouping }
 
 const recouped_line = "Recouped in the week ending 2027-02-14"
 
@@ -125,31 +125,4 @@ test "losses after recoupment defer the new minimums, and don't bring the old te
   expect figure(statements[0], "Pool at 40%") == "27,800.00"
   expect statements[..4].all(statement => figure(statement, "Still owed") == "0.00")
   expect figure(statements[4], "Net profit") == "47,778.98"
-}
-
-test "the line on exact matching is for its own cycle's minimums" {
-  participants: List<Participant> = [
-    Participant {
-      name: "A",
-      points: 1,
-      weekly_minimum: 500,
-      recouped_minimum: 500.50,
-      matches: ["B"],
-    },
-    Participant { name: "B", points: 1.01, matches: ["A"] },
-  ]
-  var show = simple_show(participants, [10_000, 10_000])
-  show.terms.recoupment = Recoupment { capitalization: 6000, pool_percent: 40 }
-
-  expect heading_of(investors(show, 0))[1..] == [
-    "Cycle 1: 1 week to 2027-01-03, settled",
-    "Exact matching adds 1.42 in this cycle to the shares of: A, B",
-    "Recouped in the week ending 2027-01-03",
-  ]
-  expect heading_of(investors(show, 1))[1..] == [
-    "Cycle 2: 1 week to 2027-01-10, still open",
-    "Exact matching adds 1.00 a week to the minimums of: A, B",
-    "Recouped in the week ending 2027-01-03",
-  ]
-  expect Accounts.of(show).cycles[1].lines.map(line => line.paid()) == [501, 506.01]
 }

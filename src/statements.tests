@@ -1,6 +1,4 @@
-import ./show { Participant }
-import ./testing/samples { cut_short, loop_of_thirds, sample_show, simple_show, tides }
-import ./units { Amount }
+import ./testing/samples { cut_short, sample_show, tides }
 
 test "a participant's statement cites the consent for each deferral" {
   expect for_participant(Accounts.of(sample_show()), 0, 0) == """
@@ -184,60 +182,6 @@ test "closing the show gives the investors what they were told, and drops the th
     Investors' cash to date    46,078.98
 
     """)
-}
-
-// The line under "Cycle", which has to be the same for a settled cycle and an open one.
-fn line_under_cycle(participants: List<Participant>) -> Text {
-  accounts = Accounts.of(simple_show(participants, [0, 0, 0, 0, 0]))
-  line = Text(for_investors(accounts, 0).lines()[2])
-  expect for_investors(accounts, 1).lines()[2] == line
-  line
-}
-
-test "the investors are told what a loop of thirds costs, which simpler points avoid" {
-  thirds = loop_of_thirds(weekly_minimum: 500)
-  expect line_under_cycle(thirds) == "Exact matching adds 499.98 a week to the minimums of: A, B, C"
-  expect line_under_cycle(thirds.map(person => Participant { ..person, points: 1 })) == ""
-}
-
-test "everyone with any rounding is named, in the order of the terms" {
-  participants: List<Participant> = [
-    Participant { name: "A", points: 2.333, weekly_minimum: 2000, matches: ["B"] },
-    Participant { name: "B", points: 2.334, weekly_minimum: 2000, matches: ["A"] },
-    Participant { name: "C", points: 1, matches: ["A"] },
-    Participant { name: "D", points: 1, weekly_minimum: 100 },
-  ]
-  expect line_under_cycle(participants)
-    == "Exact matching adds 15.49 a week to the minimums of: A, B, C"
-  expect line_under_cycle(participants.reversed())
-    == "Exact matching adds 15.49 a week to the minimums of: C, B, A"
-}
-
-fn loop_of_two(weekly_minimum: Amount) -> List<Participant> {
-  [
-    Participant { name: "A", points: 1, weekly_minimum, matches: ["B"] },
-    Participant { name: "B", points: 1.01, matches: ["A"] },
-  ]
-}
-
-test "rounding of 1.00 has a line, and 0.98 has none" {
-  expect line_under_cycle(loop_of_two(500.50))
-    == "Exact matching adds 1.00 a week to the minimums of: A, B"
-  expect line_under_cycle(loop_of_two(500.51)) == ""
-}
-
-test "rounding along a chain has a line too, written like other amounts" {
-  expect line_under_cycle([
-    Participant { name: "A", points: 1000, matches: ["B"] },
-    Participant { name: "B", points: 0.001, matches: ["C"] },
-    Participant { name: "C", points: 3, weekly_minimum: 100 },
-  ]) == "Exact matching adds 6,666.66 a week to the minimums of: A"
-}
-
-test "what the example's clauses are worth isn't called rounding" {
-  accounts = Accounts.of(tides())
-  expect accounts.agreement.minimums == [3000, 1250, 337.50, 225]
-  expect not for_investors(accounts, each(0..3)).contains("Exact matching")
 }
 
 expect per_point(100, 3) == "33.33"

@@ -1,6 +1,7 @@
 // Builds the shows that worked examples start from, and their parts. This folder has every helper
 // that the tests of several modules share.
 import time
+import ../agreement { Agreement }
 import ../show { Consent, CycleWeeks, Participant, Recoupment, Show, Terms, Week }
 import ../units { Amount, Capitalization, Percent, Usd }
 
@@ -39,6 +40,10 @@ pub fn simple_show(
 ) -> Show {
   terms = Terms { pool_percent, cycle_weeks, participants }
   Show { title: "Tides", terms, weeks: weeks_with(profits) }
+}
+
+pub fn agreement_of(participants: List<Participant>) -> Agreement {
+  Agreement.new(simple_show(participants, []).terms)
 }
 
 // A, B and C all match one another, so their rates are exact only at multiples of 1,000.00 in all.

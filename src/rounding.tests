@@ -1,12 +1,130 @@
-// Worked examples of what the investors are told about rounding on shares.
+// Worked examples of what the investors are told about rounding, on minimums and then on shares.
 import ./accounts { Accounts }
 import ./figures { InvestorsStatement }
-import ./rounding { RoundingNotice }
 import ./show { Participant, Recoupment, Show }
 import ./statements
 import ./testing/results { earnings, figure, heading_of, investors }
-import ./testing/samples { loop_of_thirds, simple_show, tides, tides_capped }
+import ./testing/samples { agreement_of, loop_of_thirds, simple_show, tides, tides_capped }
 import ./units { Amount, Usd }
+
+test "a loop of thirds is rounded far past its plain minimums" {
+  agreement = agreement_of(loop_of_thirds(weekly_minimum: 500))
+  expect agreement.plain_minimums == [500, 500, 500.02]
+  expect agreement.minimums == [666.66, 666.66, 666.68]
+}
+
+test "a loop's rounding reaches someone who matches it, and nobody else" {
+  agreement = agreement_of([
+    Participant { name: "A", points: 2.333, weekly_minimum: 2000, matches: ["B"] },
+    Participant { name: "B", points: 2.334, weekly_minimum: 2000, matches: ["A"] },
+    Participant { name: "C", points: 1, matches: ["A"] },
+    Participant { name: "D", points: 1, weekly_minimum: 100 },
+  ])
+  expect agreement.roundings() == [6.38, 6.38, 2.73, 0]
+}
+
+test "a plain minimum is rounded once, however long the chain that leads to it" {
+  agreement = agreement_of([
+    Participant { name: "Ann", points: 1000, matches: ["Bo"] },
+    Participant { name: "Bo", points: 0.001, matches: ["Cy"] },
+    Participant { name: "Cy", points: 3, weekly_minimum: 100 },
+  ])
+  expect agreement.plain_minimums == [33_333.34, 0.04, 100]
+  expect agreement.minimums == [40_000, 0.04, 100]
+}
+
+test "a cent more on a minimum can leave the pay as it was, with less of it rounding" {
+  a = Participant { name: "A", points: 1, weekly_minimum: 500.50, matches: ["B"] }
+  b = Participant { name: "B", points: 1.01, matches: ["A"] }
+  before = agreement_of([a, b])
+  after = agreement_of([Participant { ..a, weekly_minimum: 500.51 }, b])
+  expect before.minimums == [501, 506.01] and after.minimums == before.minimums
+  expect before.roundings() == [0.50, 0.50]
+  expect after.roundings() == [0.49, 0.49]
+}
+
+// The line under "Cycle", which has to be the same for a settled cycle and an open one.
+fn line_under_cycle(participants: List<Participant>) -> Text {
+  accounts = Accounts.of(simple_show(participants, [0, 0, 0, 0, 0]))
+  line = Text(statements.for_investors(accounts, 0).lines()[2])
+  expect statements.for_investors(accounts, 1).lines()[2] == line
+  line
+}
+
+test "the investors are told what a loop of thirds costs, which simpler points avoid" {
+  thirds = loop_of_thirds(weekly_minimum: 500)
+  expect line_under_cycle(thirds) == "Exact matching adds 499.98 a week to the minimums of: A, B, C"
+  expect line_under_cycle(thirds.map(person => Participant { ..person, points: 1 })) == ""
+}
+
+test "everyone with any rounding is named, in the order of the terms" {
+  participants: List<Participant> = [
+    Participant { name: "A", points: 2.333, weekly_minimum: 2000, matches: ["B"] },
+    Participant { name: "B", points: 2.334, weekly_minimum: 2000, matches: ["A"] },
+    Participant { name: "C", points: 1, matches: ["A"] },
+    Participant { name: "D", points: 1, weekly_minimum: 100 },
+  ]
+  expect line_under_cycle(participants)
+    == "Exact matching adds 15.49 a week to the minimums of: A, B, C"
+  expect line_under_cycle(participants.reversed())
+    == "Exact matching adds 15.49 a week to the minimums of: C, B, A"
+}
+
+fn loop_of_two(weekly_minimum: Amount) -> List<Participant> {
+  [
+    Participant { name: "A", points: 1, weekly_minimum, matches: ["B"] },
+    Participant { name: "B", points: 1.01, matches: ["A"] },
+  ]
+}
+
+test "rounding of 1.00 has a line, and 0.98 has none" {
+  expect line_under_cycle(loop_of_two(500.50))
+    == "Exact matching adds 1.00 a week to the minimums of: A, B"
+  expect line_under_cycle(loop_of_two(500.51)) == ""
+}
+
+test "rounding along a chain has a line too, written like other amounts" {
+  expect line_under_cycle([
+    Participant { name: "A", points: 1000, matches: ["B"] },
+    Participant { name: "B", points: 0.001, matches: ["C"] },
+    Participant { name: "C", points: 3, weekly_minimum: 100 },
+  ]) == "Exact matching adds 6,666.66 a week to the minimums of: A"
+}
+
+test "what the example's clauses are worth isn't called rounding" {
+  accounts = Accounts.of(tides())
+  expect accounts.agreement.minimums == [3000, 1250, 337.50, 225]
+  expect not statements.for_investors(accounts, each(0..3)).contains("Exact matching")
+}
+
+test "the line on exact matching is for its own cycle's minimums" {
+  participants: List<Participant> = [
+    Participant {
+      name: "A",
+      points: 1,
+      weekly_minimum: 500,
+      recouped_minimum: 500.50,
+      matches: ["B"],
+    },
+    Participant { name: "B", points: 1.01, matches: ["A"] },
+  ]
+  var show = simple_show(participants, [10_000, 10_000])
+  show.terms.recoupment = Recoupment { capitalization: 6000, pool_percent: 40 }
+
+  expect heading_of(investors(show, 0))[1..] == [
+    "Cycle 1: 1 week to 2027-01-03, settled",
+    "Exact matching adds 1.42 in this cycle to the shares of: A, B",
+    "Recouped in the week ending 2027-01-03",
+  ]
+  expect heading_of(investors(show, 1))[1..] == [
+    "Cycle 2: 1 week to 2027-01-10, still open",
+    "Exact matching adds 1.00 a week to the minimums of: A, B",
+    "Recouped in the week ending 2027-01-03",
+  ]
+  expect Accounts.of(show).cycles[1].lines.map(line => line.paid()) == [501, 506.01]
+}
+
+// The rest of these tests are about shares.
 
 fn thirds(profits: [Usd], weekly_minimum: Amount = 0, weekly_cap: Amount? = none) -> Show {
   simple_show(loop_of_thirds(weekly_minimum, weekly_cap), profits)
