@@ -163,32 +163,6 @@ pub fn InvestorsStatement.of(accounts: Accounts, cycle_index: Int) -> InvestorsS
 
   cycle = accounts.cycles[cycle_index]
   so_far = accounts.cycles[..cycle_index + 1]
-  standings = List.filled_by(cycle.lines.size, who => standing_of(accounts, cycle_index, who))
-
-  proof run_adds_up(accounts, cycle_index, cycle)
-  prove standings.map(standing => standing.line) == cycle.lines
-  prove standings.sum(standing => standing.repaid) == cycle.repaid.sum()
-
-  // These three keep the proof of `reconciles` short.
-  prove standings.sum(standing => standing.line.paid_weekly + standing.line.top_up)
-    == cycle.lines.sum(line => line.paid_weekly + line.top_up)
-  prove standings.sum(standing => standing.line.deferred) == cycle.lines.sum(line => line.deferred)
-  prove cycle.lines.sum(line => line.paid_weekly + line.top_up + line.deferred)
-    == cycle.lines.sum(line => line.paid_weekly + line.top_up)
-      + cycle.lines.sum(line => line.deferred)
-
-  prove every who, standing in standings {
-    standing.paid_to_date == cycle.closing[who].received
-      and standing.still_owed == cycle.closing[who].earned - cycle.closing[who].received
-  } by {
-    opening_adds_up(accounts, cycle_index, who)
-  }
-
-  prove standings.sum(standing => standing.paid_to_date)
-    == cycle.closing.sum(balance => balance.received)
-  prove standings.sum(standing => standing.paid_to_date + standing.still_owed)
-    == cycle.closing.sum(balance => balance.earned)
-
   heading = heading_for(accounts, cycle_index)
   result_to_date = so_far.sum(each => each.investors_result)
   outlook = if_settled(accounts, cycle_index)
@@ -202,7 +176,7 @@ pub fn InvestorsStatement.of(accounts: Accounts, cycle_index: Int) -> InvestorsS
       paid: payroll.payments.sum(payment => payment.paid),
       deferred: payroll.payments.sum(payment => payment.deferred),
     }),
-    standings,
+    standings: standings_of(accounts, cycle_index),
     profit: cycle.profit,
     paid: cycle.lines.sum(line => line.paid()),
     deferred: cycle.lines.sum(line => line.deferred),
@@ -386,6 +360,47 @@ spec fn Heading.is_for(self, accounts: Accounts, cycle_index: Int) -> Bool {
     } else {
       @recouped is none
     }
+}
+
+// Everyone's, in the order of the participants.
+fn standings_of(accounts: Accounts, cycle_index: Int) -> List<Standing> {
+  require 0 <= cycle_index < accounts.cycles.size
+  claim result.size == accounts.agreement.terms.participants.size
+  claim every who, standing in result { standing.belongs_to(accounts, cycle_index, who) }
+
+  // They add up to the cycle's own totals.
+  spec cycle = accounts.cycles[cycle_index]
+  claim result.sum(each => each.line.paid_weekly + each.line.top_up)
+    == cycle.lines.sum(line => line.paid_weekly + line.top_up)
+  claim result.sum(each => each.line.deferred) == cycle.lines.sum(line => line.deferred)
+  claim result.sum(each => each.repaid) == cycle.repaid.sum()
+
+  // With the investors' figures, they add up to the whole run's profit.
+  spec so_far = accounts.cycles[..cycle_index + 1]
+  spec profit = so_far.sum(each => each.profit)
+  claim so_far.sum(each => each.investors_cash) + result.sum(each => each.paid_to_date) == profit
+  claim so_far.sum(each => each.investors_result)
+      + result.sum(each => each.paid_to_date + each.still_owed)
+    == profit
+
+  count = accounts.cycles[cycle_index].lines.size
+  standings = List.filled_by(count, who => standing_of(accounts, cycle_index, who))
+
+  proof run_adds_up(accounts, cycle_index, cycle)
+  prove standings.map(standing => standing.line) == cycle.lines
+  prove every who, standing in standings {
+    standing.paid_to_date == cycle.closing[who].received
+      and standing.still_owed == cycle.closing[who].earned - cycle.closing[who].received
+  } by {
+    opening_adds_up(accounts, cycle_index, who)
+  }
+
+  prove standings.sum(standing => standing.paid_to_date)
+    == cycle.closing.sum(balance => balance.received)
+  prove standings.sum(standing => standing.paid_to_date + standing.still_owed)
+    == cycle.closing.sum(balance => balance.earned)
+
+  standings
 }
 
 fn standing_of(accounts: Accounts, cycle_index: Int, who: Int) -> Standing {
