@@ -292,7 +292,7 @@ Of recoupment:
 - Entering more weeks of a running show, or closing it, changes nothing in a settled cycle's
   accounts, its terms, or whether it's the one that recoups. src/proofs/history.stet has the comparison.
 
-Of the figures that a statement is written from, in src/figures.stet:
+Of the figures that a statement is written from, in src/figures:
 - A participant's statement has their own figures and the whole cycle's, and never another person's.
   What's owed and what's been paid to date agree with their whole history, and what's due at
   settlement is their top-up and their repayment.

@@ -7,7 +7,12 @@ import ./src/accounts
 import ./src/agreement
 import ./src/balances
 import ./src/cycle
-import ./src/figures
+import ./src/figures/heading
+import ./src/figures/if_settled
+import ./src/figures/investment
+import ./src/figures/investors
+import ./src/figures/participant
+import ./src/figures/standing
 import ./src/lines
 import ./src/payroll
 import ./src/problem
@@ -44,16 +49,16 @@ pub type Line = lines.Line
 pub type Balance = balances.Balance
 
 // One statement's figures.
-pub type ParticipantStatement = figures.ParticipantStatement
-pub type InvestorsStatement = figures.InvestorsStatement
-pub type Heading = figures.Heading
-pub type Standing = figures.Standing
-pub type PaidWeek = figures.PaidWeek
-pub type OperatingWeek = figures.OperatingWeek
-pub type IfSettled = figures.IfSettled
+pub type ParticipantStatement = participant.ParticipantStatement
+pub type InvestorsStatement = investors.InvestorsStatement
+pub type Heading = heading.Heading
+pub type Standing = standing.Standing
+pub type PaidWeek = participant.PaidWeek
+pub type OperatingWeek = investors.OperatingWeek
+pub type IfSettled = if_settled.IfSettled
 pub type RoundingNotice = rounding.RoundingNotice
-pub type Investment = figures.Investment
-pub type Progress = figures.Progress
+pub type Investment = investment.Investment
+pub type Progress = investment.Progress
 
 // A participant's statement for one cycle. `who` is their position in the terms.
 pub fn participant_text(books: Accounts, cycle_index: Int, who: Int) -> Text {

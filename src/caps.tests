@@ -1,6 +1,6 @@
 // Worked examples of what's earned under a weekly cap.
 import ./accounts { Accounts }
-import ./figures { InvestorsStatement }
+import ./figures/investors { InvestorsStatement }
 import ./show { Participant, Show }
 import ./testing/results { earnings, investors_figures }
 import ./testing/samples { consent, simple_show, sunday, tides_capped, tides_recouping }

@@ -1,6 +1,6 @@
 // Checks that no name moves a figure, in a viewer that follows Unicode's rules of direction.
 import ./accounts { Accounts }
-import ./figures { InvestorsStatement }
+import ./figures/investors { InvestorsStatement }
 import ./show { Name }
 import ./statements
 import ./testing/results { everyones, heading_of }

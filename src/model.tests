@@ -3,7 +3,7 @@
 import sim
 import time
 import ./accounts { Accounts }
-import ./figures { InvestorsStatement }
+import ./figures/investors { InvestorsStatement }
 import ./show { Consent, Participant, Recoupment, Show, Terms, Week }
 import ./testing/often { expect_often }
 import ./testing/samples { consent, cut_short, weeks_with }

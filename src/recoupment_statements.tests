@@ -1,7 +1,7 @@
 // Worked examples of what the statements say before, at and after recoupment.
 import ./accounts { Accounts }
 import ./show { Show, Week }
-import ./testing/results { everyones, figure, heading_of, investors }
+import ./testing/results { everyones, figure, heading_of, investors_statement }
 import ./testing/samples { cut_short, sunday, tides, tides_recouping }
 
 const recouped_line = "Recouped in the week ending 2027-02-14"
@@ -38,7 +38,7 @@ test "the cycle that recoups shows the old percent, and the net profit" {
 }
 
 test "an open cycle's net profit is if settled now, and is that of closing the show" {
-  expect investors(tides_recouping(40_000), 2).ends_with("""
+  expect investors_statement(tides_recouping(40_000), 2).ends_with("""
     Held for top-ups and repayments           16,895.00
     Investors' result to date if settled now  85,858.98
     Investors' cash to date if settled now    85,858.98
@@ -58,18 +58,18 @@ test "a cycle is settled as soon as the week that recoups is entered" {
   so_far = cut_short(show, 7)
   expect Accounts.of(so_far).cycles.size == 2
   expect everyones(so_far, 1) == everyones(show, 1)
-  expect not investors(so_far, 1).contains("if settled now")
+  expect not investors_statement(so_far, 1).contains("if settled now")
 }
 
 test "a cent of capitalization can move the week" {
-  exact = investors(tides_recouping(46_078.98), 1)
+  exact = investors_statement(tides_recouping(46_078.98), 1)
   expect heading_of(exact).last() == recouped_line and figure(exact, "Net profit") == "0.00"
 
-  later = investors(tides_recouping(46_078.99), 1)
+  later = investors_statement(tides_recouping(46_078.99), 1)
   expect heading_of(later).last() == "Recouped in the week ending 2027-02-21"
   expect figure(later, "Net profit") == "24,245.01"
 
-  open = investors(tides_recouping(46_078.99), 2)
+  open = investors_statement(tides_recouping(46_078.99), 2)
   expect figure(open, "Held for top-ups and repayments") == "6,787.52"
   expect figure(open, "Net profit if settled now") == "41,644.99"
 }
@@ -77,10 +77,10 @@ test "a cent of capitalization can move the week" {
 test "a result to date that includes what's held hasn't recouped" {
   show = tides_recouping(94_000)
   expect not everyones(show, each(0..3)).any(statement => statement.contains("Recouped"))
-  expect figure(investors(show, 0), "Still to recoup") == "120,299.25"
-  expect figure(investors(show, 1), "Still to recoup") == "23,676.00"
-  expect figure(investors(show, 2), "Investors' result to date") == "94,511.50"
-  expect figure(investors(show, 2), "Still to recoup if settled now") == "4,826.02"
+  expect figure(investors_statement(show, 0), "Still to recoup") == "120,299.25"
+  expect figure(investors_statement(show, 1), "Still to recoup") == "23,676.00"
+  expect figure(investors_statement(show, 2), "Investors' result to date") == "94,511.50"
+  expect figure(investors_statement(show, 2), "Still to recoup if settled now") == "4,826.02"
 }
 
 test "each statement shows the minimums of its own cycle" {
@@ -113,8 +113,8 @@ test "losses after recoupment defer the new minimums, and don't bring the old te
     expect payroll.payments.map(payment => payment.deferred) == [1500, 625, 0, 0]
   }
 
-  expect heading_of(investors(show, 2)).last() == recouped_line
-  expect figure(investors(show, 2), "Net profit if settled now") == "-35,746.02"
+  expect heading_of(investors_statement(show, 2)).last() == recouped_line
+  expect figure(investors_statement(show, 2), "Net profit if settled now") == "-35,746.02"
 
   for week in 9..11 {
     show.weeks.push(Week { ending: sunday(week), receipts: 260_000, running_costs: 210_000 })

@@ -1,9 +1,9 @@
 // Worked examples of what the investors are told about rounding, on minimums and then on shares.
 import ./accounts { Accounts }
-import ./figures { InvestorsStatement }
+import ./figures/investors { InvestorsStatement }
 import ./show { Participant, Recoupment, Show }
 import ./statements
-import ./testing/results { earnings, figure, heading_of, investors }
+import ./testing/results { earnings, figure, heading_of, investors_statement }
 import ./testing/samples { agreement_of, loop_of_thirds, simple_show, tides, tides_capped }
 import ./units { Amount, Usd }
 
@@ -111,12 +111,12 @@ test "the line on exact matching is for its own cycle's minimums" {
   var show = simple_show(participants, [10_000, 10_000])
   show.terms.recoupment = Recoupment { capitalization: 6000, pool_percent: 40 }
 
-  expect heading_of(investors(show, 0))[1..] == [
+  expect heading_of(investors_statement(show, 0))[1..] == [
     "Cycle 1: 1 week to 2027-01-03, settled",
     "Exact matching adds 1.42 in this cycle to the shares of: A, B",
     "Recouped in the week ending 2027-01-03",
   ]
-  expect heading_of(investors(show, 1))[1..] == [
+  expect heading_of(investors_statement(show, 1))[1..] == [
     "Cycle 2: 1 week to 2027-01-10, still open",
     "Exact matching adds 1.00 a week to the minimums of: A, B",
     "Recouped in the week ending 2027-01-03",
@@ -133,7 +133,7 @@ fn thirds(profits: [Usd], weekly_minimum: Amount = 0, weekly_cap: Amount? = none
 fn four_weeks(profit: Usd) -> List<Usd> { List.filled(4, profit) }
 
 // The lines of the investors' first heading that come after "Cycle".
-fn under_cycle(show: Show) -> List<Text> { heading_of(investors(show, 0))[2..] }
+fn under_cycle(show: Show) -> List<Text> { heading_of(investors_statement(show, 0))[2..] }
 
 test "the investors are told of rounding that passes the caps" {
   show = thirds(four_weeks(50_000), weekly_cap: 1000)
@@ -175,7 +175,7 @@ test "shares that are under the minimums, or that come out exact, have no roundi
 test "the line comes between those about minimums and recoupment" {
   var show = thirds(four_weeks(50_001), weekly_minimum: 500)
   show.terms.recoupment = Recoupment { capitalization: 120_000, pool_percent: 40 }
-  expect investors(show, 0).starts_with("""
+  expect investors_statement(show, 0).starts_with("""
     Tides: statement for the investors
     Cycle 1: 4 weeks to 2027-01-24, settled
     Exact matching adds 499.98 a week to the minimums of: A, B, C
@@ -190,7 +190,7 @@ test "rounding on shares goes by each cycle's own pool" {
   var show = simple_show(loop_of_thirds(), [10_000, 100], cycle_weeks: 1)
   show.terms.recoupment = Recoupment { capitalization: 6000, pool_percent: 40 }
   (index, rounding, net_profit) = each((0, "499.99", "0.00"), (1, "960.00", "-900.00"))
-  statement = investors(show, index)
+  statement = investors_statement(show, index)
   expect heading_of(statement)[2..] == [
     "Exact matching adds {rounding} in this cycle to the shares of: A, B, C",
     "Recouped in the week ending 2027-01-03",

@@ -2,10 +2,12 @@
 import unicode
 import ./accounts { Accounts }
 import ./direction { has_right_to_left, isolated }
-import ./figures {
-  Heading, IfSettled, Investment, InvestorsStatement, OperatingWeek, PaidWeek, ParticipantStatement,
-  Standing,
-}
+import ./figures/heading { Heading }
+import ./figures/if_settled { IfSettled }
+import ./figures/investment { Investment }
+import ./figures/investors { InvestorsStatement, OperatingWeek }
+import ./figures/participant { PaidWeek, ParticipantStatement }
+import ./figures/standing { Standing }
 import ./rounding { RoundingNotice }
 import ./units { Points, Usd }
 

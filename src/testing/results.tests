@@ -1,6 +1,6 @@
 // Runs a show through the library, and picks out what a test looks at.
 import ../accounts { Accounts }
-import ../figures { InvestorsStatement }
+import ../figures/investors { InvestorsStatement }
 import ../show { Show }
 import ../statements { for_investors, for_participant }
 import ../units { Usd }
@@ -19,7 +19,7 @@ pub fn last_investors_figures(show: Show) -> InvestorsStatement {
   InvestorsStatement.of(accounts, accounts.cycles.size - 1)
 }
 
-pub fn investors(show: Show, cycle_index: Int) -> Text {
+pub fn investors_statement(show: Show, cycle_index: Int) -> Text {
   for_investors(Accounts.of(show), cycle_index)
 }
 

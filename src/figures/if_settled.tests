@@ -1,7 +1,7 @@
-import ./show { Show }
-import ./testing/results { last_investors_figures }
-import ./testing/samples { cut_short }
-import ./testing/varied { varied_show }
+import ../show { Show }
+import ../testing/results { last_investors_figures }
+import ../testing/samples { cut_short }
+import ../testing/varied { varied_show }
 
 test "after any week, the figures if settled now are those of closing the show" {
   var repayment_count = 0
