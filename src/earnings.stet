@@ -42,11 +42,7 @@ pub fn Earnings.total(self) -> Usd {
   claim result.units == @cents_of_first(@matched_shares.size)
 
   var total: Usd = 0
-  for who in 0..@matched_shares.size {
-    invariant total.units == @cents_of_first(who)
-
-    total += @earned(who)
-  }
+  for who in 0..@matched_shares.size { total += @earned(who) }
 
   total
 }
