@@ -4,6 +4,10 @@ set -eu
 
 cp "$(dirname "$0")/../examples/tides.json" .
 
+# The README's first example prints just what it shows.
+"$PROGRAM" tides.json --cycle 2 --participant "Ann Okafor" > out
+sed -n '/^```text$/,/^```$/p' "$(dirname "$0")/../README.md" | grep -v '^```' | diff - out
+
 "$PROGRAM" tides.json --cycle 2 --investors > out
 grep -qx "Investors' result           96,623.25" out
 grep -qx "Investors' cash             90,661.00" out
