@@ -43,7 +43,7 @@ test "a deferral is carried until later profits repay it, ahead of the investors
   expect cycles.map(cycle => cycle.investors_cash) == [0, 0, 10_500]
 }
 
-// NOTES.md's rule on exact rates has this case, which is within the allowance in
+// NOTES.md's rule on rounding in a loop has this case, which is within the allowance in
 // proofs/rounding_limit.stet.
 test "a loop with odd points can turn a spare cent into $100 of repayments" {
   consents: List<Consent> = [consent(0, 0, 100)]
@@ -56,7 +56,7 @@ test "a loop with odd points can turn a spare cent into $100 of repayments" {
   expect cycle.investors_cash == -99.99
 }
 
-// That rule has this case too.
+// That rule has this case too, where a consent defers nothing.
 test "a loop of thirds raises $500 minimums by a third, and defers none of them" {
   var ring = loop_of_thirds(weekly_minimum: 500)
   for who, next in ["B", "C", "A"] {

@@ -1,4 +1,4 @@
-// Checks the rules of NOTES.md that caps touch, by comparing varied shows with and without them.
+// Checks README.md's rules on caps, by comparing varied shows with and without them.
 import ./accounts { Accounts }
 import ./show { Show }
 import ./statements { for_investors }

@@ -1,5 +1,5 @@
 // Compares the accounts with a slow model that finds each amount by trial. The model is written
-// from the rules in NOTES.md, and has to stay independent of the library's code.
+// from the rules in README.md and NOTES.md, and has to stay independent of the library's code.
 import sim
 import time
 import ./accounts { Accounts }
