@@ -7,7 +7,7 @@ import ./units { Usd }
 pub table CycleEnd | is_settled: Bool {
   recoupment       | true  // Its last week recoups, however few came before it.
   full_length      | true
-  closing          | true   // The show closed before the cycle was full.
+  show_closed      | true   // The show closed before the cycle was full.
   still_open       | false  // The rest of its weeks have yet to be entered.
 }
 
@@ -26,7 +26,7 @@ pub fn span_from(show: Show, start: Size, agreement: Agreement, still_to_recoup:
   }
 
   if weeks.size == show.terms.cycle_weeks { return Span { weeks, end: :full_length } }
-  Span { weeks, end: if show.is_closed { :closing } else { :still_open } }
+  Span { weeks, end: if show.is_closed { :show_closed } else { :still_open } }
 }
 
 // It ends for recoupment just if settling it reaches the target, and no shorter span would have.
